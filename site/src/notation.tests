@@ -1,0 +1,22 @@
+expect read_record("") == []
+expect read_record("WlL w") == [:win, :loss, :loss, :win]
+expect write_record(read_record("Won, lost; LOSS\nwin/good\tbad | lose.")) == "WLLWWLL"
+
+test "a dash separates results, and isn't a loss" {
+  expect write_record(read_record("W-L–W")) == "WLW"
+}
+
+test "draws, counts and stray words are refused by name" {
+  word = each("WDL", "L3", "1", "well", "🍞")
+  expect read_record("WW {word} L") fails Mistake.unknown_word(word)
+}
+
+test "a record can have 200 results, and no more" {
+  expect read_record("W ".repeat(200)).size == 200
+  expect read_record("W".repeat(201)) fails Mistake.too_many(201)
+}
+
+test "a record reads back as it was written" (outcomes: List<Outcome>) {
+  record = outcomes[..min(outcomes.size, max_results)]
+  expect read_record(write_record(record)) == record
+}

@@ -1,0 +1,64 @@
+// A record is a list of wins and losses, in the order that they happened.
+
+pub table Outcome | letter: Str {
+  win             | "W"
+  loss            | "L"
+}
+
+pub fn wins_in(record: [Outcome]) -> Size { record.count(outcome => outcome == :win) }
+
+pub fn losses_in(record: [Outcome]) -> Size { record.count(outcome => outcome == :loss) }
+
+// A stretch of a record, which starts at the position `start`.
+pub data Streak { start: Size, length: Size }
+
+pub fn Streak.covers(self, position: Int) -> Bool { @start <= position < @start + @length }
+
+pub spec fn is_all_losses(record: [Outcome], from: Int, to: Int) -> Bool {
+  0 <= from <= to <= record.size and every i in from..to { record[i] == :loss }
+}
+
+// How many losses in a row the record ends with.
+pub spec fn final_losses(record: [Outcome]) -> Int {
+  claim is_all_losses(record, record.size - result, record.size)
+  claim result == record.size or record[record.size - result - 1] == :win
+
+  if record.last() == some(:loss) { final_losses(record[..record.size - 1]) + 1 } else { 0 }
+}
+
+// The length of the longest losing streak, in the form that the proofs about counting use.
+pub spec fn longest_losses(record: [Outcome]) -> Int {
+  claim final_losses(record) <= result <= record.size
+
+  if record.is_empty() { return 0 }
+  max(longest_losses(record[..record.size - 1]), final_losses(record))
+}
+
+// Finds the longest losing streak, or the earliest of them if there's a tie.
+pub fn worst_streak(record: [Outcome]) -> Streak {
+  claim is_all_losses(record, result.start, result.start + result.length)
+  claim every to in 0..=record.size {
+    every from in 0..=to {
+      if is_all_losses(record, from, to) { to - from <= result.length }
+    }
+  }
+
+  claim result.length == longest_losses(record)
+
+  var worst = Streak { start: 0, length: 0 }
+  var run: Size = 0
+  for at, outcome in record {
+    invariant run == final_losses(record[..at])
+    invariant worst.length == longest_losses(record[..at])
+    invariant every to in 0..=at {
+      every from in 0..=to {
+        if is_all_losses(record, from, to) { to - from <= worst.length }
+      }
+    }
+
+    run = if outcome == :loss { run + 1 } else { 0 }
+    if run > worst.length { worst = Streak { start: at + 1 - run, length: run } }
+  }
+
+  worst
+}
