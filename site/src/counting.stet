@@ -1,0 +1,54 @@
+// Counts orderings exactly, in whole numbers of any size, without listing them.
+import big { Integer }
+import ./orderings { avoiding, orderings, recurrence, without_wins }
+
+// Counts the orderings of these wins and losses that never have `streak` losses in a row.
+pub fn count_avoiding(wins: Size, losses: Size, streak: Int) -> Integer {
+  claim result.value() == avoiding(wins, losses, streak)
+
+  if streak <= 0 { return Integer.from_int(0) }
+  var row = first_row(losses, streak)
+  for done in 0..wins {
+    invariant row.size == losses + 1 and is_row(row, done, streak)
+
+    row = next_row(row, done + 1, streak)
+  }
+
+  row[losses]
+}
+
+// A row is for one number of wins, and has the count for each number of losses.
+spec fn is_row(row: [Integer], wins: Int, streak: Int) -> Bool {
+  every losses in 0..row.size { row[losses].value() == avoiding(wins, losses, streak) }
+}
+
+fn first_row(most_losses: Size, streak: Int) -> List<Integer> {
+  claim result.size == most_losses + 1 and is_row(result, 0, streak)
+
+  var row = List<Integer>()
+  for losses in 0..=most_losses {
+    invariant row.size == losses and is_row(row, 0, streak)
+
+    proof without_wins(losses, streak)
+    row.push(Integer.from_int(if losses < streak { 1 } else { 0 }))
+  }
+
+  row
+}
+
+fn next_row(above: [Integer], wins: Int, streak: Int) -> List<Integer> {
+  proved require wins >= 1 and streak >= 1 and is_row(above, wins - 1, streak)
+  claim result.size == above.size and is_row(result, wins, streak)
+
+  var row = List<Integer>()
+  for losses, ending_in_win in above {
+    invariant row.size == losses and is_row(row, wins, streak)
+
+    proof recurrence(wins, losses, streak)
+    var count = if losses == 0 { ending_in_win } else { ending_in_win.add(row[losses - 1]) }
+    if losses >= streak { count = count.sub(above[losses - streak]) }
+    row.push(count)
+  }
+
+  row
+}

@@ -1,0 +1,27 @@
+// Tries every string of W and L, and shares nothing with the recurrence or with its proof.
+fn count_by_listing(wins: Size, losses: Size, streak: Size) -> Int {
+  var records: List<Text> = [""]
+  for _ in 0..wins + losses {
+    records = records.map(record => record + "W") + records.map(record => record + "L")
+  }
+
+  records.count(
+    record => record.replace("L", "").size == wins and not record.contains("L".repeat(streak))
+  )
+}
+
+test "the recurrence agrees with listing every ordering" {
+  (wins, losses) = (each(0..=4), each(0..=5))
+  for streak in 0..=losses + 1 {
+    expect count_avoiding(wins, losses, streak).to_int() == count_by_listing(wins, losses, streak)
+  }
+}
+
+test "counts stay exact far beyond 64 bits" {
+  // Nothing can have 101 losses in a row, so this is 200 choose 100.
+  expect count_avoiding(100, 100, 101).decimal()
+    == "90548514656103281165404177077484163874504589675413336841320"
+
+  // Each loss needs a gap of its own, and the 100 wins leave 101 gaps.
+  expect count_avoiding(100, 100, 2).decimal() == "101"
+}

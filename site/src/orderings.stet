@@ -1,0 +1,116 @@
+// Says what "all possible reorderings" means, by listing them. None of this is ever run: it's what
+// the recurrence in counting.stet is proved against.
+import ./record { Outcome, final_losses, longest_losses, losses_in, wins_in }
+
+// Every ordering ends in either a win or a loss.
+pub spec fn orderings(wins: Int, losses: Int) -> [[Outcome]] {
+  decreases wins + losses
+
+  if wins < 0 or losses < 0 { return [] }
+  if wins == 0 and losses == 0 { return [[]] }
+  followed_by(orderings(wins - 1, losses), :win) + followed_by(orderings(wins, losses - 1), :loss)
+}
+
+spec fn followed_by(records: [[Outcome]], last: Outcome) -> [[Outcome]] {
+  records.map(record => record + [last])
+}
+
+// The list has each record with these wins and losses exactly once, and has nothing else.
+pub proof fn each_ordering_is_listed_once(record: [Outcome], wins: Int, losses: Int) {
+  claim orderings(wins, losses).count_of(record)
+    == Int(wins_in(record) == wins and losses_in(record) == losses)
+
+  copies_after(orderings(wins - 1, losses), :win, record)
+  copies_after(orderings(wins, losses - 1), :loss, record)
+  if not record.is_empty() {
+    each_ordering_is_listed_once(record[..record.size - 1], wins - 1, losses)
+    each_ordering_is_listed_once(record[..record.size - 1], wins, losses - 1)
+  }
+}
+
+proof fn copies_after(records: [[Outcome]], last: Outcome, record: [Outcome]) {
+  claim followed_by(records, last).count_of(record)
+    == if record.last() == some(last) { records.count_of(record[..record.size - 1]) } else { 0 }
+
+  if not records.is_empty() { copies_after(records[..records.size - 1], last, record) }
+}
+
+// How many orderings never have `streak` losses in a row.
+pub spec fn avoiding(wins: Int, losses: Int, streak: Int) -> Int {
+  orderings(wins, losses).count(record => longest_losses(record) < streak)
+}
+
+// An ordering that avoids the streak is a shorter one that does, and then a win or a loss. But that
+// loss mustn't be the one to complete the streak, as it is if the ordering ends in a win and then
+// `streak` losses.
+pub proof fn recurrence(wins: Int, losses: Int, streak: Int) {
+  require wins >= 1, losses >= 0, streak >= 1
+  claim avoiding(wins, losses, streak)
+    == avoiding(wins - 1, losses, streak)
+      + avoiding(wins, losses - 1, streak)
+      - avoiding(wins - 1, losses - streak, streak)
+
+  by_last_outcome(wins, losses, streak, streak)
+  ending_in_exactly(wins, losses - 1, streak, streak - 1)
+  any_ending_will_do(wins, losses, streak)
+  any_ending_will_do(wins, losses - 1, streak)
+}
+
+// With no wins, the only ordering is one unbroken losing streak.
+pub proof fn without_wins(losses: Int, streak: Int) {
+  require losses >= 0
+  claim orderings(0, losses).size == 1
+  claim orderings(0, losses)[0].size == losses and final_losses(orderings(0, losses)[0]) == losses
+  claim avoiding(0, losses, streak) == Int(losses < streak)
+
+  if losses > 0 { without_wins(losses - 1, streak) }
+}
+
+// How many of the records avoid the streak, and also end in fewer than `ending` losses.
+spec fn ending_under(records: [[Outcome]], streak: Int, ending: Int) -> Int {
+  records.count(record => longest_losses(record) < streak and final_losses(record) < ending)
+}
+
+proof fn any_ending_will_do(wins: Int, losses: Int, streak: Int) {
+  claim ending_under(orderings(wins, losses), streak, streak) == avoiding(wins, losses, streak)
+}
+
+// A win makes any ending harmless, and a loss makes it one longer.
+proof fn one_more_outcome(records: [[Outcome]], streak: Int, ending: Int) {
+  require 1 <= ending <= streak
+  claim ending_under(followed_by(records, :win), streak, ending)
+    == ending_under(records, streak, streak)
+  claim ending_under(followed_by(records, :loss), streak, ending)
+    == ending_under(records, streak, ending - 1)
+
+  if not records.is_empty() {
+    one_more_outcome(records[..records.size - 1], streak, ending)
+  }
+}
+
+proof fn by_last_outcome(wins: Int, losses: Int, streak: Int, ending: Int) {
+  require wins >= 1, losses >= 0, 1 <= ending <= streak
+  claim ending_under(orderings(wins, losses), streak, ending)
+    == avoiding(wins - 1, losses, streak)
+      + ending_under(orderings(wins, losses - 1), streak, ending - 1)
+
+  one_more_outcome(orderings(wins - 1, losses), streak, ending)
+  one_more_outcome(orderings(wins, losses - 1), streak, ending)
+  any_ending_will_do(wins - 1, losses, streak)
+}
+
+// To end in exactly `ending` losses, an ordering has to have a win just before them.
+proof fn ending_in_exactly(wins: Int, losses: Int, streak: Int, ending: Int) {
+  require wins >= 1, 0 <= ending < streak
+  claim ending_under(orderings(wins, losses), streak, ending + 1)
+    == ending_under(orderings(wins, losses), streak, ending)
+      + avoiding(wins - 1, losses - ending, streak)
+
+  if losses >= 0 {
+    by_last_outcome(wins, losses, streak, ending + 1)
+    if ending > 0 {
+      by_last_outcome(wins, losses, streak, ending)
+      ending_in_exactly(wins, losses - 1, streak, ending - 1)
+    }
+  }
+}
