@@ -1,6 +1,16 @@
 // Counts orderings exactly, in whole numbers of any size, without listing them.
 import big { Integer }
-import ./orderings { avoiding, orderings, recurrence, without_wins }
+import ./orderings {
+  all_avoid, avoiding, orderings, recurrence, some_ordering_exists, without_wins,
+}
+
+pub fn count_orderings(wins: Size, losses: Size) -> Integer {
+  claim result.value() == orderings(wins, losses).size and result.value() >= 1
+
+  proof all_avoid(wins, losses, losses + 1)
+  proof some_ordering_exists(wins, losses)
+  count_avoiding(wins, losses, losses + 1)
+}
 
 // Counts the orderings of these wins and losses that never have `streak` losses in a row.
 pub fn count_avoiding(wins: Size, losses: Size, streak: Int) -> Integer {

@@ -40,6 +40,38 @@ pub spec fn avoiding(wins: Int, losses: Int, streak: Int) -> Int {
   orderings(wins, losses).count(record => longest_losses(record) < streak)
 }
 
+// How many orderings have `streak` losses in a row, or more.
+pub spec fn reaching(wins: Int, losses: Int, streak: Int) -> Int {
+  orderings(wins, losses).count(record => longest_losses(record) >= streak)
+}
+
+pub proof fn each_avoids_or_reaches(wins: Int, losses: Int, streak: Int) {
+  claim avoiding(wins, losses, streak) + reaching(wins, losses, streak)
+    == orderings(wins, losses).size
+}
+
+pub proof fn some_ordering_exists(wins: Int, losses: Int) {
+  require wins >= 0, losses >= 0
+  claim orderings(wins, losses).size >= 1
+
+  if wins > 0 { some_ordering_exists(wins - 1, losses) } else { without_wins(losses, 0) }
+}
+
+// No ordering has a streak that's longer than all of its losses put together.
+pub proof fn all_avoid(wins: Int, losses: Int, streak: Int) {
+  require wins >= 0, losses >= 0, streak > losses
+  claim avoiding(wins, losses, streak) == orderings(wins, losses).size
+  decreases wins + losses
+
+  if wins == 0 {
+    without_wins(losses, streak)
+  } else {
+    recurrence(wins, losses, streak)
+    all_avoid(wins - 1, losses, streak)
+    if losses > 0 { all_avoid(wins, losses - 1, streak) }
+  }
+}
+
 // An ordering that avoids the streak is a shorter one that does, and then a win or a loss. But that
 // loss mustn't be the one to complete the streak, as it is if the ordering ends in a win and then
 // `streak` losses.

@@ -1,0 +1,38 @@
+fn fraction(chance: Chance) -> Text { "{chance.count}/{chance.total}" }
+
+test "two wins and three losses, counted by hand" {
+  // Only LWLWL has no two losses together, and LLLWW, WLLLW and WWLLL have all three.
+  odds = Odds(2, 3)
+  expect [0, 1, 2, 3].map(streak => fraction(odds.at_least(streak)))
+    == ["10/10", "10/10", "9/10", "3/10"]
+  expect fraction(odds.between(2, 2)) == "6/10"
+  expect fraction(odds.between(1, 2)) == "7/10"
+  expect odds.shortest_unusual(:lenient) is none
+}
+
+test "odds that equal the threshold aren't unusual" {
+  // Two losses are together in 39 of the 780 orderings of 40 results, which is just 1 in 20.
+  expect fraction(Odds(38, 2).at_least(2)) == "39/780"
+  expect not Odds(38, 2).is_unusual(2, :usual)
+  expect Odds(39, 2).is_unusual(2, :usual)
+}
+
+test "a stricter threshold takes a longer streak" {
+  // By inclusion and exclusion, streaks of 6 to 9 are in 11,011, 3,146, 726 and 121 orderings.
+  odds = Odds(10, 10)
+  expect fraction(odds.at_least(5)) == "32978/184756"
+  expect Threshold.all.filter_map(threshold => odds.shortest_unusual(threshold)) == [6, 7, 8, 9]
+}
+
+test "a record that has only one ordering is never unusual" {
+  (wins, losses) = each((0, 0), (9, 0), (0, 30))
+  expect fraction(Odds(wins, losses).at_least(losses)) == "1/1"
+  expect Odds(wins, losses).shortest_unusual(:lenient) is none
+}
+
+test "every ordering has the shortest possible streak, and some have no longer one" {
+  odds = Odds(each(0..=6), each(0..=9))
+  shortest = odds.shortest_possible()
+  expect odds.at_least(shortest).thousandths() == 1000
+  expect not odds.between(shortest, shortest).count.is_zero()
+}
