@@ -1,0 +1,57 @@
+// The twelve tables: one has the player's record, and the other eleven have shuffled copies.
+import random
+import ./record { Outcome, losses_in, wins_in, worst_streak }
+
+pub const table_count = 12
+
+// A table's position in the room. The number on its card is one more.
+pub type Seat = Int where 0 <= it < table_count
+
+pub type Lineup {
+  pub readonly record: List<Outcome>,
+  pub readonly tables: List<List<Outcome>>,
+  pub readonly own_seat: Seat,
+}
+  claim @tables.size == table_count and @tables[@own_seat] == @record
+  claim every served in @tables {
+    wins_in(served) == wins_in(@record) and losses_in(served) == losses_in(@record)
+  }
+
+pub fn Lineup.new(record: [Outcome], seed: Int) -> Lineup {
+  claim result.record == record
+
+  var rng = random.new(seed)
+  own_seat = Seat(rng.below(table_count))
+  var tables = List<List<Outcome>>()
+  for seat in 0..table_count {
+    invariant tables.size == seat and if own_seat < seat { tables[own_seat] == record }
+
+    var served: List<Outcome> = record
+    if seat != own_seat { rng.shuffle(edit served) }
+    tables.push(served)
+  }
+
+  Lineup { record, tables, own_seat }
+}
+
+// A shuffle can land in the very same order as the record, and then nobody could tell them apart.
+pub type Guess = right | identical_copy | wrong
+
+pub fn Lineup.judge(self, picked: Seat) -> Guess {
+  claim (result == :right) == (picked == @own_seat)
+  claim (result == :wrong) == (@tables[picked] != @record)
+
+  if picked == @own_seat { return :right }
+  if @tables[picked] == @record { :identical_copy } else { :wrong }
+}
+
+// The longest losing streak on each table.
+pub fn Lineup.streaks(self) -> List<Int> { @tables.map(served => Int(worst_streak(served).length)) }
+
+pub fn Lineup.own_streak(self) -> Int { worst_streak(@record).length }
+
+// How many of the eleven copies have a streak at least as long as the player's.
+pub fn Lineup.copies_as_bad(self) -> Int {
+  own_streak = @own_streak()
+  @streaks().count(streak => streak >= own_streak) - 1
+}
