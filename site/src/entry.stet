@@ -1,0 +1,106 @@
+// The first screen, where the player types a record.
+import icons { Icon }
+import ./notation { Mistake, max_results, read_record, write_record }
+import ./record { Outcome, losses_in, wins_in }
+import ./toaster { Toaster }
+
+table Example | label: Str          | record: Str {
+  night       | "A rough night"     | "WLWWLWLLLLLWWLWLLWWL"
+  ranked      | "A month of ranked" | "WWLWLLWWWLWLWWLLLLLLLWLWWWLWLLWWLWWWWLLWLWLLLWWLWLWWLLWWWLWL"
+  hexed       | "Surely a hex"      | "WWLWWWLWWLWWLLLLLLLLLLWWWLWWLWWW"
+}
+
+// What the text in the field comes to. While there's a mistake in it, the record is empty.
+data Draft { record: List<Outcome> = [], mistake: Mistake? = none }
+
+fn read_draft(text: Str) -> Draft {
+  record = read_record(text) catch mistake { return Draft { mistake } }
+  Draft { record }
+}
+
+fn advice(mistake: Mistake) -> Text {
+  match mistake {
+    :unknown_word(word) =>
+      "Can't read “{word}”. Use W for a win and L for a loss, and leave out draws."
+    :too_many(count) =>
+      "That's {count.with_commas()} results, and a table only holds {max_results}."
+  }
+}
+
+pub view Entry(edit text: Text, on.drop_toast: List<Outcome>) {
+  live draft = read_draft(@text)
+  live is_empty = @draft.record.is_empty()
+  live can_add = @draft.mistake is none and @draft.record.size < max_results
+
+  fn add(outcome: Outcome) { @text = write_record(@draft.record) + outcome.letter }
+
+  fn remove_last() {
+    @text = write_record(@draft.record[..@draft.record.size - 1])
+  }
+
+  fn submit() {
+    if not @is_empty { on.drop_toast(@draft.record) }
+  }
+
+  <div class="entry">
+    <form on.submit={submit()}>
+      <hgroup>
+        <h2>"So you think you're cursed."</h2>
+        <p>
+          "Wins land butter side up, and losses butter side down. Find out how your worst streak compares with every other order that the same results could have fallen in."
+        </p>
+      </hgroup>
+      <label>
+        "Your wins and losses, in order"
+        <textarea
+          id="record"
+          value={edit @text}
+          placeholder="W L L W L L L …"
+          spellcheck="false"
+          autocapitalize="characters"
+          autocomplete="off"
+          aria-describedby="advice"
+          aria-invalid={@draft.mistake is not none}
+          on.keydown.enter.prevent={submit()}
+        ></textarea>
+      </label>
+      <p id="advice" role="status" class.danger={@draft.mistake is not none}>
+        if @draft.mistake is some(mistake) {
+          {advice(mistake)}
+        } else {
+          "Type W and L, or words like “won” and “lost”, for up to {max_results} results."
+        }
+      </p>
+      <div class="row">
+        <button type="button" class="add-win" disabled={not @can_add} on.click={add(:win)}>
+          "+ Win"
+        </button>
+        <button type="button" class="add-loss" disabled={not @can_add} on.click={add(:loss)}>
+          "+ Loss"
+        </button>
+        <button
+          type="button"
+          class="ghost icon"
+          aria-label="Remove the last result"
+          disabled={@is_empty}
+          on.click={remove_last()}
+        >
+          <Icon name={icons.delete}/>
+        </button>
+        <button type="button" class="ghost" disabled={@text.is_empty()} on.click={@text = ""}>
+          "Clear"
+        </button>
+      </div>
+      <button class="primary" disabled={@is_empty}>"Drop the toast"</button>
+      <div class="row examples">
+        <span class="muted">"Or borrow a record:"</span>
+        for example in Example.all {
+          <button type="button" class="link" on.click={@text = example.record}>
+            {example.label}
+          </button>
+        }
+      </div>
+    </form>
+    <Toaster wins={wins_in(@draft.record)} losses={losses_in(@draft.record)}/>
+  </div>
+}

@@ -1,0 +1,50 @@
+import test_tabs { css, open_tab }
+
+with test_tabs
+
+test "each typed result lands on its own plate, the right way up" {
+  tab = open_tab("/")
+  expect tab.is_disabled("Drop the toast")
+  tab.type(css("#record"), "won, lost, LL")
+  expect tab.texts(css(".plate text")) == ["1 win", "3 losses"]
+  expect tab.count(css(".plate [href='#butter-up']")) == 1
+  expect tab.count(css(".plate [href='#butter-down']")) == 3
+  expect not tab.is_disabled("Drop the toast")
+}
+
+test "the buttons add and remove whole results, even after words" {
+  tab = open_tab("/")
+  tab.type(css("#record"), "won lost")
+  tab.click("Remove the last result")
+  tab.click("+ Win")
+  tab.click("+ Loss")
+  expect tab.value(css("#record")) == "WWL"
+  tab.click("Clear")
+  expect tab.value(css("#record")) == "" and tab.is_disabled("Remove the last result")
+}
+
+test "a mistake is named, and the buttons can't overwrite the text around it" {
+  tab = open_tab("/")
+  tab.type(css("#record"), "WW draw L")
+  expect tab.has_text(css("#advice"), "Can't read “draw”.")
+  for button in ["Drop the toast", "+ Win", "+ Loss", "Remove the last result"] {
+    expect tab.is_disabled(button)
+  }
+}
+
+test "a full record takes no more, and one that's too long is refused" {
+  tab = open_tab("/")
+  tab.type(css("#record"), "W".repeat(200))
+  expect tab.is_disabled("+ Win") and not tab.is_disabled("Drop the toast")
+  tab.type(css("#record"), "W".repeat(201))
+  expect tab.is_visible("That's 201 results, and a table only holds 200.")
+  expect tab.is_disabled("Drop the toast")
+}
+
+test "each example can be borrowed" {
+  tab = open_tab("/")
+  for example in Example.all {
+    tab.click(example.label)
+    expect tab.value(css("#record")) == example.record and not tab.is_disabled("Drop the toast")
+  }
+}
