@@ -4,6 +4,8 @@
 
 :root {
   --background: light-dark(#fbf3e2, #191512);
+  --secondary: light-dark(#efe0c2, #352d27);
+  --muted: light-dark(#f3e7ce, #29231e);
   --font-size: 1rem;
   --font-heading: "Iowan Old Style", "Palatino Linotype", Georgia, "Liberation Serif", serif;
   --font-figures: ui-monospace, Menlo, Consolas, "Liberation Mono", monospace;
@@ -24,7 +26,7 @@ h2, h3 { font-family: var(--font-heading); font-weight: 700 }
 .definitions { position: absolute; width: 0; height: 0 }
 .masthead { display: flex; flex-wrap: wrap; align-items: center; gap: 0.4rem 0.6rem }
 .masthead > svg { width: 2.2rem; rotate: -10deg }
-.masthead h1 { font-size: 1.35rem; font-weight: 700 }
+.masthead h1 { flex: 1; margin: 0; font-size: clamp(1.05rem, 4vw, 1.35rem); font-weight: 700 }
 
 @media (prefers-reduced-motion: reduce) {
   * { animation: none !important; transition: none !important }

@@ -1,0 +1,19 @@
+svg { display: block; width: 100%; height: auto; overflow: visible; pointer-events: none }
+.legs { fill: #b98548 }
+.drape { fill: var(--drape, #8fbfba); transition: fill 0.3s }
+.cloth { fill: var(--cloth, #eef5f0); transition: fill 0.3s }
+.streak { fill: #ff7a62; animation: appear 0.6s }
+.falling { animation: fall 0.7s linear backwards }
+
+@keyframes appear {
+  from { opacity: 0 }
+}
+
+/* A slice starts edge on, which hides it. It turns over in the air, and squashes a little as it lands. */
+@keyframes fall {
+  from { translate: 0 -62px; scale: 1.3 0; rotate: -50deg }
+  25% { translate: 0 -54px; scale: 1.4 -1.4 }
+  60% { translate: 0 -26px; scale: 1.25 1.25 }
+  82% { translate: 0 0; scale: 1.12 0.8 }
+  91% { translate: 0 -2px; scale: 0.97 1.04 }
+}

@@ -1,0 +1,33 @@
+// Steps and questions that the page tests share.
+import test_tabs { BrowserTab, css, open_tab, wait }
+
+pub fn drop_toast(record: Str) -> BrowserTab {
+  tab = open_tab("/")
+  tab.type(css("#record"), record)
+  tab.click("Drop the toast")
+  wait(1s)
+  tab
+}
+
+pub fn place(seat: Int) -> Text { ".place:nth-of-type({seat + 1})" }
+
+// Reads a table's record from the toast that's drawn on it.
+pub fn toast_on(tab: BrowserTab, seat: Int) -> Text {
+  var letters = ""
+  for position in 1..=tab.count(css("{place(seat)} .slice")) {
+    side = tab.attribute(css("{place(seat)} svg > g > g:nth-child({position}) .slice"), "href")
+    letters.add(if side == "#butter-up" { "W" } else { "L" })
+  }
+
+  letters
+}
+
+pub fn all_toast(tab: BrowserTab) -> List<Text> {
+  var tables = List<Text>()
+  for seat in 0..12 { tables.push(toast_on(tab, seat)) }
+  tables
+}
+
+pub fn longest_run(letters: Str) -> Int {
+  letters.split('W').list().map(run => run.size).max() else 0
+}

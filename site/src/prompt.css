@@ -1,0 +1,5 @@
+.prompt { display: flex; flex-wrap: wrap; align-items: center; gap: 0.75rem 2rem }
+hgroup { flex: 1 1 24rem; outline: none; scroll-margin-top: 5rem }
+h2 { font-size: clamp(1.4rem, 3.2vw, 2.2rem); line-height: 1.15 }
+p { max-width: 44rem; min-height: 2lh; font-size: 1rem }
+button { min-height: 2.75rem }

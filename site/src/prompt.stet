@@ -1,0 +1,54 @@
+// What the page says above the room at each stage, and the buttons that lead on from there.
+import ./lineup { Lineup, Seat }
+import ./trial { Trial }
+
+pub view Prompt(trial: Trial, on.give_up, on.shuffle) {
+  live wins = trial.odds.wins.with_noun("win", "wins")
+  live losses = trial.odds.losses.with_noun("loss", "losses")
+
+  <div class="prompt">
+    match trial.stage {
+      :guessing => {
+        <Words title="Which table is yours?">
+          "One has your {@wins} and {@losses} just as they fell, row by row. The other eleven have the same toast, shuffled. A curse ought to stand out."
+        </Words>
+        <div class="row"><button on.click={on.give_up()}>"I can't tell"</button></div>
+      }
+      :revealed(picked) => {
+        <Words title={reply_to(trial.lineup, picked)}>
+          "Each table's longest losing streak is marked in red. {comparison(trial.lineup)}"
+        </Words>
+        <div class="row">
+          <button on.click={on.shuffle()}>"Guess again"</button>
+        </div>
+      }
+    }
+  </div>
+}
+
+// The button that led to a stage is gone or disabled, so the new stage's words take the focus.
+view Words(title: Str, children: view()) {
+  <hgroup tabindex="-1" autofocus>
+    <h2>{title}</h2>
+    <p>children()</p>
+  </hgroup>
+}
+
+fn reply_to(lineup: Lineup, picked: Seat?) -> Text {
+  own_table = "table {lineup.own_seat + 1}"
+  seat = picked else return "Yours was {own_table}."
+  match lineup.judge(seat) {
+    :right => "Well spotted. Yours is {own_table}."
+    :identical_copy => "That's the exact twin of yours, {own_table}."
+    :wrong => "That's a shuffle. Yours was {own_table}."
+  }
+}
+
+fn comparison(lineup: Lineup) -> Text {
+  streak = lineup.own_streak()
+  if streak == 0 { return "But you never lost, so there's nothing to mark." }
+  match lineup.copies_as_bad() {
+    0 => "Yours is {streak} long, and none of the 11 shuffles did as badly."
+    count => "Yours is {streak} long, and {count} of the 11 shuffles did at least as badly."
+  }
+}

@@ -1,0 +1,89 @@
+import test_tabs { css, open_tab, wait }
+import ./playing { all_toast, drop_toast, longest_run, place }
+
+with test_tabs
+
+const typed = "WWWWLWLLLWLWWLLW"
+
+test "one table has the record, and all have its wins and losses" {
+  tab = drop_toast(typed)
+  tables = all_toast(tab)
+  expect tab.count(css(".place")) == 12 and tables.count(letters => letters == typed) == 1
+  expect tables.all(letters => letters.size == 16 and letters.replace("W", "").size == 7)
+  expect tab.has_text(css(".prompt p"), "your 9 wins and 7 losses")
+  for seat, letters in tables {
+    label = tab.attribute(css(place(seat)), "aria-label") else ""
+    expect label.replace(" ", "") == "Table{seat + 1}:{letters}"
+  }
+}
+
+test "nothing is marked until the guess, and a right one is praised" {
+  tab = drop_toast(typed)
+  own = all_toast(tab).find(typed) else panic("the record is on a table")
+  expect tab.count(css(".own, .streak")) == 0
+  tab.click(css(place(own)))
+  expect tab.texts(css("h2")) == ["Well spotted. Yours is table {own + 1}."]
+  expect tab.texts(css(".own")) == ["Yours · 3 in a row"]
+  for position in 7..=9 {
+    expect tab.count(css(".own g:nth-child({position}) > .streak")) == 1
+  }
+}
+
+test "a wrong guess shows both tables, and every table's streak" {
+  tab = drop_toast(typed)
+  tables = all_toast(tab)
+  own = tables.find(typed) else panic("the record is on a table")
+  other = (own + 5) % 12
+  tab.click(css(place(other)))
+  expect tab.texts(css("h2")) == ["That's a shuffle. Yours was table {own + 1}."]
+  expect tab.is_disabled(css(place(own)))
+  for seat, letters in tables {
+    name = if seat == own {
+      "Yours"
+    } else if seat == other {
+      "Your pick"
+    } else {
+      "Table {seat + 1}"
+    }
+
+    expect tab.texts(css(place(seat))) == ["{name} · {longest_run(letters)} in a row"]
+    expect tab.count(css("{place(seat)} .streak")) == longest_run(letters)
+  }
+
+  as_bad = tables.count(letters => letters != typed and letters.contains("LLL"))
+  expect tab.has_text(css(".prompt p"), "Yours is 3 long, and {as_bad} of the 11 shuffles")
+}
+
+test "picking a copy that's identical to the record isn't called wrong" {
+  tab = drop_toast("LLL")
+  tab.click(css(place(0)))
+  expect tab.has_text(css("h2"), "That's the exact twin of yours")
+}
+
+test "a player can give up, and then guess again among new shuffles" {
+  tab = drop_toast(typed)
+  before = all_toast(tab)
+  tab.click("I can't tell")
+  expect tab.count(css(".own")) == 1 and tab.count(css(".picked")) == 0
+  tab.click("Guess again")
+  expect tab.count(css(".own")) == 0 and tab.is_focused(css(".prompt hgroup"))
+  expect all_toast(tab) != before and all_toast(tab).has(typed)
+}
+
+test "a click that comes just as the tables appear isn't a guess" {
+  tab = open_tab("/")
+  tab.type(css("#record"), typed)
+  tab.press_in(css("#record"), "enter")
+  tab.click(css(place(4)))
+  expect tab.is_visible("Which table is yours?")
+}
+
+test "editing keeps the text, and the next drop starts afresh" {
+  tab = drop_toast("won lost")
+  tab.click("I can't tell")
+  tab.click("Edit record")
+  expect tab.value(css("#record")) == "won lost" and tab.is_focused(css("#record"))
+  tab.click("+ Loss")
+  tab.click("Drop the toast")
+  expect tab.has_text(css(".prompt p"), "your 1 win and 2 losses")
+}

@@ -1,0 +1,56 @@
+// One record's way through the test, from the guess to the verdict.
+import ./lineup { Lineup, Seat }
+import ./odds { Chance, Odds, Threshold }
+import ./orderings { orderings, reaching }
+import ./record { Outcome, longest_losses, losses_in, wins_in }
+
+// A player who gives up has picked no table.
+pub type Stage = guessing | revealed(picked: Seat?)
+
+pub type Trial {
+  pub readonly seed: Int,
+  pub readonly lineup: Lineup,
+  pub readonly odds: Odds,
+  pub readonly stage: Stage = :guessing,
+}
+  claim @odds.wins == wins_in(@lineup.record) and @odds.losses == losses_in(@lineup.record)
+
+pub fn Trial.new(record: [Outcome], seed: Int) -> Trial {
+  claim result.lineup.record == record
+
+  Trial { seed, lineup: Lineup(record, seed), odds: Odds(wins_in(record), losses_in(record)) }
+}
+
+pub fn Trial.guess(edit self, picked: Seat?) {
+  if @stage == :guessing { @stage = :revealed(picked) }
+}
+
+pub fn Trial.shuffle_again(edit self, seed: Int) {
+  claim @lineup.record == old @lineup.record and identical(@odds, old @odds)
+
+  @seed = seed
+  @lineup = Lineup(@lineup.record, seed)
+  @stage = :guessing
+}
+
+// These two counts are defined by the record alone, so no seed can affect what's claimed with them.
+spec fn reorderings(record: [Outcome]) -> Int { orderings(wins_in(record), losses_in(record)).size }
+
+spec fn reorderings_as_bad(record: [Outcome]) -> Int {
+  reaching(wins_in(record), losses_in(record), longest_losses(record))
+}
+
+// The chance that a reordering has a losing streak at least as long as the player's.
+pub fn Trial.chance(self) -> Chance {
+  claim result.count.value() == reorderings_as_bad(@lineup.record)
+  claim result.total.value() == reorderings(@lineup.record)
+
+  @odds.at_least(@lineup.own_streak())
+}
+
+pub fn Trial.is_unusual(self, threshold: Threshold) -> Bool {
+  claim result
+    == (reorderings_as_bad(@lineup.record) * threshold.one_in < reorderings(@lineup.record))
+
+  @odds.is_unusual(@lineup.own_streak(), threshold)
+}
