@@ -1,0 +1,47 @@
+import ./record { Outcome }
+
+fn spans(wins: Size, losses: Size, own_streak: Int) -> Text {
+  columns_for(Odds(wins, losses), own_streak).map(it => "{it.shortest}-{it.longest}").join(" ")
+}
+
+expect spans(2, 3, 2) == "1-1 2-2 3-3"
+expect spans(5, 0, 0) == "0-0"
+expect spans(0, 5, 5) == "5-5"
+
+test "a far-off streak has its own column, and the gap before it has one more" {
+  expect spans(10, 10, 10) == "1-2 3-3 4-4 5-5 6-6 7-7 8-9 10-10"
+}
+
+test "widely spread streaks share columns" {
+  expect spans(1, 39, 27) == "20-20 21-23 24-26 27-29 30-32 33-35 36-38 39-39"
+}
+
+test "a few columns cover every possible streak, and one starts at the player's" {
+  odds = Odds(each(0, 1, 2, 7, 25), each(0, 1, 2, 9, 40))
+  for own_streak in odds.shortest_possible()..=odds.losses {
+    columns = columns_for(odds, own_streak)
+    expect columns.size <= 10 and columns.any(column => column.shortest == own_streak)
+    var next = odds.shortest_possible()
+    for column in columns {
+      expect column.shortest == next
+      next = column.longest + 1
+    }
+
+    expect next == odds.losses + 1
+  }
+}
+
+test "each table is in its streak's column, on the floor or on another" (
+  outcomes: List<Outcome>,
+  seed: Int,
+) {
+  record = outcomes[..min(outcomes.size, 30)]
+  lineup = Lineup(record, seed)
+  mound = Mound(lineup, Odds(record.count(it => it == :win), record.count(it => it == :loss)))
+  for seat, spot in mound.spots {
+    column = mound.columns[spot.column]
+    expect column.shortest <= lineup.streaks()[seat] <= column.longest
+    expect mound.spots.count(other => other == spot) == 1
+    expect spot.level == 0 or mound.spots.has(Spot { ..spot, level: spot.level - 1 })
+  }
+}
