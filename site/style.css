@@ -4,8 +4,6 @@
 
 :root {
   --background: light-dark(#fbf3e2, #191512);
-  --secondary: light-dark(#efe0c2, #352d27);
-  --muted: light-dark(#f3e7ce, #29231e);
   --font-size: 1rem;
   --font-heading: "Iowan Old Style", "Palatino Linotype", Georgia, "Liberation Serif", serif;
   --font-figures: ui-monospace, Menlo, Consolas, "Liberation Mono", monospace;

@@ -22,6 +22,10 @@ fn guess(picked: Seat?) {
   if edit @trial is some(trial) { trial.guess(picked) }
 }
 
+fn sweep() {
+  if edit @trial is some(trial) { trial.sweep() }
+}
+
 fn shuffle_again() {
   if edit @trial is some(trial) { trial.shuffle_again(new_seed()) }
 }
@@ -39,7 +43,12 @@ view Page() {
       }
     </div>
     if @trial is some(trial) {
-      <Prompt trial={trial} on.give_up={guess(none)} on.shuffle={shuffle_again()}/>
+      <Prompt
+        trial={trial}
+        on.give_up={guess(none)}
+        on.sweep={sweep()}
+        on.shuffle={shuffle_again()}
+      />
       <Room trial={trial} on.pick={guess(value)}/>
     } else {
       <Entry text={edit @text} on.drop_toast={@trial = Trial(value, new_seed())}/>

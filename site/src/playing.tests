@@ -31,3 +31,10 @@ pub fn all_toast(tab: BrowserTab) -> List<Text> {
 pub fn longest_run(letters: Str) -> Int {
   letters.split('W').list().map(run => run.size).max() else 0
 }
+
+pub fn swept(record: Str) -> BrowserTab {
+  tab = drop_toast(record)
+  tab.click("I can't tell")
+  tab.click("Sweep into a mound")
+  tab
+}

@@ -3,3 +3,5 @@ hgroup { flex: 1 1 24rem; outline: none; scroll-margin-top: 5rem }
 h2 { font-size: clamp(1.4rem, 3.2vw, 2.2rem); line-height: 1.15 }
 p { max-width: 44rem; min-height: 2lh; font-size: 1rem }
 button { min-height: 2.75rem }
+button:not(.primary) { background: light-dark(#efe0c2, #352d27) }
+button:not(.primary):hover { background: light-dark(#e7d3ab, #443a32) }

@@ -2,7 +2,7 @@
 import ./lineup { Lineup, Seat }
 import ./trial { Trial }
 
-pub view Prompt(trial: Trial, on.give_up, on.shuffle) {
+pub view Prompt(trial: Trial, on.give_up, on.sweep, on.shuffle) {
   live wins = trial.odds.wins.with_noun("win", "wins")
   live losses = trial.odds.losses.with_noun("loss", "losses")
 
@@ -20,7 +20,12 @@ pub view Prompt(trial: Trial, on.give_up, on.shuffle) {
         </Words>
         <div class="row">
           <button on.click={on.shuffle()}>"Guess again"</button>
+          <button class="primary" on.click={on.sweep()}>"Sweep into a mound"</button>
         </div>
+      }
+      :swept => {
+        <Words title="From the luckiest table to the unluckiest">{comparison(trial.lineup)}</Words>
+        <div class="row"><button on.click={on.shuffle()}>"Shuffle again"</button></div>
       }
     }
   </div>

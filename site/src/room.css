@@ -1,4 +1,5 @@
-/* Lengths in the room are in cqw, which are hundredths of its width. */
+/* Lengths in the room are in cqw, which are hundredths of its width. A variable that is a plain
+   number is in cqw too, and is kept that way so that one can be divided by another. */
 .room {
   container-type: inline-size;
   overflow: clip;
@@ -8,11 +9,13 @@
 
 .floor {
   --across: 4;
-  --pitch: calc(98cqw / var(--across));
-  --table-width: calc(var(--pitch) - 2cqw);
-  --row-pitch: calc(var(--table-width) * 2 / 3 + 1rem);
+  --pitch: calc(98 / var(--across));
+  --table-width: calc(var(--pitch) - 2);
+  --table-height: calc(var(--table-width) * 2 / 3);
+  --row-pitch: calc(var(--table-height) * 1cqw + 1rem);
   position: relative;
   height: calc(12 / var(--across) * var(--row-pitch) + 2.5cqw);
+  transition: height 1.2s;
 }
 
 .place {
@@ -20,13 +23,14 @@
   top: 0;
   left: 0;
   display: block;
-  width: var(--table-width);
+  width: calc(var(--table-width) * 1cqw);
   min-height: 0;
   padding: 0;
+  border: none;
   border-radius: 0.6rem;
   background: none;
   opacity: 1;
-  translate: calc(2cqw + mod(var(--seat), var(--across)) * var(--pitch))
+  translate: calc(2cqw + mod(var(--seat), var(--across)) * var(--pitch) * 1cqw)
     calc(2cqw + round(down, var(--seat) / var(--across), 1) * var(--row-pitch));
   transition: scale 0.15s;
 }
@@ -50,6 +54,30 @@
   white-space: nowrap;
 }
 
+.floor.swept {
+  --mound-height: 29;
+  --ground: calc(var(--mound-height) * 1cqw + 5.5rem);
+  --stack-width: min(94 / var(--stacks), 60);
+  --mound-left: calc(50 - var(--stacks) * var(--stack-width) / 2);
+  --level-height: min(var(--stack-width) * 0.52, var(--mound-height) / var(--levels));
+  --shrink: calc(var(--level-height) / var(--table-height));
+  height: calc(var(--ground) + 5.6rem);
+}
+
+/* A table shrinks about its middle, so it's the middle that's put in place. */
+.swept .place {
+  translate: calc((var(--mound-left) + (var(--stack) + 0.5) * var(--stack-width) - var(--table-width) / 2) * 1cqw)
+    calc(var(--ground) - ((var(--level) + 0.5) * var(--level-height) + var(--table-height) / 2) * 1cqw);
+  scale: var(--shrink);
+  transition: translate 0.9s cubic-bezier(0.5, -0.15, 0.3, 1.1), scale 0.9s;
+  transition-delay: calc(var(--seat) * 40ms);
+}
+
+.swept .place.own { z-index: 1 }
+.swept .place:not(.own) .place-card { display: none }
+.swept .own .place-card { top: auto; bottom: 104%; scale: calc(1 / var(--shrink)); transform-origin: bottom; transition: inherit }
+
 @container (width < 40rem) {
   .floor { --across: 3 }
+  .floor.swept { --mound-height: 42 }
 }

@@ -1,9 +1,15 @@
-// The dining room, where each of the twelve tables is a button.
+// The dining room, where each of the twelve tables is a button. They stand in rows until they're
+// swept into the mound, and room.css moves them there.
+import ./bars { Bars }
 import ./dining_table { DiningTable }
 import ./lineup { Seat, table_count }
+import ./mound { Mound, Spot }
 import ./trial { Trial }
 
 pub view Room(trial: Trial, on.pick: Seat) {
+  live mound = Mound(trial.lineup, trial.odds)
+  live is_swept = trial.stage == :swept
+
   // The tables appear under the pointer, so the end of a double click mustn't count as a guess.
   var takes_guesses = false
   task open_for_guesses {
@@ -12,28 +18,45 @@ pub view Room(trial: Trial, on.pick: Seat) {
   }
 
   <div class="room">
-    <div class="floor">
+    <div
+      class="floor"
+      class.swept={@is_swept}
+      style.--stacks="{@mound.columns.size}"
+      style.--levels={@mound.height()}
+    >
+      if @is_swept { <Bars mound={@mound} own_chance={trial.chance()}/> }
       for seat in 0..table_count {
-        <Place trial={trial} seat={seat} on.pick={if @takes_guesses { on.pick(seat) }}/>
+        <Place
+          trial={trial}
+          seat={seat}
+          spot={@mound.spots[seat]}
+          on.pick={if @takes_guesses { on.pick(seat) }}
+        />
       }
     </div>
   </div>
 }
 
-view Place(trial: Trial, seat: Seat, on.pick) {
+view Place(trial: Trial, seat: Seat, spot: Spot, on.pick) {
   live served = trial.lineup.tables[seat]
   live is_revealed = trial.stage != :guessing
   live is_own = @is_revealed and seat == trial.lineup.own_seat
   live is_picked = trial.stage == :revealed(seat)
   live name = if @is_own { "Yours" } else if @is_picked { "Your pick" } else { "Table {seat + 1}" }
-  live card = if @is_revealed { "{@name} · {trial.lineup.streaks()[seat]} in a row" } else { @name }
+  live title = if @is_revealed {
+    "{@name} · {trial.lineup.streaks()[seat]} in a row"
+  } else {
+    @name
+  }
 
   <button
     class="plain place"
     class.own={@is_own}
     class.picked={@is_picked}
     style.--seat="{seat}"
-    aria-label="{@card}: {@served.map(outcome => outcome.letter).join(" ")}"
+    style.--stack="{spot.column}"
+    style.--level="{spot.level}"
+    aria-label="{@title}: {@served.map(outcome => outcome.letter).join(" ")}"
     disabled={@is_revealed}
     on.click={on.pick()}
   >
@@ -43,6 +66,8 @@ view Place(trial: Trial, seat: Seat, on.pick) {
       scatter={trial.seed + seat}
       shows_streak={@is_revealed}
     />
-    <span class="place-card">{@card}</span>
+    <span class="place-card">
+      {if trial.stage == :swept { @name } else { @title }}
+    </span>
   </button>
 }

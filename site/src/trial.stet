@@ -5,7 +5,7 @@ import ./orderings { orderings, reaching }
 import ./record { Outcome, longest_losses, losses_in, wins_in }
 
 // A player who gives up has picked no table.
-pub type Stage = guessing | revealed(picked: Seat?)
+pub type Stage = guessing | revealed(picked: Seat?) | swept
 
 pub type Trial {
   pub readonly seed: Int,
@@ -25,12 +25,15 @@ pub fn Trial.guess(edit self, picked: Seat?) {
   if @stage == :guessing { @stage = :revealed(picked) }
 }
 
+pub fn Trial.sweep(edit self) { @stage = :swept }
+
+// New copies go straight into the mound if there is one, and otherwise there's a new guess.
 pub fn Trial.shuffle_again(edit self, seed: Int) {
   claim @lineup.record == old @lineup.record and identical(@odds, old @odds)
 
   @seed = seed
   @lineup = Lineup(@lineup.record, seed)
-  @stage = :guessing
+  if @stage != :swept { @stage = :guessing }
 }
 
 // These two counts are defined by the record alone, so no seed can affect what's claimed with them.

@@ -1,0 +1,50 @@
+/* The mound's measurements come from room.css, so that the bars line up with the tables. */
+.bars {
+  position: absolute;
+  inset: 0 calc(var(--mound-left) * 1cqw);
+  color: var(--paper);
+  font-size: clamp(0.75rem, 1.5cqw, 1rem);
+  animation: fade-in 0.6s 0.8s backwards;
+}
+
+ol { position: absolute; inset: 0 0 auto; display: flex; height: var(--ground); margin: 0; padding: 0; list-style: none; box-shadow: 0 2px var(--paper) }
+li { position: relative; display: flex; flex: 1; align-items: end; margin: 0 }
+li.as-bad { --bar: #f2705a; color: #ffc4b8 }
+
+.bar {
+  flex: 1;
+  height: calc(var(--height) * var(--level-height) * 1cqw);
+  margin: 0 1px;
+  border-radius: 0.6cqw 0.6cqw 0 0;
+  background: var(--bar, #478d8b);
+  transform-origin: bottom;
+  transition: height 0.9s;
+  animation: rise 0.8s 1.1s ease-out backwards;
+}
+
+.tick { position: absolute; inset: calc(100% + 0.5rem) 0 auto; line-height: 1.15; text-align: center }
+.tick b { font: bold 1.25em / 1.1 var(--font-heading) }
+.tick small { display: block; color: inherit; font-size: 0.85em }
+.axis { position: absolute; bottom: 0.6rem; left: 50%; width: 98cqw; margin: 0; translate: -50%; color: #bcd9d5; font-size: 0.9em; text-align: center }
+
+.bracket {
+  position: absolute;
+  top: 3rem;
+  right: 0;
+  width: calc(var(--span) * var(--stack-width) * 1cqw);
+  height: calc(var(--ground) - 3rem);
+  margin: 0;
+  border-top: 2px solid #f2705a;
+  border-left: 2px dotted #f2705a;
+}
+
+.bracket span { position: absolute; right: 0; bottom: calc(100% + 0.3rem); white-space: nowrap }
+.bracket strong { color: #ffc4b8; font: bold 1.6em / 1 var(--font-heading) }
+
+@keyframes fade-in {
+  from { opacity: 0 }
+}
+
+@keyframes rise {
+  from { scale: 1 0 }
+}

@@ -1,0 +1,31 @@
+// The true odds, drawn as bars behind the mound of tables.
+import ./figures { percent }
+import ./mound { Column, Mound }
+import ./odds { Chance }
+
+pub view Bars(mound: Mound, own_chance: Chance) {
+  <div class="bars">
+    <p class="bracket" style.--span="{mound.columns.size - mound.own_column}">
+      <span><strong>{percent(own_chance)}</strong> " are as bad as yours, or worse"</span>
+    </p>
+    <ol aria-label="The odds of each longest losing streak">
+      for index, column in mound.columns key index {
+        <li class.as-bad={index >= mound.own_column} style.--height={mound.bar_height(column)}>
+          <div class="bar"></div>
+          <div class="tick">
+            <b>{streaks_in(column)}</b> " " <small>{percent(column.chance)}</small>
+          </div>
+        </li>
+      }
+    </ol>
+    <p class="axis">"Longest losing streak. The bars count every possible order."</p>
+  </div>
+}
+
+fn streaks_in(column: Column) -> Text {
+  if column.shortest == column.longest {
+    "{column.shortest}"
+  } else {
+    "{column.shortest}–{column.longest}"
+  }
+}

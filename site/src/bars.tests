@@ -1,0 +1,49 @@
+import test_tabs { css, wait }
+import ./playing { all_toast, longest_run, place, swept }
+
+with test_tabs
+
+test "the bars give each streak's odds, and mark those as bad as the player's" {
+  tab = swept("LLWLW")
+  expect tab.texts(css(".tick")) == ["1 10.0%", "2 60.0%", "3 30.0%"]
+  expect tab.texts(css(".as-bad b")) == ["2", "3"]
+  expect tab.texts(css(".bracket")) == ["90.0% are as bad as yours, or worse"]
+}
+
+test "a column that holds several streaks says so" {
+  tab = swept("W".repeat(10) + "L".repeat(10))
+  expect tab.texts(css(".tick"))[6..] == ["8–9 0.3%", "10 <0.1%"]
+}
+
+test "each table stands over its streak, and the bars are to the tables' scale" {
+  set_time_limit(120s)
+  tab = swept("LLWLW")
+  tab.set_reduced_motion(true)
+  tab.resize(each(390, 1280), 800)
+  wait(3s)
+  tables = all_toast(tab)
+  for streak, tenths in Map.of([(1, 1.0), (2, 6.0), (3, 3.0)], pair => pair) {
+    bar = tab.bounding_box(css("li:nth-child({streak}) .bar"))
+    var tops = List<F64>()
+    height = tab.bounding_box(css(place(0))).height
+    for seat, letters in tables {
+      if longest_run(letters) != streak { continue }
+      box = tab.bounding_box(css(place(seat)))
+      expect bar.x < box.x and box.x + box.width < bar.x + bar.width
+      tops.push(bar.y + bar.height - box.y)
+    }
+
+    for level in 1..=tops.size {
+      expect tops.any(top => (top - F64(level) * height).abs() < 1.0)
+    }
+
+    expect (bar.height - 12.0 * height * tenths / 10.0).abs() < 1.0
+  }
+}
+
+test "shuffling again moves the toast, but not the odds" {
+  tab = swept("WWWWLWLLLWLWWLLW")
+  (tables, odds) = (all_toast(tab), tab.texts(css(".bars")))
+  tab.click("Shuffle again")
+  expect all_toast(tab) != tables and tab.texts(css(".bars")) == odds
+}

@@ -1,0 +1,10 @@
+import ./odds { Odds }
+
+expect percent(Odds(2, 3).at_least(3)) == "30.0%"
+expect percent(Odds(1, 2).at_least(2)) == "66.6%"
+
+test "only what's certain is 100%, and only what's impossible is 0%" {
+  odds = Odds(10, 10)
+  expect [1, 2, 10].map(streak => percent(odds.at_least(streak))) == ["100%", "99.9%", "<0.1%"]
+  expect percent(odds.between(0, 0)) == "0%"
+}
