@@ -1,12 +1,15 @@
 import icons { Icon }
 import ./entry { Entry }
 import ./lineup { Seat }
+import ./odds { Threshold }
 import ./prompt { Prompt }
 import ./room { Room }
 import ./toast
 import ./trial { Trial }
+import ./verdict { ThresholdChoice }
 
 var text = ""
+var threshold = Threshold.usual
 
 // There's no trial while the record is being typed.
 var trial: Trial? = none
@@ -45,13 +48,19 @@ view Page() {
     if @trial is some(trial) {
       <Prompt
         trial={trial}
+        threshold={@threshold}
         on.give_up={guess(none)}
         on.sweep={sweep()}
         on.shuffle={shuffle_again()}
       />
       <Room trial={trial} on.pick={guess(value)}/>
+      if trial.stage == :swept { <ThresholdChoice threshold={edit @threshold}/> }
     } else {
-      <Entry text={edit @text} on.drop_toast={@trial = Trial(value, new_seed())}/>
+      <Entry
+        text={edit @text}
+        threshold={edit @threshold}
+        on.drop_toast={@trial = Trial(value, new_seed())}
+      />
     }
   </main>
 }

@@ -1,8 +1,10 @@
 // The first screen, where the player types a record.
 import icons { Icon }
 import ./notation { Mistake, max_results, read_record, write_record }
+import ./odds { Threshold }
 import ./record { Outcome, losses_in, wins_in }
 import ./toaster { Toaster }
+import ./verdict { ThresholdChoice }
 
 table Example | label: Str          | record: Str {
   night       | "A rough night"     | "WLWWLWLLLLLWWLWLLWWL"
@@ -27,7 +29,7 @@ fn advice(mistake: Mistake) -> Text {
   }
 }
 
-pub view Entry(edit text: Text, on.drop_toast: List<Outcome>) {
+pub view Entry(edit text: Text, edit threshold: Threshold, on.drop_toast: List<Outcome>) {
   live draft = read_draft(@text)
   live is_empty = @draft.record.is_empty()
   live can_add = @draft.mistake is none and @draft.record.size < max_results
@@ -91,6 +93,7 @@ pub view Entry(edit text: Text, on.drop_toast: List<Outcome>) {
           "Clear"
         </button>
       </div>
+      <ThresholdChoice threshold={edit @threshold}/>
       <button class="primary" disabled={@is_empty}>"Drop the toast"</button>
       <div class="row examples">
         <span class="muted">"Or borrow a record:"</span>

@@ -1,8 +1,10 @@
 // What the page says above the room at each stage, and the buttons that lead on from there.
 import ./lineup { Lineup, Seat }
+import ./odds { Threshold }
 import ./trial { Trial }
+import ./verdict
 
-pub view Prompt(trial: Trial, on.give_up, on.sweep, on.shuffle) {
+pub view Prompt(trial: Trial, threshold: Threshold, on.give_up, on.sweep, on.shuffle) {
   live wins = trial.odds.wins.with_noun("win", "wins")
   live losses = trial.odds.losses.with_noun("loss", "losses")
 
@@ -24,7 +26,9 @@ pub view Prompt(trial: Trial, on.give_up, on.sweep, on.shuffle) {
         </div>
       }
       :swept => {
-        <Words title="From the luckiest table to the unluckiest">{comparison(trial.lineup)}</Words>
+        <Words title={verdict.headline(trial, threshold)}>
+          {verdict.reasoning(trial, threshold)}
+        </Words>
         <div class="row"><button on.click={on.shuffle()}>"Shuffle again"</button></div>
       }
     }

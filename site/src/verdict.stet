@@ -1,0 +1,37 @@
+// The verdict's words, and the threshold that decides them.
+import ./figures { percent, threshold_text }
+import ./odds { Threshold }
+import ./trial { Trial }
+
+pub fn headline(trial: Trial, threshold: Threshold) -> Text {
+  streak = trial.lineup.own_streak()
+  if trial.is_unusual(threshold) { return "Crumbs. Losing {streak} in a row is unusual." }
+  match streak {
+    0 => "No sign of a curse. You never lost."
+    1 => "No sign of a curse. You never lost twice running."
+    else => "No sign of a curse. Losing {streak} in a row is ordinary."
+  }
+}
+
+pub fn reasoning(trial: Trial, threshold: Threshold) -> Text {
+  chance = trial.chance()
+  evidence = if chance.total.to_int() == 1 {
+    "Your results can only fall in one order, so the odds of it are 100%."
+  } else {
+    "Of all the orders that your results could have fallen in, {percent(chance)} have a losing streak at least as long."
+  }
+
+  side = if trial.is_unusual(threshold) { "is below" } else { "isn't below" }
+  "{evidence} That {side} the threshold of {threshold_text(threshold)}."
+}
+
+pub view ThresholdChoice(edit threshold: Threshold) {
+  <label class="threshold">
+    "Unusual means rarer than"
+    <select value={edit @threshold}>
+      for choice in Threshold.all {
+        <option value={choice.name}>{threshold_text(choice)}</option>
+      }
+    </select>
+  </label>
+}

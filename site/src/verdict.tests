@@ -1,0 +1,49 @@
+import test_tabs { css, open_tab }
+import ./playing { swept }
+
+with test_tabs
+
+test "a common streak is called ordinary" {
+  tab = swept("WLLLW")
+  expect tab.texts(css("h2")) == ["No sign of a curse. Losing 3 in a row is ordinary."]
+  expect tab.has_text(
+    css(".prompt p"),
+    ", 30.0% have a losing streak at least as long. That isn't below the threshold of 5% (1 in 20).",
+  )
+}
+
+test "odds just on the threshold are ordinary, and just under it are unusual" {
+  level = swept("LL" + "W".repeat(38))
+  expect level.has_text(css(".prompt p"), ", 5.0% have")
+    and level.has_text(css("h2"), "is ordinary")
+  under = swept("LL" + "W".repeat(39))
+  expect under.has_text(css(".prompt p"), ", 4.8% have") and under.has_text(css("h2"), "is unusual")
+}
+
+test "the verdict follows the threshold that's showing" {
+  // The odds are 726 in 184,756, or 0.39%.
+  tab = swept("LWLW" + "L".repeat(8) + "W".repeat(8))
+  for threshold in ["10% (1 in 10)", "5% (1 in 20)", "1% (1 in 100)"] {
+    tab.type(css(".threshold select"), threshold)
+    expect tab.texts(css("h2")) == ["Crumbs. Losing 8 in a row is unusual."]
+    expect tab.has_text(css(".prompt p"), "That is below the threshold of {threshold}.")
+  }
+
+  tab.type(css(".threshold select"), "0.1% (1 in 1,000)")
+  expect tab.has_text(css("h2"), "is ordinary")
+  expect tab.has_text(css(".prompt p"), "That isn't below the threshold of 0.1% (1 in 1,000).")
+}
+
+test "a threshold that's chosen before the toast falls is the one that's used" {
+  tab = open_tab("/")
+  tab.type(css("#record"), "LL" + "W".repeat(38))
+  tab.type(css(".threshold select"), "10% (1 in 10)")
+  for button in ["Drop the toast", "I can't tell", "Sweep into a mound"] { tab.click(button) }
+  expect tab.has_text(css("h2"), "is unusual")
+}
+
+test "nothing but wins, or nothing but losses, is no curse" {
+  tab = swept(each("W", "WWW", "L", "LLLLLLLLLLLL"))
+  expect tab.has_text(css("h2"), "No sign of a curse.")
+  expect tab.has_text(css(".prompt p"), "can only fall in one order")
+}
