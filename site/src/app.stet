@@ -1,12 +1,12 @@
 import icons { Icon }
 import ./entry { Entry }
+import ./findings { Findings }
 import ./lineup { Seat }
 import ./odds { Threshold }
 import ./prompt { Prompt }
 import ./room { Room }
 import ./toast
 import ./trial { Trial }
-import ./verdict { ThresholdChoice }
 
 var text = ""
 var threshold = Threshold.usual
@@ -54,7 +54,7 @@ view Page() {
         on.shuffle={shuffle_again()}
       />
       <Room trial={trial} on.pick={guess(value)}/>
-      if trial.stage == :swept { <ThresholdChoice threshold={edit @threshold}/> }
+      if trial.stage == :swept { <Findings trial={trial} threshold={edit @threshold}/> }
     } else {
       <Entry
         text={edit @text}

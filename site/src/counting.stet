@@ -62,3 +62,21 @@ fn next_row(above: [Integer], wins: Int, streak: Int) -> List<Integer> {
 
   row
 }
+
+// The three terms of the recurrence. An ordering that avoids the streak until its last result ends
+// in a win or a loss, and it's spoiled if that loss completes the streak.
+pub data Step { then_win: Integer, then_loss: Integer, spoiled: Integer }
+
+pub fn Step.sum(self) -> Integer { @then_win.add(@then_loss).sub(@spoiled) }
+
+pub fn last_step(wins: Size, losses: Size, streak: Int) -> Step {
+  require wins >= 1, 1 <= streak <= losses
+  claim result.sum().value() == avoiding(wins, losses, streak)
+
+  proof recurrence(wins, losses, streak)
+  Step {
+    then_win: count_avoiding(wins - 1, losses, streak),
+    then_loss: count_avoiding(wins, losses - 1, streak),
+    spoiled: count_avoiding(wins - 1, losses - streak, streak),
+  }
+}

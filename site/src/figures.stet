@@ -1,5 +1,10 @@
 // Writes counts and chances for people to read.
-import ./odds { Chance, Threshold }
+import big { Integer }
+import ./odds { Chance, Odds, Threshold }
+
+pub fn wins_and_losses(odds: Odds) -> Text {
+  "{odds.wins.with_noun("win", "wins")} and {odds.losses.with_noun("loss", "losses")}"
+}
 
 pub fn percent(chance: Chance) -> Text {
   thousandths = chance.thousandths()
@@ -13,4 +18,16 @@ pub fn threshold_text(threshold: Threshold) -> Text {
   thousandths = 1000 / threshold.one_in
   tenths = if thousandths % 10 == 0 { "" } else { ".{thousandths % 10}" }
   "{thousandths / 10}{tenths}% (1 in {threshold.one_in.with_commas()})"
+}
+
+// Writes a count in full, with commas between its thousands.
+pub fn grouped(count: Integer) -> Text {
+  digits = count.decimal()
+  var text = ""
+  for at in 0..digits.size {
+    if at > 0 and (digits.size - at) % 3 == 0 { text.push(',') }
+    text.add(digits[at..at + 1])
+  }
+
+  text
 }

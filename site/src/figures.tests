@@ -1,5 +1,4 @@
-import ./odds { Odds }
-
+expect grouped(Integer.from_int(1234567)) == "1,234,567"
 expect percent(Odds(2, 3).at_least(3)) == "30.0%"
 expect percent(Odds(1, 2).at_least(2)) == "66.6%"
 

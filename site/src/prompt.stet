@@ -1,18 +1,16 @@
 // What the page says above the room at each stage, and the buttons that lead on from there.
+import ./figures { wins_and_losses }
 import ./lineup { Lineup, Seat }
 import ./odds { Threshold }
 import ./trial { Trial }
 import ./verdict
 
 pub view Prompt(trial: Trial, threshold: Threshold, on.give_up, on.sweep, on.shuffle) {
-  live wins = trial.odds.wins.with_noun("win", "wins")
-  live losses = trial.odds.losses.with_noun("loss", "losses")
-
   <div class="prompt">
     match trial.stage {
       :guessing => {
         <Words title="Which table is yours?">
-          "One has your {@wins} and {@losses} just as they fell, row by row. The other eleven have the same toast, shuffled. A curse ought to stand out."
+          "One has your {wins_and_losses(trial.odds)} just as they fell, row by row. The other eleven have the same toast, shuffled. A curse ought to stand out."
         </Words>
         <div class="row"><button on.click={on.give_up()}>"I can't tell"</button></div>
       }

@@ -1,0 +1,51 @@
+// The bill, which itemizes the last step of the recurrence with the player's own numbers.
+import ./counting { last_step }
+import ./figures { grouped, percent, threshold_text }
+import ./odds { Threshold }
+import ./trial { Trial }
+
+pub view Bill(trial: Trial, threshold: Threshold) {
+  live streak = trial.lineup.own_streak()
+  live chance = trial.chance()
+  live is_unusual = trial.is_unusual(threshold)
+
+  <section class="bill" aria-label="The bill">
+    <h3>"The bill"</h3>
+    <dl>
+      <Item name="Toast, butter up" amount="{trial.odds.wins}"/>
+      <Item name="Toast, butter down" amount="{trial.odds.losses}"/>
+      <Item name="Worst streak" amount="{@streak}"/>
+    </dl>
+    if trial.odds.wins > 0 and @streak > 0 {
+      <Recurrence wins={trial.odds.wins} losses={trial.odds.losses} streak={@streak}/>
+    }
+    <dl>
+      <Item name="All possible orders" amount={grouped(@chance.total)}/>
+      <Item name="Luckier than yours" amount="−{grouped(@chance.total.sub(@chance.count))}"/>
+      <Item class="sum" name="As bad, or worse" amount={grouped(@chance.count)}/>
+    </dl>
+    <dl>
+      <Item class="sum" name="Your odds" amount={percent(@chance)}/>
+      <Item name="Threshold" amount={threshold_text(threshold)}/>
+    </dl>
+    <p class="stamp" class.unusual={@is_unusual}>
+      {if @is_unusual { "Unusual" } else { "Ordinary" }}
+    </p>
+  </section>
+}
+
+view Recurrence(wins: Size, losses: Size, streak: Int) {
+  live step = last_step(wins, losses, streak)
+
+  <div class="recurrence">
+    <h4>"Orders that stay under {streak} in a row until the last slice, which is…"</h4>
+    <dl>
+      <Item name="a win" amount={grouped(@step.then_win)}/>
+      <Item name="a loss" amount="+{grouped(@step.then_loss)}"/>
+      <Item name="a loss that makes it {streak}" amount="−{grouped(@step.spoiled)}"/>
+      <Item class="sum" name="Luckier than yours" amount={grouped(@step.sum())}/>
+    </dl>
+  </div>
+}
+
+view Item(name: Str, amount: Str, ...div) {<div ...><dt>{name}</dt> " " <dd>{amount}</dd></div>}

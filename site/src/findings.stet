@@ -1,0 +1,36 @@
+// Everything below the mound: the bill, and how to read it.
+import ./bill { Bill }
+import ./figures { wins_and_losses }
+import ./odds { Odds, Threshold }
+import ./trial { Trial }
+import ./verdict { ThresholdChoice }
+
+pub view Findings(trial: Trial, edit threshold: Threshold) {
+  <div class="findings">
+    <div class="lifted"><Bill trial={trial} threshold={@threshold}/></div>
+    <div class="notes">
+      <section>
+        <h3>"What would it take?"</h3>
+        <ThresholdChoice threshold={edit @threshold}/>
+        <p role="status">{tipping_point(trial.odds, @threshold)}</p>
+      </section>
+      <section>
+        <h3>"The small print"</h3>
+        <p>
+          "The shuffles are only there to look at. The odds come from counting every order exactly, by building up from shorter records one slice at a time, and the bill shows the last step. Percentages are rounded down."
+        </p>
+        <p>
+          "This tests whether your losses bunch together, and not whether you lose too often. An unusual streak needn't be a hex: tiredness and tough opponents bunch losses too. And if you typed in this stretch because it was your worst, it will look rarer than it is."
+        </p>
+      </section>
+    </div>
+  </div>
+}
+
+fn tipping_point(odds: Odds, threshold: Threshold) -> Text {
+  toast = wins_and_losses(odds)
+  match odds.shortest_unusual(threshold) {
+    some(streak) => "With {toast}, it takes a streak of {streak} or more."
+    none => "With {toast}, no streak is that rare."
+  }
+}
