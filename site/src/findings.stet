@@ -2,6 +2,7 @@
 import ./bill { Bill }
 import ./figures { wins_and_losses }
 import ./odds { Odds, Threshold }
+import ./odds_table { OddsTable }
 import ./trial { Trial }
 import ./verdict { ThresholdChoice }
 
@@ -13,6 +14,7 @@ pub view Findings(trial: Trial, edit threshold: Threshold) {
         <h3>"What would it take?"</h3>
         <ThresholdChoice threshold={edit @threshold}/>
         <p role="status">{tipping_point(trial.odds, @threshold)}</p>
+        <OddsTable trial={trial} threshold={@threshold}/>
       </section>
       <section>
         <h3>"The small print"</h3>

@@ -1,0 +1,18 @@
+import test_tabs { css }
+import ./playing { swept }
+
+with test_tabs
+
+test "the table lists the possible streaks near the player's, and judges each" {
+  tab = swept("LLLWLWLWWW")
+  expect tab.texts(css("tbody tr")) == [
+    "1 or more 252 100% Ordinary",
+    "2 or more 246 97.6% Ordinary",
+    "3 or more 126 50.0% Ordinary",
+    "4 or more 36 14.2% Ordinary",
+    "5 or more 6 2.3% Unusual",
+  ]
+  expect tab.texts(css(".own-line")) == ["3 or more", "126", "50.0%", "Ordinary"]
+  tab.type(css(".threshold select"), "1% (1 in 100)")
+  expect tab.texts(css("tbody tr"))[4] == "5 or more 6 2.3% Ordinary"
+}
