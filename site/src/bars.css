@@ -41,6 +41,10 @@ li.as-bad { --bar: #f2705a; color: #ffc4b8 }
 .bracket span { position: absolute; right: 0; bottom: calc(100% + 0.3rem); white-space: nowrap }
 .bracket strong { color: #ffc4b8; font: bold 1.6em / 1 var(--font-heading) }
 
+@container (width < 40rem) {
+  .tick b { font-size: 1em }
+}
+
 @keyframes fade-in {
   from { opacity: 0 }
 }

@@ -42,7 +42,7 @@ view Recurrence(wins: Size, losses: Size, streak: Int) {
     <dl>
       <Item name="a win" amount={grouped(@step.then_win)}/>
       <Item name="a loss" amount="+{grouped(@step.then_loss)}"/>
-      <Item name="a loss that makes it {streak}" amount="−{grouped(@step.spoiled)}"/>
+      <Item name="one loss too many" amount="−{grouped(@step.spoiled)}"/>
       <Item class="sum" name="Luckier than yours" amount={grouped(@step.sum())}/>
     </dl>
   </div>

@@ -8,7 +8,7 @@ test "the bill adds up" {
   tab = swept("WLLLWLW")
   expect tab.texts(css(".bill dl > div")) == [
     "Toast, butter up 3", "Toast, butter down 4", "Worst streak 3",
-    "a win 6", "a loss +16", "a loss that makes it 3 −3", "Luckier than yours 19",
+    "a win 6", "a loss +16", "one loss too many −3", "Luckier than yours 19",
     "All possible orders 35", "Luckier than yours −19", "As bad, or worse 16",
     "Your odds 45.7%", "Threshold 5% (1 in 20)",
   ]

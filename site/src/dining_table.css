@@ -9,9 +9,9 @@ svg { display: block; width: 100%; height: auto; overflow: visible; pointer-even
   from { opacity: 0 }
 }
 
-/* A slice starts edge on, which hides it. It turns over in the air, and squashes a little as it lands. */
+/* A slice has no size until its turn comes. It turns over in the air, and squashes a little as it lands. */
 @keyframes fall {
-  from { translate: 0 -62px; scale: 1.3 0; rotate: -50deg }
+  from { translate: 0 -62px; scale: 0; rotate: -50deg }
   25% { translate: 0 -54px; scale: 1.4 -1.4 }
   60% { translate: 0 -26px; scale: 1.25 1.25 }
   82% { translate: 0 0; scale: 1.12 0.8 }

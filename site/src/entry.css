@@ -12,4 +12,6 @@ button.primary { justify-self: stretch; min-height: 3.25rem; font-size: 1.15rem 
 
 @media (width < 52rem) {
   .entry { grid-template-columns: 1fr; margin-top: 0 }
+  form { order: 1 }
+  hgroup p { font-size: 1rem }
 }

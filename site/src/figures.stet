@@ -14,6 +14,13 @@ pub fn percent(chance: Chance) -> Text {
   "{thousandths / 10}.{thousandths % 10}%"
 }
 
+// A chance in a sentence, where one that's too small for a percentage still deserves a figure.
+pub fn in_words(chance: Chance) -> Text {
+  if chance.thousandths() > 0 { return percent(chance) }
+  one_in = chance.total.div_rounded(chance.count, :half_up) else return "none"
+  "about 1 in {grouped(one_in)}"
+}
+
 pub fn threshold_text(threshold: Threshold) -> Text {
   thousandths = 1000 / threshold.one_in
   tenths = if thousandths % 10 == 0 { "" } else { ".{thousandths % 10}" }

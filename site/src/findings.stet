@@ -7,6 +7,10 @@ import ./trial { Trial }
 import ./verdict { ThresholdChoice }
 
 pub view Findings(trial: Trial, edit threshold: Threshold) {
+  <p class="tally" role="status">
+    "So far, " <strong>"{trial.tally.as_bad} of {trial.tally.copies}"</strong>
+    " shuffles did at least as badly as you. Shuffle again, and that share may wander, but the exact odds won't."
+  </p>
   <div class="findings">
     <div class="lifted"><Bill trial={trial} threshold={@threshold}/></div>
     <div class="notes">

@@ -3,7 +3,7 @@
 .room {
   container-type: inline-size;
   overflow: clip;
-  border-radius: 1.25rem;
+  border-radius: clamp(0.6rem, 2vw, 1.25rem);
   background: repeating-conic-gradient(var(--room) 0 25%, #194c4f 0 50%) center top / 5rem 5rem;
 }
 

@@ -1,5 +1,5 @@
 // One record's way through the test, from the guess to the verdict.
-import ./lineup { Lineup, Seat }
+import ./lineup { Lineup, Seat, table_count }
 import ./odds { Chance, Odds, Threshold }
 import ./orderings { orderings, reaching }
 import ./record { Outcome, longest_losses, losses_in, wins_in }
@@ -7,18 +7,28 @@ import ./record { Outcome, longest_losses, losses_in, wins_in }
 // A player who gives up has picked no table.
 pub type Stage = guessing | revealed(picked: Seat?) | swept
 
+// How many shuffled copies the player has seen, and how many of them did at least as badly.
+pub data Tally { copies: Int = 0, as_bad: Int = 0 }
+
+fn Tally.adding(self, lineup: Lineup) -> Tally {
+  Tally { copies: @copies + table_count - 1, as_bad: @as_bad + lineup.copies_as_bad() }
+}
+
 pub type Trial {
   pub readonly seed: Int,
   pub readonly lineup: Lineup,
   pub readonly odds: Odds,
   pub readonly stage: Stage = :guessing,
+  pub readonly tally: Tally,
 }
   claim @odds.wins == wins_in(@lineup.record) and @odds.losses == losses_in(@lineup.record)
 
 pub fn Trial.new(record: [Outcome], seed: Int) -> Trial {
   claim result.lineup.record == record
 
-  Trial { seed, lineup: Lineup(record, seed), odds: Odds(wins_in(record), losses_in(record)) }
+  lineup = Lineup(record, seed)
+  odds = Odds(wins_in(record), losses_in(record))
+  Trial { seed, lineup, odds, tally: Tally {}.adding(lineup) }
 }
 
 pub fn Trial.guess(edit self, picked: Seat?) {
@@ -33,6 +43,7 @@ pub fn Trial.shuffle_again(edit self, seed: Int) {
 
   @seed = seed
   @lineup = Lineup(@lineup.record, seed)
+  @tally = @tally.adding(@lineup)
   if @stage != :swept { @stage = :guessing }
 }
 

@@ -1,5 +1,5 @@
 // The verdict's words, and the threshold that decides them.
-import ./figures { percent, threshold_text }
+import ./figures { in_words, threshold_text }
 import ./odds { Threshold }
 import ./trial { Trial }
 
@@ -18,7 +18,7 @@ pub fn reasoning(trial: Trial, threshold: Threshold) -> Text {
   evidence = if chance.total.to_int() == 1 {
     "Your results can only fall in one order, so the odds of it are 100%."
   } else {
-    "Of all the orders that your results could have fallen in, {percent(chance)} have a losing streak at least as long."
+    "Of all the orders that your results could have fallen in, {in_words(chance)} have a losing streak at least as long."
   }
 
   side = if trial.is_unusual(threshold) { "is below" } else { "isn't below" }

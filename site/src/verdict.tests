@@ -47,3 +47,9 @@ test "nothing but wins, or nothing but losses, is no curse" {
   expect tab.has_text(css("h2"), "No sign of a curse.")
   expect tab.has_text(css(".prompt p"), "can only fall in one order")
 }
+
+test "odds too small for a percentage are given as 1 in so many" {
+  // That's 11 of 184,756 orders.
+  tab = swept("W".repeat(10) + "L".repeat(10))
+  expect tab.has_text(css(".prompt p"), ", about 1 in 16,796 have")
+}
