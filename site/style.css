@@ -21,6 +21,7 @@
 main { display: grid; grid-template-columns: minmax(0, 1fr); gap: 1rem; max-width: 72rem; margin: 0 auto; padding: 1rem clamp(0.75rem, 3vw, 2rem) 3rem }
 h2, h3 { font-family: var(--font-heading); font-weight: 700 }
 
+.toast { overflow-wrap: anywhere }
 .definitions { position: absolute; width: 0; height: 0 }
 .masthead { display: flex; flex-wrap: wrap; align-items: center; gap: 0.4rem 0.6rem }
 .masthead > svg { width: 2.2rem; rotate: -10deg }

@@ -1,18 +1,51 @@
+// The page's state, and how its screens fit together.
 import icons { Icon }
+import json { Json }
+import router
+import storage
+import widgets/toasts
 import ./entry { Entry }
 import ./findings { Findings }
 import ./lineup { Seat }
+import ./notation { read_record }
 import ./odds { Threshold }
 import ./prompt { Prompt }
 import ./room { Room }
+import ./sharing { CopyLink }
 import ./toast
 import ./trial { Trial }
 
-var text = ""
-var threshold = Threshold.usual
+data Saved { text: Text = "", threshold: Threshold = :usual }
+Saved is Json
+
+// Each tab has its own, so a friend's link in a new tab doesn't replace what the player typed.
+live saved = storage.slot("entry", Saved {}, area: :tab)
+
+var text = @saved.value.text
+var threshold = @saved.value.threshold
 
 // There's no trial while the record is being typed.
 var trial: Trial? = none
+
+task save {
+  restart on @text, @threshold
+
+  @saved.set(Saved { text: @text, threshold: @threshold })
+}
+
+task open_shared_record {
+  restart on router.fragment()
+
+  if router.fragment().is_empty() { return }
+  @text = router.fragment()
+
+  // If the link is damaged, the entry screen says what's wrong with it.
+  record = read_record(@text) catch _ { [] }
+  @trial = if record.is_empty() { none } else { Trial(record, new_seed()) }
+
+  // Left in the address bar, the record would give the answer away.
+  router.replace("/")
+}
 
 fn new_seed() -> Int { Random.below(1_000_000_000) }
 
@@ -39,9 +72,10 @@ view Page() {
     <div class="masthead">
       <svg viewBox="-12 -12 24 24" aria-hidden="true"><toast.Slice outcome={:win}/></svg>
       <h1>"The Unlucky Toast Test"</h1>
-      if @trial is not none {
-        <button class="ghost" on.click={edit_record()}>
-          <Icon name={icons.pencil}/>"Edit record"
+      if @trial is some(trial) {
+        <CopyLink record={trial.lineup.record}/>
+        <button class="ghost" aria-label="Edit record" on.click={edit_record()}>
+          <Icon name={icons.pencil}/><span class="wide-only">"Edit record"</span>
         </button>
       }
     </div>
@@ -62,5 +96,6 @@ view Page() {
         on.drop_toast={@trial = Trial(value, new_seed())}
       />
     }
+    <toasts.ToastList/>
   </main>
 }

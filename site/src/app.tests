@@ -1,4 +1,4 @@
-import test_tabs { css, open_tab, wait }
+import test_tabs { css, open_tab }
 
 with test_tabs
 
@@ -11,4 +11,20 @@ test "every stage fits a phone" {
     tab.click(button)
     expect not tab.overflows_horizontally(css("html"))
   }
+}
+
+test "a half-typed record and the threshold outlast a reload" {
+  tab = open_tab("/")
+  tab.type(css("#record"), "won, los")
+  tab.type(css(".threshold select"), "1% (1 in 100)")
+  tab.reload()
+  expect tab.value(css("#record")) == "won, los"
+  tab.type(css("#record"), "WLL")
+  for button in ["Drop the toast", "I can't tell", "Sweep into a mound"] { tab.click(button) }
+  expect tab.has_text(css(".prompt p"), "the threshold of 1% (1 in 100)")
+}
+
+test "no run of random clicks breaks the page" {
+  set_time_limit(120s)
+  simulate(only: [], () => open_tab("/#WLLWLLLW").run_random_steps(30))
 }

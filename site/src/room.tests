@@ -1,4 +1,4 @@
-import test_tabs { css, open_tab, wait }
+import test_tabs { css, open_tab }
 import ./playing { all_toast, drop_toast, longest_run, place }
 
 with test_tabs
