@@ -13,6 +13,16 @@ test "every stage fits a phone" {
   }
 }
 
+test "very long odds wrap on a phone" {
+  set_time_limit(120s)
+  tab = open_tab("/")
+  tab.set_reduced_motion(true)
+  tab.resize(360, 740)
+  tab.type(css("#record"), "W".repeat(70) + "L".repeat(70))
+  for button in ["Drop the toast", "I can't tell", "Sweep into a mound"] { tab.click(button) }
+  expect not tab.overflows_horizontally(css("html"))
+}
+
 test "a half-typed record and the threshold outlast a reload" {
   tab = open_tab("/")
   tab.type(css("#record"), "won, los")
@@ -24,7 +34,7 @@ test "a half-typed record and the threshold outlast a reload" {
   expect tab.has_text(css(".prompt p"), "the threshold of 1% (1 in 100)")
 }
 
-test "no run of random clicks breaks the page" {
+test "a run of random clicks doesn't break the page" {
   set_time_limit(120s)
-  simulate(only: [], () => open_tab("/#WLLWLLLW").run_random_steps(30))
+  open_tab("/#WLLWLLLW").run_random_steps(60)
 }

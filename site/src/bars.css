@@ -42,7 +42,7 @@ li.as-bad { --bar: #f2705a; color: #ffc4b8 }
 .bracket strong { color: #ffc4b8; font: bold 1.6em / 1 var(--font-heading) }
 
 @container (width < 40rem) {
-  .tick b { font-size: 1em }
+  .tick b { display: block; padding: 0 3px; font-size: 1em }
 }
 
 @keyframes fade-in {

@@ -27,3 +27,15 @@ test "a record with only one order has no recurrence to show" {
   tab = swept(each("WW", "LL"))
   expect tab.texts(css(".bill dd"))[3..] == ["1", "−0", "1", "100%", "5% (1 in 20)"]
 }
+
+test "the longest record is counted to the last digit" {
+  // These were worked out separately, by inclusion and exclusion.
+  set_time_limit(120s)
+  tab = swept("L".repeat(9) + "WL".repeat(91) + "W".repeat(9))
+  amounts = tab.texts(css(".bill dd"))
+  expect amounts[7]
+    == "90,548,514,656,103,281,165,404,177,077,484,163,874,504,589,675,413,336,841,320"
+  expect amounts[9]
+    == "14,061,382,146,783,910,444,612,185,117,794,870,762,152,653,573,485,270,798,760"
+  expect amounts[10] == "15.5%"
+}

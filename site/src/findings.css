@@ -9,4 +9,5 @@ p { margin: 0 }
 
 @media (width < 52rem) {
   .findings { grid-template-columns: minmax(0, 1fr) }
+  .lifted { rotate: none }
 }

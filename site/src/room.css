@@ -44,20 +44,23 @@
   position: absolute;
   top: 80%;
   left: 50%;
+  width: max-content;
+  max-width: 104%;
   translate: -50%;
-  padding: 0.1em 0.6em;
+  padding: 0.1em 0.9cqw;
   border-radius: 0.3em;
   background: var(--label, var(--paper));
   box-shadow: 0 1px 3px #0006;
   color: var(--ink);
   font: bold clamp(0.66rem, 1.5cqw, 1rem) / 1.35 var(--font-heading);
-  white-space: nowrap;
+  text-align: center;
 }
 
 .floor.swept {
   --mound-height: 29;
+  --widest-stack: 18;
   --ground: calc(var(--mound-height) * 1cqw + 5.5rem);
-  --stack-width: min(94 / var(--stacks), 60);
+  --stack-width: min(94 / var(--stacks), var(--widest-stack));
   --mound-left: calc(50 - var(--stacks) * var(--stack-width) / 2);
   --level-height: min(var(--stack-width) * 0.52, var(--mound-height) / var(--levels));
   --shrink: calc(var(--level-height) / var(--table-height));
@@ -79,5 +82,5 @@
 
 @container (width < 40rem) {
   .floor { --across: 3 }
-  .floor.swept { --mound-height: 42 }
+  .floor.swept { --mound-height: 42; --widest-stack: 32 }
 }
