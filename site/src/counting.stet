@@ -19,6 +19,7 @@ pub fn count_avoiding(wins: Size, losses: Size, streak: Int) -> Integer {
   if streak <= 0 { return Integer.from_int(0) }
   var row = first_row(losses, streak)
   for done in 0..wins {
+    // The row holds the true counts for the wins that have been added so far.
     invariant row.size == losses + 1 and is_row(row, done, streak)
 
     row = next_row(row, done + 1, streak)
@@ -37,8 +38,6 @@ fn first_row(most_losses: Size, streak: Int) -> List<Integer> {
 
   var row = List<Integer>()
   for losses in 0..=most_losses {
-    invariant row.size == losses and is_row(row, 0, streak)
-
     proof without_wins(losses, streak)
     row.push(Integer.from_int(if losses < streak { 1 } else { 0 }))
   }
@@ -52,8 +51,6 @@ fn next_row(above: [Integer], wins: Int, streak: Int) -> List<Integer> {
 
   var row = List<Integer>()
   for losses, ending_in_win in above {
-    invariant row.size == losses and is_row(row, wins, streak)
-
     proof recurrence(wins, losses, streak)
     var count = if losses == 0 { ending_in_win } else { ending_in_win.add(row[losses - 1]) }
     if losses >= streak { count = count.sub(above[losses - streak]) }

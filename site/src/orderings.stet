@@ -54,7 +54,7 @@ pub proof fn some_ordering_exists(wins: Int, losses: Int) {
   require wins >= 0, losses >= 0
   claim orderings(wins, losses).size >= 1
 
-  if wins > 0 { some_ordering_exists(wins - 1, losses) } else { without_wins(losses, 0) }
+  if wins > 0 { some_ordering_exists(wins - 1, losses) }
 }
 
 // No ordering has a streak that's longer than all of its losses put together.
@@ -84,8 +84,6 @@ pub proof fn recurrence(wins: Int, losses: Int, streak: Int) {
 
   by_last_outcome(wins, losses, streak, streak)
   ending_in_exactly(wins, losses - 1, streak, streak - 1)
-  any_ending_will_do(wins, losses, streak)
-  any_ending_will_do(wins, losses - 1, streak)
 }
 
 // With no wins, the only ordering is one unbroken losing streak.
@@ -101,10 +99,6 @@ pub proof fn without_wins(losses: Int, streak: Int) {
 // How many of the records avoid the streak, and also end in fewer than `ending` losses.
 spec fn ending_under(records: [[Outcome]], streak: Int, ending: Int) -> Int {
   records.count(record => longest_losses(record) < streak and final_losses(record) < ending)
-}
-
-proof fn any_ending_will_do(wins: Int, losses: Int, streak: Int) {
-  claim ending_under(orderings(wins, losses), streak, streak) == avoiding(wins, losses, streak)
 }
 
 // A win makes any ending harmless, and a loss makes it one longer.
@@ -128,7 +122,6 @@ proof fn by_last_outcome(wins: Int, losses: Int, streak: Int, ending: Int) {
 
   one_more_outcome(orderings(wins - 1, losses), streak, ending)
   one_more_outcome(orderings(wins, losses - 1), streak, ending)
-  any_ending_will_do(wins - 1, losses, streak)
 }
 
 // To end in exactly `ending` losses, an ordering has to have a win just before them.

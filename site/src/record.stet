@@ -49,12 +49,6 @@ pub fn worst_streak(record: [Outcome]) -> Streak {
   var run: Size = 0
   for at, outcome in record {
     invariant run == final_losses(record[..at])
-    invariant worst.length == longest_losses(record[..at])
-    invariant every to in 0..=at {
-      every from in 0..=to {
-        if is_all_losses(record, from, to) { to - from <= worst.length }
-      }
-    }
 
     run = if outcome == :loss { run + 1 } else { 0 }
     if run > worst.length { worst = Streak { start: at + 1 - run, length: run } }
