@@ -47,3 +47,10 @@ test "shuffling again moves the toast, but not the odds" {
   tab.click("Shuffle again")
   expect all_toast(tab) != tables and tab.texts(css(".bars")) == odds
 }
+
+test "the bracket starts at the player's column" {
+  set_time_limit(120s)
+  tab = swept("LLWLW")
+  column = tab.bounding_box(css(".bars li:nth-child(2)"))
+  expect (tab.bounding_box(css(".bracket")).x - column.x).abs() < 1.0
+}

@@ -16,3 +16,8 @@ test "the table lists the possible streaks near the player's, and judges each" {
   tab.type(css(".threshold select"), "1% (1 in 100)")
   expect tab.texts(css("tbody tr"))[4] == "5 or more 6 2.3% Ordinary"
 }
+
+test "the table goes three streaks each way" {
+  tab = swept("LLLLL" + "WL".repeat(6))
+  expect tab.texts(css("tbody tr > :first-child")) == [2, 3, 4, 5, 6, 7, 8].map(n => "{n} or more")
+}

@@ -1,4 +1,4 @@
-import test_tabs { css, open_tab }
+import test_tabs { BoundingBox, css, open_tab }
 import ./playing { all_toast, drop_toast, longest_run, place }
 
 with test_tabs
@@ -86,4 +86,27 @@ test "editing keeps the text, and the next drop starts afresh" {
   tab.click("+ Loss")
   tab.click("Drop the toast")
   expect tab.has_text(css(".prompt p"), "your 1 win and 2 losses")
+}
+
+test "the toast lies in rows that read from left to right" {
+  set_time_limit(120s)
+  tab = drop_toast("W".repeat(8))
+  tab.set_reduced_motion(true)
+  var boxes = List<BoundingBox>()
+  for position in 1..=8 {
+    boxes.push(tab.bounding_box(css("{place(0)} svg > g > g:nth-child({position}) .slice")))
+  }
+
+  for at in [1, 2, 3, 5, 6, 7] { expect boxes[at].x > boxes[at - 1].x + boxes[at].width / 2.0 }
+  for at in 4..8 {
+    expect boxes[at].y > boxes[at - 4].y + boxes[at].height / 2.0
+  }
+}
+
+test "the comparison with the shuffles reads well at the extremes" {
+  (record, words) =
+    each(("WW", "you never lost"), ("W".repeat(12) + "L".repeat(12), "none of the 11 shuffles"))
+  tab = drop_toast(record)
+  tab.click("I can't tell")
+  expect tab.has_text(css(".prompt p"), words)
 }
