@@ -49,7 +49,7 @@ recurrence is `A(w, l) = A(w − 1, l) + A(w, l − 1) − A(w − 1, l − k)`.
 
 - The threshold is 5% unless you choose 10%, 1% or 0.1%.
 - Draws, digits and unknown words are refused, since skipping them would change the streaks.
-- The limit of 200 results keeps the toast visible. At that size, the page pauses for about a second
+- The limit of 200 results keeps the toast visible. At that size, the page pauses for a second or two
   before the toast falls.
 - Picking a shuffle that happens to match your record isn't called wrong.
 - Rare streaks share a column of the mound, as do widely spread ones. Yours always starts a column.
