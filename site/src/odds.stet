@@ -14,6 +14,7 @@ pub table Threshold | one_in: Int {
 // So many orderings, out of so many.
 pub type Chance { pub readonly count: Integer, pub readonly total: Integer }
   claim @total.value() >= 1
+  claim 0 <= @count.value() <= @total.value()
 
 // Odds that equal the threshold aren't below it.
 pub fn Chance.is_below(self, threshold: Threshold) -> Bool {
@@ -25,6 +26,8 @@ pub fn Chance.is_below(self, threshold: Threshold) -> Bool {
 // The chance in tenths of a percent, for showing. It's rounded down, so that it's always on the
 // same side of a threshold as the exact chance is.
 pub fn Chance.thousandths(self) -> Int {
+  claim never panics except ["deep recursion"]
+  claim 0 <= result <= 1000
   claim result * @total.value() <= 1000 * @count.value() < (result + 1) * @total.value()
   claim every threshold: Threshold {
     (result * threshold.one_in < 1000) == (@count.value() * threshold.one_in < @total.value())

@@ -36,3 +36,10 @@ test "every ordering has the shortest possible streak, and some have no longer o
   expect odds.at_least(shortest).thousandths() == 1000
   expect not odds.between(shortest, shortest).count.is_zero()
 }
+
+test "a chance can be drawn, from the impossible to the certain" {
+  odds = Odds(2, 3)
+  expect odds.between(0, 0).share() == 0.0
+  expect odds.at_least(3).share() == 0.3
+  expect odds.at_least(0).share() == 1.0
+}
