@@ -2,7 +2,7 @@
 // random, and nothing is decided with a floating-point number.
 import big { Integer }
 import ./counting { count_avoiding, count_orderings }
-import ./orderings { each_avoids_or_reaches, orderings, reaching }
+import ./orderings { each_avoids_or_reaches, longer_is_no_likelier, orderings, reaching }
 
 pub table Threshold | one_in: Int {
   lenient           | 10
@@ -100,8 +100,24 @@ pub fn Odds.is_unusual(self, streak: Int, threshold: Threshold) -> Bool {
 // The shortest streak that would be unusual, or none if even losing everything in a row wouldn't
 // be.
 pub fn Odds.shortest_unusual(self, threshold: Threshold) -> Int? {
+  claim if result is some(shortest) { 1 <= shortest <= @losses }
+
+  // Every streak that long or longer is unusual, and no other is.
+  claim every streak in 0..=@losses {
+    (result is some(shortest) and streak >= shortest)
+      == (reaching(@wins, @losses, streak) * threshold.one_in < orderings(@wins, @losses).size)
+  }
+
   for streak in 0..=@losses {
-    if @is_unusual(streak, threshold) { return streak }
+    if @is_unusual(streak, threshold) {
+      prove every longer in streak..=@losses {
+        reaching(@wins, @losses, longer) <= reaching(@wins, @losses, streak)
+      } by {
+        longer_is_no_likelier(@wins, @losses, streak, longer)
+      }
+
+      return streak
+    }
   }
 
   none

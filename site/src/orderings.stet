@@ -50,6 +50,11 @@ pub proof fn each_avoids_or_reaches(wins: Int, losses: Int, streak: Int) {
     == orderings(wins, losses).size
 }
 
+pub proof fn longer_is_no_likelier(wins: Int, losses: Int, shorter: Int, longer: Int) {
+  require shorter <= longer
+  claim reaching(wins, losses, longer) <= reaching(wins, losses, shorter)
+}
+
 pub proof fn some_ordering_exists(wins: Int, losses: Int) {
   require wins >= 0, losses >= 0
   claim orderings(wins, losses).size >= 1
