@@ -2,7 +2,10 @@
 // random, and nothing is decided with a floating-point number.
 import big { Integer }
 import ./counting { count_avoiding, count_orderings }
-import ./orderings { each_avoids_or_reaches, longer_is_no_likelier, orderings, reaching }
+import ./orderings {
+  avoidable_if_losses_fit, each_avoids_or_reaches, longer_is_no_likelier, orderings, reaching,
+  within, within_or_beyond,
+}
 
 pub table Threshold | one_in: Int {
   lenient           | 10
@@ -81,7 +84,10 @@ pub fn Odds.at_least(self, streak: Int) -> Chance {
 // The chance that a reordering's longest losing streak is from `shortest` to `longest`, inclusive.
 pub fn Odds.between(self, shortest: Int, longest: Int) -> Chance {
   require 0 <= shortest <= longest <= @losses
+  claim result.count.value() == within(@wins, @losses, shortest, longest)
+  claim result.total.value() == orderings(@wins, @losses).size
 
+  proof within_or_beyond(@wins, @losses, shortest, longest)
   Chance { count: @as_bad[shortest].sub(@as_bad[longest + 1]), total: @total }
 }
 
@@ -124,4 +130,17 @@ pub fn Odds.shortest_unusual(self, threshold: Threshold) -> Int? {
 }
 
 // The streak that's left when the losses are spread as evenly as they can be around the wins.
-pub fn Odds.shortest_possible(self) -> Int { Int(@losses).ceil_div(@wins + 1) }
+pub fn Odds.shortest_possible(self) -> Int {
+  claim 0 <= result <= @losses
+
+  // Every ordering has a streak this long, and some have none that's longer.
+  claim reaching(@wins, @losses, result) == orderings(@wins, @losses).size
+  claim reaching(@wins, @losses, result + 1) < orderings(@wins, @losses).size
+
+  shortest = Int(@losses).ceil_div(@wins + 1)
+  proof avoidable_if_losses_fit(@wins, @losses, shortest)
+  proof avoidable_if_losses_fit(@wins, @losses, shortest + 1)
+  proof each_avoids_or_reaches(@wins, @losses, shortest)
+  proof each_avoids_or_reaches(@wins, @losses, shortest + 1)
+  shortest
+}

@@ -45,6 +45,17 @@ pub spec fn reaching(wins: Int, losses: Int, streak: Int) -> Int {
   orderings(wins, losses).count(record => longest_losses(record) >= streak)
 }
 
+// How many orderings have a longest losing streak from `shortest` to `longest`, inclusive.
+pub spec fn within(wins: Int, losses: Int, shortest: Int, longest: Int) -> Int {
+  orderings(wins, losses).count(record => shortest <= longest_losses(record) <= longest)
+}
+
+pub proof fn within_or_beyond(wins: Int, losses: Int, shortest: Int, longest: Int) {
+  require shortest <= longest
+  claim reaching(wins, losses, shortest)
+    == within(wins, losses, shortest, longest) + reaching(wins, losses, longest + 1)
+}
+
 pub proof fn each_avoids_or_reaches(wins: Int, losses: Int, streak: Int) {
   claim avoiding(wins, losses, streak) + reaching(wins, losses, streak)
     == orderings(wins, losses).size
@@ -75,6 +86,14 @@ pub proof fn all_avoid(wins: Int, losses: Int, streak: Int) {
     all_avoid(wins - 1, losses, streak)
     if losses > 0 { all_avoid(wins, losses - 1, streak) }
   }
+}
+
+// The wins leave one more gap than there are wins, and each gap has room for `streak - 1` losses.
+pub proof fn avoidable_if_losses_fit(wins: Int, losses: Int, streak: Int) {
+  require wins >= 0, losses >= 0
+  claim (avoiding(wins, losses, streak) > 0) == (losses <= (wins + 1) * (streak - 1))
+
+  if streak >= 1 { room_for_losses(wins, losses, streak, streak) }
 }
 
 // An ordering that avoids the streak is a shorter one that does, and then a win or a loss. But that
@@ -142,5 +161,21 @@ proof fn ending_in_exactly(wins: Int, losses: Int, streak: Int, ending: Int) {
       by_last_outcome(wins, losses, streak, ending)
       ending_in_exactly(wins, losses - 1, streak, ending - 1)
     }
+  }
+}
+
+// There's room for `streak - 1` losses before each win, and for `ending - 1` after the last.
+proof fn room_for_losses(wins: Int, losses: Int, streak: Int, ending: Int) {
+  require wins >= 0, losses >= 0, 1 <= ending <= streak
+  claim (ending_under(orderings(wins, losses), streak, ending) > 0)
+    == (losses < wins * (streak - 1) + ending)
+  decreases wins + losses
+
+  if wins == 0 {
+    without_wins(losses, streak)
+  } else {
+    by_last_outcome(wins, losses, streak, ending)
+    room_for_losses(wins - 1, losses, streak, streak)
+    if losses > 0 and ending > 1 { room_for_losses(wins, losses - 1, streak, ending - 1) }
   }
 }
