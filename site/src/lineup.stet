@@ -1,6 +1,6 @@
 // The twelve tables: one has the player's record, and the other eleven have shuffled copies.
 import random
-import ./record { Outcome, losses_in, wins_in, worst_streak }
+import ./record { Outcome, longest_losses, losses_in, wins_in, worst_streak }
 
 pub const table_count = 12
 
@@ -46,7 +46,12 @@ pub fn Lineup.judge(self, picked: Seat) -> Guess {
 }
 
 // The longest losing streak on each table.
-pub fn Lineup.streaks(self) -> List<Int> { @tables.map(served => Int(worst_streak(served).length)) }
+pub fn Lineup.streaks(self) -> List<Int> {
+  claim result.size == table_count
+  claim every seat, served in @tables { result[seat] == longest_losses(served) }
+
+  @tables.map(served => Int(worst_streak(served).length))
+}
 
 pub fn Lineup.own_streak(self) -> Int { worst_streak(@record).length }
 

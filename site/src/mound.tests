@@ -36,11 +36,11 @@ test "each table is in its streak's column, on the floor or on another" (
   seed: Int,
 ) {
   record = outcomes[..min(outcomes.size, 30)]
-  lineup = Lineup(record, seed)
-  mound = Mound(lineup, Odds(record.count(it => it == :win), record.count(it => it == :loss)))
+  trial = Trial(record, seed)
+  mound = Mound(trial)
   for seat, spot in mound.spots {
     column = mound.columns[spot.column]
-    expect column.shortest <= lineup.streaks()[seat] <= column.longest
+    expect column.shortest <= trial.lineup.streaks()[seat] <= column.longest
     expect mound.spots.count(other => other == spot) == 1
     expect spot.level == 0 or mound.spots.has(Spot { ..spot, level: spot.level - 1 })
   }

@@ -6,6 +6,7 @@ import ./orderings {
   avoidable_if_losses_fit, each_avoids_or_reaches, longer_is_no_likelier, orderings, reaching,
   within, within_or_beyond,
 }
+import ./record { Outcome, longest_losses, losses_fit_in_streaks, losses_in, wins_in }
 
 pub table Threshold | one_in: Int {
   lenient           | 10
@@ -143,4 +144,11 @@ pub fn Odds.shortest_possible(self) -> Int {
   proof each_avoids_or_reaches(@wins, @losses, shortest)
   proof each_avoids_or_reaches(@wins, @losses, shortest + 1)
   shortest
+}
+
+pub proof fn streak_is_possible(odds: Odds, record: [Outcome]) {
+  require odds.wins == wins_in(record), odds.losses == losses_in(record)
+  claim odds.shortest_possible() <= longest_losses(record) <= odds.losses
+
+  losses_fit_in_streaks(record)
 }

@@ -34,6 +34,14 @@ pub spec fn longest_losses(record: [Outcome]) -> Int {
   max(longest_losses(record[..record.size - 1]), final_losses(record))
 }
 
+// Losses only come in streaks, of which there's one before each win and one at the end.
+pub proof fn losses_fit_in_streaks(record: [Outcome]) {
+  claim losses_in(record) <= wins_in(record) * longest_losses(record) + final_losses(record)
+  claim longest_losses(record) <= losses_in(record)
+
+  if not record.is_empty() { losses_fit_in_streaks(record[..record.size - 1]) }
+}
+
 // Finds the longest losing streak, or the earliest of them if there's a tie.
 pub fn worst_streak(record: [Outcome]) -> Streak {
   claim is_all_losses(record, result.start, result.start + result.length)

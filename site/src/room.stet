@@ -7,7 +7,7 @@ import ./mound { Mound, Spot }
 import ./trial { Trial }
 
 pub view Room(trial: Trial, on.pick: Seat) {
-  live mound = Mound(trial.lineup, trial.odds)
+  live mound = Mound(trial)
   live is_swept = trial.stage == :swept
 
   // The tables appear under the pointer, so the end of a double click mustn't count as a guess.

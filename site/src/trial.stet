@@ -48,9 +48,11 @@ pub fn Trial.shuffle_again(edit self, seed: Int) {
 }
 
 // These two counts are defined by the record alone, so no seed can affect what's claimed with them.
-spec fn reorderings(record: [Outcome]) -> Int { orderings(wins_in(record), losses_in(record)).size }
+pub spec fn reorderings(record: [Outcome]) -> Int {
+  orderings(wins_in(record), losses_in(record)).size
+}
 
-spec fn reorderings_as_bad(record: [Outcome]) -> Int {
+pub spec fn reorderings_as_bad(record: [Outcome]) -> Int {
   reaching(wins_in(record), losses_in(record), longest_losses(record))
 }
 
