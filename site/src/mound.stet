@@ -1,8 +1,7 @@
 // Sorts the tables into columns by their longest losing streaks.
+import ./lineup { Seat, table_count }
 import ./odds { Chance, Odds, streak_is_possible }
-import ./orderings {
-  all_avoid, each_avoids_or_reaches, orderings, reaching, within, within_or_beyond,
-}
+import ./orderings { none_reach, orderings, reaching, within, within_or_beyond }
 import ./record { Outcome, longest_losses }
 import ./trial { Trial, reorderings, reorderings_as_bad }
 
@@ -49,6 +48,16 @@ spec fn is_in_column(served: [Outcome], columns: [Column], at: Int) -> Bool {
   0 <= at < columns.size and columns[at].shortest <= longest_losses(served) <= columns[at].longest
 }
 
+spec fn tables_in(spots: [Spot], column: Int) -> Int { spots.count(spot => spot.column == column) }
+
+// No table hides another, and none floats, since no stack is taller than the tables in it.
+spec fn are_stacked(spots: [Spot]) -> Bool {
+  every seat, spot in spots {
+    0 <= spot.level < tables_in(spots, spot.column)
+      and every earlier in 0..seat { spots[earlier] != spot }
+  }
+}
+
 pub fn Mound.new(trial: Trial) -> Mound {
   claim cover_each_streak_once(result.columns, trial.odds)
   claim have_true_odds(result.columns, trial.odds)
@@ -59,29 +68,70 @@ pub fn Mound.new(trial: Trial) -> Mound {
   claim result.columns[result.own_column].shortest == longest_losses(trial.lineup.record)
   claim orderings_in(result.columns[result.own_column..]) == reorderings_as_bad(trial.lineup.record)
 
-  lineup = trial.lineup
-  odds = trial.odds
-  proof streak_is_possible(odds, lineup.record)
-  columns = columns_for(odds, lineup.own_streak())
-  proof columns_are_in_order(columns)
-  var heights = List.filled(columns.size, 0)
-  var spots = List<Spot>()
-  for seat, streak in lineup.streaks() {
-    invariant spots.size == seat
-    invariant every done, spot in spots { is_in_column(lineup.tables[done], columns, spot.column) }
-
-    proof streak_is_possible(odds, lineup.tables[seat])
-    column = columns.find_where(it => streak <= it.longest) else panic("every streak has a column")
-    spots.push(Spot { column, level: heights[column] })
-    if seat != lineup.own_seat { heights[column] += 1 }
+  // Each table stands in its own streak's column.
+  claim result.spots.size == trial.lineup.tables.size
+  claim every seat, served in trial.lineup.tables {
+    is_in_column(served, result.columns, result.spots[seat].column)
   }
 
-  // The player's table goes on top of its stack, where there's room for its card.
-  own_column = spots[lineup.own_seat].column
-  spots[lineup.own_seat].level = heights[own_column]
-  proof columns_add_up(columns, odds, 0)
-  proof columns_add_up(columns, odds, own_column)
-  Mound { columns, spots, own_column }
+  claim are_stacked(result.spots)
+  claim never panics except ["deep recursion"]
+
+  lineup = trial.lineup
+  columns = columns_for(trial.odds, lineup.own_streak())
+  proof columns_are_in_order(columns)
+  var column_by_seat = List<Int>()
+  for seat, streak in lineup.streaks() {
+    invariant column_by_seat.size == seat
+    invariant every done, at in column_by_seat { is_in_column(lineup.tables[done], columns, at) }
+
+    proof streak_is_possible(trial.odds, lineup.tables[seat])
+    column = columns.find_where(it => streak <= it.longest) else panic("every streak has a column")
+    column_by_seat.push(column)
+  }
+
+  own_column = column_by_seat[lineup.own_seat]
+  proof columns_add_up(columns, trial.odds, 0)
+  proof columns_add_up(columns, trial.odds, own_column)
+  Mound { columns, spots: stack(column_by_seat, columns.size, lineup.own_seat), own_column }
+}
+
+// The player's table goes on top of its stack, where there's room for its card.
+fn stack(column_by_seat: [Int], column_count: Size, own_seat: Seat) -> List<Spot> {
+  proved require column_by_seat.size == table_count
+  proved require every column in column_by_seat { 0 <= column < column_count }
+  claim result.size == table_count and are_stacked(result)
+  claim every seat, spot in result { spot.column == column_by_seat[seat] }
+  claim never panics
+
+  var heights = List.filled(column_count, 0)
+  var spots = List<Spot>()
+  for seat, column in column_by_seat {
+    invariant spots.size == seat and heights.size == column_count
+    invariant every done, spot in spots { spot.column == column_by_seat[done] }
+
+    // The heights count the copies so far, each of which has a level of its own.
+    invariant every at, height in heights {
+      height == tables_in(spots, at) - Int(own_seat < seat and column_by_seat[own_seat] == at)
+    }
+
+    invariant every height in heights { height >= 0 }
+    invariant every done, spot in spots {
+      done == own_seat or 0 <= spot.level < heights[spot.column]
+    }
+
+    invariant every later, spot in spots {
+      every earlier in 0..later {
+        earlier == own_seat or later == own_seat or spots[earlier] != spot
+      }
+    }
+
+    spots.push(Spot { column, level: heights[column] })
+    if seat != own_seat { heights[column] += 1 }
+  }
+
+  spots[own_seat].level = heights[column_by_seat[own_seat]]
+  spots
 }
 
 // A column's odds as a height in tables, so that its bar and its stack are to the same scale.
@@ -119,10 +169,27 @@ fn columns_for(odds: Odds, own_streak: Int) -> List<Column> {
 
 // The shortest and the longest streak that aren't in a tail.
 fn likely_streaks(odds: Odds) -> (Int, Int) {
+  claim 0 <= result.0 <= result.1 <= odds.losses
+  claim never panics except ["deep recursion"]
+
+  spec total = orderings(odds.wins, odds.losses).size
   var first = odds.shortest_possible()
-  while odds.between(0, first).thousandths() < tail_thousandths { first += 1 }
+  while odds.between(0, first).thousandths() < tail_thousandths {
+    // Most orderings have a streak of `first` or more, so the two tails can't meet.
+    invariant 0 <= first <= odds.losses and 2 * reaching(odds.wins, odds.losses, first) > total
+
+    proof within_or_beyond(odds.wins, odds.losses, 0, first)
+    proof none_reach(odds.wins, odds.losses)
+    first += 1
+  }
+
   var last = Int(odds.losses)
-  while odds.at_least(last).thousandths() < tail_thousandths { last -= 1 }
+  while odds.at_least(last).thousandths() < tail_thousandths {
+    invariant first <= last <= odds.losses
+
+    last -= 1
+  }
+
   (first, last)
 }
 
@@ -145,7 +212,6 @@ proof fn columns_add_up(columns: [Column], odds: Odds, from: Int) {
   if from + 1 < columns.size {
     columns_add_up(columns, odds, from + 1)
   } else {
-    all_avoid(odds.wins, odds.losses, odds.losses + 1)
-    each_avoids_or_reaches(odds.wins, odds.losses, odds.losses + 1)
+    none_reach(odds.wins, odds.losses)
   }
 }

@@ -88,6 +88,14 @@ pub proof fn all_avoid(wins: Int, losses: Int, streak: Int) {
   }
 }
 
+pub proof fn none_reach(wins: Int, losses: Int) {
+  require wins >= 0, losses >= 0
+  claim reaching(wins, losses, losses + 1) == 0
+
+  all_avoid(wins, losses, losses + 1)
+  each_avoids_or_reaches(wins, losses, losses + 1)
+}
+
 // The wins leave one more gap than there are wins, and each gap has room for `streak - 1` losses.
 pub proof fn avoidable_if_losses_fit(wins: Int, losses: Int, streak: Int) {
   require wins >= 0, losses >= 0
