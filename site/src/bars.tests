@@ -1,5 +1,5 @@
-import test_tabs { css, wait }
-import ./playing { all_toast, longest_run, place, swept }
+import test_tabs { css, open_blank_tab, wait }
+import ./playing { all_toast, letters_of, longest_run, place, swept }
 
 with test_tabs
 
@@ -53,4 +53,26 @@ test "the bracket starts at the player's column" {
   tab = swept("LLWLW")
   column = tab.bounding_box(css(".bars li:nth-child(2)"))
   expect (tab.bounding_box(css(".bracket")).x - column.x).abs() < 1.0
+}
+
+test "with 200 results, each table still stands over a label that covers its streak" {
+  // The first has the most orderings, and the second's streaks are spread so widely that they share
+  // columns. In the third, the player's streak is far beyond all the others.
+  set_time_limit(120s)
+  record =
+    each("WWLL".repeat(50), ("L".repeat(99) + "W").repeat(2), "W".repeat(100) + "L".repeat(100))
+  tab = open_blank_tab()
+  tab.set_reduced_motion(true)
+  tab.visit("/#{record}")
+  for button in ["I can't tell", "Sweep into a mound"] { tab.click(button) }
+  labels = tab.texts(css(".tick b"))
+  columns = tab.bounding_boxes(css(".bars li"))
+  tables = tab.bounding_boxes(css(".place"))
+  expect tables.size == 12
+  for seat, box in tables {
+    at = columns.find_where(it => it.x < box.x and box.x + box.width < it.x + it.width)
+      else panic("table {seat + 1} is in no column")
+    ends = labels[at].replace("–", " ").words().list().filter_map(end => end.to_int())
+    expect ends[0] <= longest_run(letters_of(tab, seat)) <= ends[ends.size - 1]
+  }
 }

@@ -22,6 +22,13 @@ pub fn toast_on(tab: BrowserTab, seat: Int) -> Text {
   letters
 }
 
+// Reads a table's record from its label, which is much quicker for a long one.
+pub fn letters_of(tab: BrowserTab, seat: Int) -> Text {
+  label = tab.name_of(css(place(seat)))
+  (_, some(letters)) = label.cut(':') else panic("a table's label ends with its record")
+  letters.replace(" ", "")
+}
+
 pub fn all_toast(tab: BrowserTab) -> List<Text> {
   var tables = List<Text>()
   for seat in 0..12 { tables.push(toast_on(tab, seat)) }
