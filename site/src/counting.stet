@@ -1,7 +1,8 @@
 // Counts orderings exactly, in whole numbers of any size, without listing them.
 import big { Integer }
 import ./orderings {
-  all_avoid, avoiding, orderings, recurrence, some_ordering_exists, without_wins,
+  all_avoid, avoiding, avoids_until, is_spoiled, meaning_of_terms, orderings, recurrence,
+  some_ordering_exists, without_wins,
 }
 
 pub fn count_orderings(wins: Size, losses: Size) -> Integer {
@@ -69,8 +70,13 @@ pub fn Step.sum(self) -> Integer { @then_win.add(@then_loss).sub(@spoiled) }
 pub fn last_step(wins: Size, losses: Size, streak: Int) -> Step {
   require wins >= 1, 1 <= streak <= losses
   claim result.sum().value() == avoiding(wins, losses, streak)
+  spec all = orderings(wins, losses)
+  claim result.then_win.value() == all.count(record => avoids_until(:win, record, streak))
+  claim result.then_loss.value() == all.count(record => avoids_until(:loss, record, streak))
+  claim result.spoiled.value() == all.count(record => is_spoiled(record, streak))
 
   proof recurrence(wins, losses, streak)
+  proof meaning_of_terms(wins, losses, streak)
   Step {
     then_win: count_avoiding(wins - 1, losses, streak),
     then_loss: count_avoiding(wins, losses - 1, streak),

@@ -118,6 +118,47 @@ pub proof fn recurrence(wins: Int, losses: Int, streak: Int) {
   ending_in_exactly(wins, losses - 1, streak, streak - 1)
 }
 
+// Whether a record stays under the streak until its last result, which is `last`.
+pub spec fn avoids_until(last: Outcome, record: [Outcome], streak: Int) -> Bool {
+  record.last() == some(last) and longest_losses(record[..record.size - 1]) < streak
+}
+
+// Whether it's a record's very last result that completes the streak.
+pub spec fn is_spoiled(record: [Outcome], streak: Int) -> Bool {
+  avoids_until(:loss, record, streak) and longest_losses(record) >= streak
+}
+
+// What each of the recurrence's three terms counts, among the orderings of the whole record.
+pub proof fn meaning_of_terms(wins: Int, losses: Int, streak: Int) {
+  require wins >= 1, losses >= 0, streak >= 1
+  claim orderings(wins, losses).count(record => avoids_until(:win, record, streak))
+    == avoiding(wins - 1, losses, streak)
+  claim orderings(wins, losses).count(record => avoids_until(:loss, record, streak))
+    == avoiding(wins, losses - 1, streak)
+  claim orderings(wins, losses).count(record => is_spoiled(record, streak))
+    == avoiding(wins - 1, losses - streak, streak)
+
+  terms_after(orderings(wins - 1, losses), :win, streak)
+  terms_after(orderings(wins, losses - 1), :loss, streak)
+  recurrence(wins, losses, streak)
+}
+
+proof fn terms_after(records: [[Outcome]], last: Outcome, streak: Int) {
+  require streak >= 1
+
+  spec longer = followed_by(records, last)
+  spec so_far = records.count(record => longest_losses(record) < streak)
+  claim longer.count(record => avoids_until(:win, record, streak))
+    == if last == :win { so_far } else { 0 }
+  claim longer.count(record => avoids_until(:loss, record, streak))
+    == if last == :loss { so_far } else { 0 }
+  claim longer.count(record => is_spoiled(record, streak))
+      + longer.count(record => longest_losses(record) < streak)
+    == so_far
+
+  if not records.is_empty() { terms_after(records[..records.size - 1], last, streak) }
+}
+
 // With no wins, the only ordering is one unbroken losing streak.
 pub proof fn without_wins(losses: Int, streak: Int) {
   require losses >= 0
