@@ -6,7 +6,7 @@ import storage
 import widgets/toasts
 import ./entry { Entry }
 import ./findings { Findings }
-import ./lineup { Seat }
+import ./lineup { Lineup, Seat }
 import ./notation { read_record }
 import ./odds { Threshold }
 import ./prompt { Prompt }
@@ -26,6 +26,10 @@ var threshold = @saved.value.threshold
 
 // There's no trial while the record is being typed.
 var trial: Trial? = none
+
+// New tables come from the page's controls or from a link, and never from some other task, such as
+// one that follows the threshold.
+claim never uses Lineup.new except [Page, open_shared_record]
 
 task save {
   restart on @text, @threshold
@@ -55,11 +59,21 @@ fn edit_record() {
 }
 
 fn guess(picked: Seat?) {
+  claim @trial?.lineup == old @trial?.lineup
+
   if edit @trial is some(trial) { trial.guess(picked) }
 }
 
 fn sweep() {
+  claim @trial?.lineup == old @trial?.lineup
+
   if edit @trial is some(trial) { trial.sweep() }
+}
+
+fn choose_threshold(choice: Threshold) {
+  claim @threshold == choice and @trial?.lineup == old @trial?.lineup
+
+  @threshold = choice
 }
 
 fn shuffle_again() {
@@ -88,11 +102,18 @@ view Page() {
         on.shuffle={shuffle_again()}
       />
       <Room trial={trial} on.pick={guess(value)}/>
-      if trial.stage == :swept { <Findings trial={trial} threshold={edit @threshold}/> }
+      if trial.stage == :swept {
+        <Findings
+          trial={trial}
+          threshold={@threshold}
+          on.choose_threshold={choose_threshold(value)}
+        />
+      }
     } else {
       <Entry
         text={edit @text}
-        threshold={edit @threshold}
+        threshold={@threshold}
+        on.choose_threshold={choose_threshold(value)}
         on.drop_toast={@trial = Trial(value, new_seed())}
       />
     }

@@ -1,4 +1,5 @@
 import test_tabs { css, open_tab }
+import ./playing { all_toast, drop_toast, place }
 
 with test_tabs
 
@@ -29,9 +30,25 @@ test "a half-typed record and the threshold outlast a reload" {
   tab.type(css(".threshold select"), "1% (1 in 100)")
   tab.reload()
   expect tab.value(css("#record")) == "won, los"
+  expect tab.value(css(".threshold select")) == "strict"
   tab.type(css("#record"), "WLL")
   for button in ["Drop the toast", "I can't tell", "Sweep into a mound"] { tab.click(button) }
   expect tab.has_text(css(".prompt p"), "the threshold of 1% (1 in 100)")
+  expect tab.value(css(".threshold select")) == "strict"
+}
+
+test "guessing, sweeping and changing the threshold leave the toast as it fell" {
+  tab = drop_toast("WWWWLWLLLWLWWLLW")
+  tables = all_toast(tab)
+  for button in [each("I can't tell", css(place(3))), "Sweep into a mound"] {
+    tab.click(button)
+    expect all_toast(tab) == tables
+  }
+
+  for threshold in ["10% (1 in 10)", "0.1% (1 in 1,000)"] {
+    tab.type(css(".threshold select"), threshold)
+    expect tab.has_text(css(".prompt p"), threshold) and all_toast(tab) == tables
+  }
 }
 
 test "a run of random clicks doesn't break the page" {

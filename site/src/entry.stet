@@ -29,7 +29,12 @@ fn advice(mistake: Mistake) -> Text {
   }
 }
 
-pub view Entry(edit text: Text, edit threshold: Threshold, on.drop_toast: List<Outcome>) {
+pub view Entry(
+  edit text: Text,
+  threshold: Threshold,
+  on.choose_threshold: Threshold,
+  on.drop_toast: List<Outcome>,
+) {
   live draft = read_draft(@text)
   live is_empty = @draft.record.is_empty()
   live can_add = @draft.mistake is none and @draft.record.size < max_results
@@ -93,7 +98,7 @@ pub view Entry(edit text: Text, edit threshold: Threshold, on.drop_toast: List<O
           "Clear"
         </button>
       </div>
-      <ThresholdChoice threshold={edit @threshold}/>
+      <ThresholdChoice threshold={threshold} on.choose={on.choose_threshold(value)}/>
       <button class="primary" disabled={@is_empty}>"Drop the toast"</button>
       <div class="row examples">
         <span class="muted">"Or borrow a record:"</span>

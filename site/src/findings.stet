@@ -6,19 +6,19 @@ import ./odds_table { OddsTable }
 import ./trial { Trial }
 import ./verdict { ThresholdChoice }
 
-pub view Findings(trial: Trial, edit threshold: Threshold) {
+pub view Findings(trial: Trial, threshold: Threshold, on.choose_threshold: Threshold) {
   <p class="tally" role="status">
     "So far, " <strong>"{trial.tally.as_bad} of {trial.tally.copies}"</strong>
     " shuffles did at least as badly as you. Shuffle again, and that share may wander, but the exact odds won't."
   </p>
   <div class="findings">
-    <div class="lifted"><Bill trial={trial} threshold={@threshold}/></div>
+    <div class="lifted"><Bill trial={trial} threshold={threshold}/></div>
     <div class="notes">
       <section>
         <h3>"What would it take?"</h3>
-        <ThresholdChoice threshold={edit @threshold}/>
-        <p role="status">{tipping_point(trial.odds, @threshold)}</p>
-        <OddsTable trial={trial} threshold={@threshold}/>
+        <ThresholdChoice threshold={threshold} on.choose={on.choose_threshold(value)}/>
+        <p role="status">{tipping_point(trial.odds, threshold)}</p>
+        <OddsTable trial={trial} threshold={threshold}/>
       </section>
       <section>
         <h3>"The small print"</h3>

@@ -22,9 +22,14 @@ pub type Trial {
   pub readonly tally: Tally,
 }
   claim @odds.wins == wins_in(@lineup.record) and @odds.losses == losses_in(@lineup.record)
+  // Nothing changes the record or its odds, and only shuffling again changes the tables.
+  claim every method {
+    @lineup.record == old @lineup.record and identical(@odds, old @odds)
+  }
+  claim every method except [shuffle_again] { identical(self, Trial { ..old self, stage: @stage }) }
 
 pub fn Trial.new(record: [Outcome], seed: Int) -> Trial {
-  claim result.lineup.record == record
+  claim result.lineup.record == record and result.stage == :guessing
 
   lineup = Lineup(record, seed)
   odds = Odds(wins_in(record), losses_in(record))
@@ -32,14 +37,21 @@ pub fn Trial.new(record: [Outcome], seed: Int) -> Trial {
 }
 
 pub fn Trial.guess(edit self, picked: Seat?) {
+  // The first guess stands.
+  claim @stage == if old @stage == :guessing { Stage.revealed(picked) } else { old @stage }
+
   if @stage == :guessing { @stage = :revealed(picked) }
 }
 
-pub fn Trial.sweep(edit self) { @stage = :swept }
+pub fn Trial.sweep(edit self) {
+  claim @stage == :swept
+
+  @stage = :swept
+}
 
 // New copies go straight into the mound if there is one, and otherwise there's a new guess.
 pub fn Trial.shuffle_again(edit self, seed: Int) {
-  claim @lineup.record == old @lineup.record and identical(@odds, old @odds)
+  claim @stage == if old @stage == :swept { Stage.swept } else { Stage.guessing }
 
   @seed = seed
   @lineup = Lineup(@lineup.record, seed)

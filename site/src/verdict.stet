@@ -25,10 +25,10 @@ pub fn reasoning(trial: Trial, threshold: Threshold) -> Text {
   "{evidence} That {side} the threshold of {threshold_text(threshold)}."
 }
 
-pub view ThresholdChoice(edit threshold: Threshold) {
+pub view ThresholdChoice(threshold: Threshold, on.choose: Threshold) {
   <label class="threshold">
     "Unusual means rarer than"
-    <select value={edit @threshold}>
+    <select value={threshold} on.change={on.choose(value)}>
       for choice in Threshold.all {
         <option value={choice.name}>{threshold_text(choice)}</option>
       }
