@@ -37,7 +37,8 @@ fn Grid.placement(self, position: Int) -> Text {
   "translate({x.to_fixed(2)} {y.to_fixed(2)}) scale({(@cell / slice_size).to_fixed(3)})"
 }
 
-// `scatter` seeds the small differences in how the slices fall.
+// `scatter` seeds the small differences in how the slices fall. It mustn't come from the seed that
+// chose the player's seat, or a slice's tilt could give that away.
 pub view DiningTable(served: [Outcome], scatter: Int, shows_streak: Bool) {
   live grid = roomiest_grid(served.size)
   live streak = worst_streak(served)

@@ -7,8 +7,8 @@ import ./mound { Mound, Spot }
 import ./trial { Trial }
 
 pub view Room(trial: Trial, on.pick: Seat) {
-  live mound = Mound(trial)
-  live is_swept = trial.stage == :swept
+  // The mound is arranged around the player's table, so none of it may reach the page too soon.
+  live mound: Mound? = if trial.stage == :swept { Mound(trial) } else { none }
 
   // The tables appear under the pointer, so the end of a double click mustn't count as a guess.
   var takes_guesses = false
@@ -20,16 +20,16 @@ pub view Room(trial: Trial, on.pick: Seat) {
   <div class="room">
     <div
       class="floor"
-      class.swept={@is_swept}
-      style.--stacks="{@mound.columns.size}"
-      style.--levels={@mound.height()}
+      class.swept={@mound is not none}
+      style.--stacks={@mound?.columns.size}
+      style.--levels={@mound?.height()}
     >
-      if @is_swept { <Bars mound={@mound} own_chance={trial.chance()}/> }
+      if @mound is some(mound) { <Bars mound={mound} own_chance={trial.chance()}/> }
       for seat in 0..table_count {
         <Place
           trial={trial}
           seat={seat}
-          spot={@mound.spots[seat]}
+          spot={@mound?.spots[seat]}
           on.pick={if @takes_guesses { on.pick(seat) }}
         />
       }
@@ -37,7 +37,7 @@ pub view Room(trial: Trial, on.pick: Seat) {
   </div>
 }
 
-view Place(trial: Trial, seat: Seat, spot: Spot, on.pick) {
+view Place(trial: Trial, seat: Seat, spot: Spot?, on.pick) {
   live served = trial.lineup.tables[seat]
   live is_revealed = trial.stage != :guessing
   live is_own = @is_revealed and seat == trial.lineup.own_seat
@@ -54,18 +54,13 @@ view Place(trial: Trial, seat: Seat, spot: Spot, on.pick) {
     class.own={@is_own}
     class.picked={@is_picked}
     style.--seat="{seat}"
-    style.--stack="{spot.column}"
-    style.--level="{spot.level}"
+    style.--stack={spot?.column}
+    style.--level={spot?.level}
     aria-label="{@title}: {@served.map(outcome => outcome.letter).join(" ")}"
     disabled={@is_revealed}
     on.click={on.pick()}
   >
-    <DiningTable
-      key={trial.seed}
-      served={@served}
-      scatter={trial.seed + seat}
-      shows_streak={@is_revealed}
-    />
+    <DiningTable key={trial.seed} served={@served} scatter={seat} shows_streak={@is_revealed}/>
     <span class="place-card">
       {if trial.stage == :swept { @name } else { @title }}
     </span>

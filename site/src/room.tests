@@ -29,6 +29,26 @@ test "nothing is marked until the guess, and a right one is praised" {
   }
 }
 
+test "no style depends on which table is the player's, until the guess" {
+  // The first slice's tilt once gave the seat away, and so did the tables' levels in the mound.
+  part = each("", "svg > g > g:first-child .falling")
+  tab = drop_toast(typed)
+  var own_seats = Set<Int>(), looks = Set<Text>()
+  for _ in 0..4 {
+    own_seats.add(all_toast(tab).find(typed) else panic("the record is on a table"))
+    var look = ""
+    for seat in 0..12 {
+      look.add(tab.attribute(css("{place(seat)} {part}"), "style") else panic("it has a style"))
+    }
+
+    looks.add(look)
+    for button in ["I can't tell", "Guess again"] { tab.click(button) }
+  }
+
+  expect own_seats.size > 1
+  expect looks.size == 1
+}
+
 test "a wrong guess shows both tables, and every table's streak" {
   tab = drop_toast(typed)
   tables = all_toast(tab)
