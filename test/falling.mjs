@@ -1,0 +1,67 @@
+#!/usr/bin/env node
+// The toast falls: each slice is unseen at first, appears in the air, and comes down on its cloth.
+import assert from "node:assert/strict";
+import { withToastDropped } from "./chromium.mjs";
+
+// Runs in the browser. It winds every slice's animation to a few moments, and measures it at each.
+function filmSlices() {
+  const slices = [...document.querySelectorAll(".place .slice")];
+  const animations = document.querySelector(".room").getAnimations({ subtree: true });
+  const timings = animations.map(animation => animation.effect.getComputedTiming());
+  const box = element => element.getBoundingClientRect().toJSON();
+  const boxesAt = moment => {
+    animations.forEach((animation, at) => (animation.currentTime = moment(timings[at])));
+    return slices.map(box);
+  };
+
+  const waiting = boxesAt(() => 0);
+  const high = boxesAt(({ delay, duration }) => delay + duration * 0.25);
+  const low = boxesAt(({ delay, duration }) => delay + duration * 0.6);
+  const landed = boxesAt(({ endTime }) => endTime);
+  return {
+    lengthMs: Math.max(0, ...timings.map(timing => timing.endTime)),
+    slices: slices.map((slice, at) => ({
+      waiting: waiting[at],
+      high: high[at],
+      low: low[at],
+      landed: landed[at],
+      cloth: box(slice.closest(".place").querySelector(".cloth")),
+    })),
+  };
+}
+
+const middle = box => (box.top + box.bottom) / 2;
+
+const isInside = (inner, outer) =>
+  outer.left <= inner.left && inner.right <= outer.right &&
+  outer.top <= inner.top && inner.bottom <= outer.bottom;
+
+async function expectFall(page, record) {
+  const { lengthMs, slices } = await page.run(filmSlices);
+  assert.equal(slices.length, 12 * record.length);
+  assert(500 <= lengthMs && lengthMs <= 3500, `the shower takes ${lengthMs} ms`);
+  for (const { waiting, high, low, landed, cloth } of slices) {
+    assert.equal(waiting.width, 0, "a slice shows before its turn");
+    assert(high.width > 0 && landed.width > 0, "a slice has no size");
+    assert(middle(landed) - middle(high) > cloth.height / 50, "a slice isn't in the air");
+    assert(middle(high) < middle(low) && middle(low) < middle(landed), "a slice doesn't come down");
+    assert(isInside(landed, cloth), "a slice misses its cloth");
+  }
+}
+
+for (const record of ["L", "WLLWLLLW", "WWLL".repeat(50)]) {
+  await withToastDropped(record, page => expectFall(page, record));
+}
+
+// New shuffles fall too, unless the player has asked for less motion.
+await withToastDropped("WLLW", async page => {
+  await expectFall(page, "WLLW");
+  for (const button of ["I can't tell", "Guess again"]) await page.click(button);
+  await expectFall(page, "WLLW");
+
+  await page.reduceMotion();
+  for (const button of ["I can't tell", "Guess again"]) await page.click(button);
+  const { lengthMs, slices } = await page.run(filmSlices);
+  assert.equal(lengthMs, 0, "the toast moves despite reduced motion");
+  assert(slices.every(({ waiting, cloth }) => waiting.width > 0 && isInside(waiting, cloth)));
+});
