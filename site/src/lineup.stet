@@ -16,6 +16,8 @@ pub type Lineup {
   claim every served in @tables {
     wins_in(served) == wins_in(@record) and losses_in(served) == losses_in(@record)
   }
+  // No slice is lost, added or turned over. This doesn't rely on the functions that count them.
+  claim every served in @tables { is_permutation(served, @record) }
 
 pub fn Lineup.new(record: [Outcome], seed: Int) -> Lineup {
   claim result.record == record
@@ -57,6 +59,9 @@ pub fn Lineup.own_streak(self) -> Int { worst_streak(@record).length }
 
 // How many of the eleven copies have a streak at least as long as the player's.
 pub fn Lineup.copies_as_bad(self) -> Int {
+  spec copies = @tables[..@own_seat] + @tables[@own_seat + 1..]
+  claim result == copies.count(served => longest_losses(served) >= longest_losses(@record))
+
   own_streak = @own_streak()
   @streaks().count(streak => streak >= own_streak) - 1
 }

@@ -30,6 +30,7 @@ pub type Trial {
 
 pub fn Trial.new(record: [Outcome], seed: Int) -> Trial {
   claim result.lineup.record == record and result.stage == :guessing
+  claim result.tally.copies == 11 and result.tally.as_bad == result.lineup.copies_as_bad()
 
   lineup = Lineup(record, seed)
   odds = Odds(wins_in(record), losses_in(record))
@@ -52,6 +53,8 @@ pub fn Trial.sweep(edit self) {
 // New copies go straight into the mound if there is one, and otherwise there's a new guess.
 pub fn Trial.shuffle_again(edit self, seed: Int) {
   claim @stage == if old @stage == :swept { Stage.swept } else { Stage.guessing }
+  claim @tally.copies == old @tally.copies + 11
+  claim @tally.as_bad == old @tally.as_bad + @lineup.copies_as_bad()
 
   @seed = seed
   @lineup = Lineup(@lineup.record, seed)
