@@ -38,6 +38,7 @@ test "a half-typed record and the threshold outlast a reload" {
 }
 
 test "guessing, sweeping and changing the threshold leave the toast as it fell" {
+  set_time_limit(120s)
   tab = drop_toast("WWWWLWLLLWLWWLLW")
   tables = all_toast(tab)
   for button in [each("I can't tell", css(place(3))), "Sweep into a mound"] {

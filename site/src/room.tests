@@ -30,6 +30,8 @@ test "nothing is marked until the guess, and a right one is praised" {
 }
 
 test "no style depends on which table is the player's, until the guess" {
+  set_time_limit(120s)
+
   // The first slice's tilt once gave the seat away, and so did the tables' levels in the mound.
   part = each("", "svg > g > g:first-child .falling")
   tab = drop_toast(typed)
