@@ -79,7 +79,6 @@ pub fn Mound.new(trial: Trial) -> Mound {
 
   lineup = trial.lineup
   columns = columns_for(trial.odds, lineup.own_streak())
-  proof columns_are_in_order(columns)
   var column_by_seat = List<Int>()
   for seat, streak in lineup.streaks() {
     invariant column_by_seat.size == seat
@@ -110,16 +109,16 @@ fn stack(column_by_seat: [Int], column_count: Size, own_seat: Seat) -> List<Spot
     invariant spots.size == seat and heights.size == column_count
     invariant every done, spot in spots { spot.column == column_by_seat[done] }
 
-    // The heights count the copies so far, each of which has a level of its own.
+    // The heights count the copies so far, and leave out the player's table.
     invariant every at, height in heights {
       height == tables_in(spots, at) - Int(own_seat < seat and column_by_seat[own_seat] == at)
     }
 
-    invariant every height in heights { height >= 0 }
     invariant every done, spot in spots {
       done == own_seat or 0 <= spot.level < heights[spot.column]
     }
 
+    // No two copies share a spot.
     invariant every later, spot in spots {
       every earlier in 0..later {
         earlier == own_seat or later == own_seat or spots[earlier] != spot
@@ -191,15 +190,6 @@ fn likely_streaks(odds: Odds) -> (Int, Int) {
   }
 
   (first, last)
-}
-
-proof fn columns_are_in_order(columns: [Column]) {
-  require are_consecutive(columns)
-  claim every later in 0..columns.size {
-    every earlier in 0..later { columns[earlier].longest < columns[later].shortest }
-  }
-
-  if not columns.is_empty() { columns_are_in_order(columns[..columns.size - 1]) }
 }
 
 proof fn columns_add_up(columns: [Column], odds: Odds, from: Int) {

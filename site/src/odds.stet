@@ -2,10 +2,7 @@
 // random, and nothing is decided with a floating-point number.
 import big { Integer }
 import ./counting { count_avoiding, count_orderings }
-import ./orderings {
-  avoidable_if_losses_fit, each_avoids_or_reaches, longer_is_no_likelier, orderings, reaching,
-  within, within_or_beyond,
-}
+import ./orderings { avoidable_if_losses_fit, each_avoids_or_reaches, orderings, reaching, within }
 import ./record { Outcome, longest_losses, losses_fit_in_streaks, losses_in, wins_in }
 
 pub table Threshold | one_in: Int {
@@ -88,7 +85,6 @@ pub fn Odds.between(self, shortest: Int, longest: Int) -> Chance {
   claim result.count.value() == within(@wins, @losses, shortest, longest)
   claim result.total.value() == orderings(@wins, @losses).size
 
-  proof within_or_beyond(@wins, @losses, shortest, longest)
   Chance { count: @as_bad[shortest].sub(@as_bad[longest + 1]), total: @total }
 }
 
@@ -117,10 +113,9 @@ pub fn Odds.shortest_unusual(self, threshold: Threshold) -> Int? {
 
   for streak in 0..=@losses {
     if @is_unusual(streak, threshold) {
+      // A longer streak is no likelier, so it's unusual too.
       prove every longer in streak..=@losses {
         reaching(@wins, @losses, longer) <= reaching(@wins, @losses, streak)
-      } by {
-        longer_is_no_likelier(@wins, @losses, streak, longer)
       }
 
       return streak
@@ -142,7 +137,6 @@ pub fn Odds.shortest_possible(self) -> Int {
   proof avoidable_if_losses_fit(@wins, @losses, shortest)
   proof avoidable_if_losses_fit(@wins, @losses, shortest + 1)
   proof each_avoids_or_reaches(@wins, @losses, shortest)
-  proof each_avoids_or_reaches(@wins, @losses, shortest + 1)
   shortest
 }
 

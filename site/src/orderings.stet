@@ -61,11 +61,6 @@ pub proof fn each_avoids_or_reaches(wins: Int, losses: Int, streak: Int) {
     == orderings(wins, losses).size
 }
 
-pub proof fn longer_is_no_likelier(wins: Int, losses: Int, shorter: Int, longer: Int) {
-  require shorter <= longer
-  claim reaching(wins, losses, longer) <= reaching(wins, losses, shorter)
-}
-
 pub proof fn some_ordering_exists(wins: Int, losses: Int) {
   require wins >= 0, losses >= 0
   claim orderings(wins, losses).size >= 1
@@ -93,7 +88,6 @@ pub proof fn none_reach(wins: Int, losses: Int) {
   claim reaching(wins, losses, losses + 1) == 0
 
   all_avoid(wins, losses, losses + 1)
-  each_avoids_or_reaches(wins, losses, losses + 1)
 }
 
 // The wins leave one more gap than there are wins, and each gap has room for `streak - 1` losses.
