@@ -1,5 +1,6 @@
 #!/usr/bin/env node
 // The toast falls: each slice is unseen at first, appears in the air, and comes down on its cloth.
+// Then the tables are swept into the mound.
 import assert from "node:assert/strict";
 import { withToastDropped } from "./chromium.mjs";
 
@@ -64,4 +65,23 @@ await withToastDropped("WLLW", async page => {
   const { lengthMs, slices } = await page.run(filmSlices);
   assert.equal(lengthMs, 0, "the toast moves despite reduced motion");
   assert(slices.every(({ waiting, cloth }) => waiting.width > 0 && isInside(waiting, cloth)));
+});
+
+// Runs in the browser. It gives where each table is as the sweep starts, and as it ends.
+function filmTables() {
+  const places = () =>
+    Array.from(document.querySelectorAll(".place"), place => getComputedStyle(place).translate);
+  const start = places();
+  document.getAnimations().forEach(animation => animation.finish());
+  return { start, end: places() };
+}
+
+// The tables set off from where they stood, and don't just turn up in the mound.
+await withToastDropped("WLLW", async page => {
+  await page.click("I can't tell");
+  const inRows = (await page.run(filmTables)).end;
+  await page.click("Sweep into a mound");
+  const { start, end } = await page.run(filmTables);
+  assert.deepEqual(start, inRows);
+  assert.equal(end.filter((place, seat) => place !== start[seat]).length, 12);
 });
