@@ -13,14 +13,15 @@ You can change the threshold, shuffle again, or copy a link that lets a friend l
 It's written in Stet, whose pages are experimental, and has only been tried in Chromium. Running it
 needs Node 22.15 or later.
 
-    stet run --watch    # serves the page
-    stet prove          # proves the claims
-    stet test           # runs the tests, some of them in Chromium
-    stet release        # writes site/dist, to be served at the top of a site
+    stet run --watch       # serves the page
+    stet prove             # proves the claims
+    stet test --scripts    # runs the tests and the scripts in test/, which need Chromium
+    stet release           # writes site/dist, to be served at the top of a site
 
 ## The rules, and what's proved
 
-These are proved of the functions that the page gets its tables, odds and verdict from.
+These are proved of the functions that the page gets its tables, odds and verdict from, for a record
+of any length. They stop at those functions' answers, since no claim can say what a view draws.
 
 - **Every shuffled copy has exactly your wins and losses.** There are twelve tables, and yours has
   your record in its own order (`lineup.stet`).
@@ -32,6 +33,22 @@ These are proved of the functions that the page gets its tables, odds and verdic
 - **A streak is called unusual when those odds are below the threshold, and only then.** Odds that
   equal it aren't below it. Rounding down to a tenth of a percent never moves the odds across a
   threshold (`odds.stet`).
+- **"It takes a streak of 9 or more" is exact.** Every streak from that length up to all your losses
+  is unusual, and no shorter one is. No length is given only when none is unusual (`odds.stet`).
+- **A chance is from 0 to 100%** (`odds.stet`).
+- **The mound's columns have the true odds.** They cover each streak once, from the shortest that's
+  possible to all your losses in a row. Their counts add up to all the orders, and those from your
+  column on add up to the verdict's count (`mound.stet`). The percentages on screen are each rounded
+  down, so they can add up to a little less.
+- **Each table stands in its own streak's column,** on the floor or on another table, and no two share
+  a spot (`mound.stet`).
+- **Each of the bill's three terms counts what its label says,** and they come to the number of
+  orders that avoid the streak (`counting.stet`).
+- **The tally counts the eleven copies of each deal,** and never your own table (`lineup.stet`,
+  `trial.stet`).
+- **Guessing, sweeping and choosing a threshold leave the twelve tables as they were,** and shuffling
+  again keeps your record and its odds (`trial.stet`, `app.stet`). The claims in `app.stet` rely on
+  Stet's experimental model of a page. That each control calls the right function is only tested.
 
 If `A(w, l)` counts the orders of `w` wins and `l` losses that never lose `k` in a row, the
 recurrence is `A(w, l) = A(w − 1, l) + A(w, l − 1) − A(w − 1, l − k)`.
@@ -40,10 +57,20 @@ recurrence is `A(w, l) = A(w − 1, l) + A(w, l − 1) − A(w − 1, l − k)`.
 
 - Reading what you type.
 - That the shuffles, and the choice of your table, are fair.
-- The mound's columns, each column's odds, and the shortest streak that would be unusual.
+- That nothing but the order of its toast sets your table apart before the guess. For one record,
+  `test/disguise.mjs` compares all the page's markup, styles and animations with you in each seat.
+- That the toast falls onto its cloth, and that the tables travel into the mound (`test/falling.mjs`).
+- Which streaks share a column, and that the tables are drawn over the right ones, with up to 200
+  results.
 - All that's drawn and written, including that the threshold on screen is the one that's used. Page
   tests read back the toast, the bars, the verdict, the bill and the table of odds.
 - Links, reloading, and fitting a phone.
+
+## What's checked as the page runs
+
+- That a chance can be turned into a bar's height. It's proved to be at most 1, but the library's
+  division into a float claims nothing, so `Chance.share` keeps its panic.
+- That the bill and the table of odds only ask about streaks that are in range.
 
 ## Choices where the brief was silent
 
@@ -58,9 +85,10 @@ recurrence is `A(w, l) = A(w − 1, l) + A(w, l − 1) − A(w − 1, l − k)`.
 
 ## The code
 
-It's all in `site/src`. The rules are in `record`, `notation`, `orderings`, `counting`, `odds`,
+The page is in `site/src`. The rules are in `record`, `notation`, `orderings`, `counting`, `odds`,
 `lineup`, `trial` and `mound`, which have no vars or views. `app` has the state, `figures` writes
-numbers, and each of the others draws one part of the page.
+numbers, and each of the others draws one part of the page. The scripts in `test/` drive Chromium
+themselves, since a page test can't read computed styles, and finishes each animation before it looks.
 
 The page uses Stet's look, icons, toasts and data table. It leaves out tabs, since the stages come in
 a fixed order; tooltips, since every figure is already on show; and shortcuts, since Tab and Enter
