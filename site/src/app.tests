@@ -37,6 +37,14 @@ test "a half-typed record and the threshold outlast a reload" {
   expect tab.value(css(".threshold select")) == "strict"
 }
 
+test "a record that a link replaces can be brought back, even after a reload" {
+  tab = drop_toast("won, lost")
+  tab.visit(each("/#WWL", "/#top"))
+  tab.reload()
+  tab.click("Bring back won, lost")
+  expect tab.value(css("#record")) == "won, lost"
+}
+
 test "guessing, sweeping and changing the threshold leave the toast as it fell" {
   set_time_limit(120s)
   tab = drop_toast("WWWWLWLLLWLWWLLW")

@@ -48,3 +48,11 @@ test "each example can be borrowed" {
     expect tab.value(css("#record")) == example.record and not tab.is_disabled("Drop the toast")
   }
 }
+
+test "a record that's cleared, or replaced by an example, can be brought back" {
+  tab = open_tab("/")
+  tab.type(css("#record"), "won, lost")
+  tab.click(each("Clear", "A rough night"))
+  tab.click("Bring back won, lost")
+  expect tab.value(css("#record")) == "won, lost" and tab.is_focused(css("#record"))
+}
