@@ -8,6 +8,7 @@ import ./entry { Entry }
 import ./findings { Findings }
 import ./lineup { Lineup, Seat }
 import ./notation { read_record }
+import ./notepad { Notepad }
 import ./odds { Threshold }
 import ./prompt { Prompt }
 import ./room { Room }
@@ -21,7 +22,7 @@ Saved is Json
 // Each tab has its own, so a friend's link in a new tab doesn't replace what the player typed.
 live saved = storage.slot("entry", Saved {}, area: :tab)
 
-var text = @saved.value.text
+var notepad = Notepad(@saved.value.text, [])
 var threshold = @saved.value.threshold
 
 // There's no trial while the record is being typed.
@@ -32,19 +33,19 @@ var trial: Trial? = none
 claim never uses Lineup.new except [Page, open_shared_record]
 
 task save {
-  restart on @text, @threshold
+  restart on @notepad, @threshold
 
-  @saved.set(Saved { text: @text, threshold: @threshold })
+  @saved.set(Saved { text: @notepad.text, threshold: @threshold })
 }
 
 task open_shared_record {
   restart on router.fragment()
 
   if router.fragment().is_empty() { return }
-  @text = router.fragment()
+  @notepad.replace(router.fragment())
 
   // If the link is damaged, the entry screen says what's wrong with it.
-  record = read_record(@text) catch _ { [] }
+  record = read_record(@notepad.text) catch _ { [] }
   @trial = if record.is_empty() { none } else { Trial(record, new_seed()) }
 
   // Left in the address bar, the record would give the answer away.
@@ -111,7 +112,7 @@ view Page() {
       }
     } else {
       <Entry
-        text={edit @text}
+        notepad={edit @notepad}
         threshold={@threshold}
         on.choose_threshold={choose_threshold(value)}
         on.drop_toast={@trial = Trial(value, new_seed())}

@@ -1,6 +1,7 @@
 // The first screen, where the player types a record.
 import icons { Icon }
 import ./notation { Mistake, max_results, read_record, write_record }
+import ./notepad { Notepad }
 import ./odds { Threshold }
 import ./record { Outcome, losses_in, wins_in }
 import ./toaster { Toaster }
@@ -30,19 +31,19 @@ fn advice(mistake: Mistake) -> Text {
 }
 
 pub view Entry(
-  edit text: Text,
+  edit notepad: Notepad,
   threshold: Threshold,
   on.choose_threshold: Threshold,
   on.drop_toast: List<Outcome>,
 ) {
-  live draft = read_draft(@text)
+  live draft = read_draft(@notepad.text)
   live is_empty = @draft.record.is_empty()
   live can_add = @draft.mistake is none and @draft.record.size < max_results
 
-  fn add(outcome: Outcome) { @text = write_record(@draft.record) + outcome.letter }
+  fn add(outcome: Outcome) { @notepad.amend(write_record(@draft.record) + outcome.letter) }
 
   fn remove_last() {
-    @text = write_record(@draft.record[..@draft.record.size - 1])
+    @notepad.amend(write_record(@draft.record[..@draft.record.size - 1]))
   }
 
   fn submit() {
@@ -61,13 +62,14 @@ pub view Entry(
         "Your wins and losses, in order"
         <textarea
           id="record"
-          value={edit @text}
+          value={@notepad.text}
           placeholder="W L L W L L L …"
           spellcheck="false"
           autocapitalize="characters"
           autocomplete="off"
           aria-describedby="advice"
           aria-invalid={@draft.mistake is not none}
+          on.input={@notepad.amend(value)}
           on.keydown.enter.prevent={submit()}
         ></textarea>
       </label>
@@ -94,7 +96,12 @@ pub view Entry(
         >
           <Icon name={icons.delete}/>
         </button>
-        <button type="button" class="ghost" disabled={@text.is_empty()} on.click={@text = ""}>
+        <button
+          type="button"
+          class="ghost"
+          disabled={@notepad.text.is_empty()}
+          on.click={@notepad.replace("")}
+        >
           "Clear"
         </button>
       </div>
@@ -103,7 +110,7 @@ pub view Entry(
       <div class="row examples">
         <span class="muted">"Or borrow a record:"</span>
         for example in Example.all {
-          <button type="button" class="link" on.click={@text = example.record}>
+          <button type="button" class="link" on.click={@notepad.replace(example.record)}>
             {example.label}
           </button>
         }
