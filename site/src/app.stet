@@ -16,13 +16,13 @@ import ./sharing { CopyLink }
 import ./toast
 import ./trial { Trial }
 
-data Saved { text: Text = "", threshold: Threshold = :usual }
+data Saved { text: Text = "", earlier: List<Text> = [], threshold: Threshold = :usual }
 Saved is Json
 
 // Each tab has its own, so a friend's link in a new tab doesn't replace what the player typed.
 live saved = storage.slot("entry", Saved {}, area: :tab)
 
-var notepad = Notepad(@saved.value.text, [])
+var notepad = Notepad(@saved.value.text, @saved.value.earlier)
 var threshold = @saved.value.threshold
 
 // There's no trial while the record is being typed.
@@ -35,7 +35,7 @@ claim never uses Lineup.new except [Page, open_shared_record]
 task save {
   restart on @notepad, @threshold
 
-  @saved.set(Saved { text: @notepad.text, threshold: @threshold })
+  @saved.set(Saved { text: @notepad.text, earlier: @notepad.earlier, threshold: @threshold })
 }
 
 task open_shared_record {

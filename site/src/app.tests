@@ -1,4 +1,4 @@
-import test_tabs { css, open_tab }
+import test_tabs { css, open_blank_tab, open_tab }
 import ./playing { all_toast, drop_toast, place }
 
 with test_tabs
@@ -24,6 +24,15 @@ test "very long odds wrap on a phone" {
   expect not tab.overflows_horizontally(css("html"))
 }
 
+test "a long text that's been set aside fits a phone" {
+  set_time_limit(120s)
+  tab = open_tab("/")
+  tab.resize(360, 740)
+  tab.paste(css("#record"), "WLLW".repeat(50))
+  tab.click("Clear")
+  expect tab.count(css(".excerpt")) == 1 and not tab.overflows_horizontally(css("html"))
+}
+
 test "a half-typed record and the threshold outlast a reload" {
   tab = open_tab("/")
   tab.type(css("#record"), "won, los")
@@ -35,6 +44,13 @@ test "a half-typed record and the threshold outlast a reload" {
   for button in ["Drop the toast", "I can't tell", "Sweep into a mound"] { tab.click(button) }
   expect tab.has_text(css(".prompt p"), "the threshold of 1% (1 in 100)")
   expect tab.value(css(".threshold select")) == "strict"
+}
+
+test "an entry that was saved with no earlier texts still opens" {
+  tab = open_blank_tab()
+  tab.store(:tab, "entry", `{"text":"WLL","threshold":"strict"}`)
+  tab.visit("/")
+  expect tab.value(css("#record")) == "WLL" and tab.value(css(".threshold select")) == "strict"
 }
 
 test "a record that a link replaces can be brought back, even after a reload" {

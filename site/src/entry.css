@@ -8,7 +8,8 @@ textarea { min-height: 4.5rem; max-height: 12rem; font: 1.15rem/1.5 var(--font-f
 .add-win { background: var(--butter); border-color: #d9a514; color: var(--ink) }
 .add-loss { background: #5a3218; border-color: #3b2010; color: var(--paper) }
 button.primary { justify-self: stretch; min-height: 3.25rem; font-size: 1.15rem }
-.examples { --gap: 0.3rem 0.8rem; font-size: 0.9rem }
+.examples, .earlier { --gap: 0.3rem 0.8rem; font-size: 0.9rem }
+.excerpt { display: block; max-width: 10rem; overflow: hidden; text-overflow: ellipsis; white-space: nowrap }
 
 @media (width < 52rem) {
   .entry { grid-template-columns: 1fr; margin-top: 0 }

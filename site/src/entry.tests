@@ -56,3 +56,29 @@ test "a record that's cleared, or replaced by an example, can be brought back" {
   tab.click("Bring back won, lost")
   expect tab.value(css("#record")) == "won, lost" and tab.is_focused(css("#record"))
 }
+
+test "bringing one text back sets the other aside, until they're forgotten" {
+  tab = open_tab("/")
+  tab.type(css("#record"), "won")
+  for button in ["A rough night", "Surely a hex", "Clear"] { tab.click(button) }
+  tab.type(css("#record"), "lost")
+  expect tab.texts(css(".excerpt")) == ["won"]
+  tab.click("Bring back won")
+  expect tab.texts(css(".excerpt")) == ["lost"]
+  tab.click("Forget these")
+  tab.reload()
+  expect tab.count(css(".earlier")) == 0 and tab.value(css("#record")) == "won"
+}
+
+test "no button loses more than the last result" {
+  // The notepad's claim lets off `amend`, so this looks for a button that misuses it.
+  tab = open_tab("/")
+  for name in tab.texts(css("form button[type=button]")) {
+    typed = "LLWLWWLW"
+    fresh = open_tab("/")
+    fresh.paste(css("#record"), typed)
+    fresh.click(css("form button", text: name))
+    expect fresh.value(css("#record")).starts_with(typed[..typed.size - 1])
+      or fresh.texts(css(".excerpt")) == [typed]
+  }
+}

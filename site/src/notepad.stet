@@ -1,9 +1,9 @@
 // What the player has written: the text in the field, and the texts that it has replaced.
 
-// `earlier` starts with the one that was replaced last.
+// `earlier` has the newest first.
 pub type Notepad { pub readonly text: Text, pub readonly earlier: List<Text> }
   // Nothing that the player wrote is lost, unless they edit it or ask for it to be forgotten.
-  claim every method except [amend] {
+  claim every method except [amend, forget_earlier] {
     every written: Text {
       if (old self).holds(written) { written.is_blank() or @holds(written) }
     }
@@ -23,5 +23,13 @@ pub fn Notepad.amend(edit self, text: Str) {
 pub fn Notepad.replace(edit self, text: Str) {
   claim @text == text
 
+  if not @text.is_blank() and not @earlier.has(@text) { @earlier.insert(0, @text) }
+  @earlier.retain(other => other != text)
   @text = text
+}
+
+pub fn Notepad.forget_earlier(edit self) {
+  claim @text == old @text and @earlier.is_empty()
+
+  @earlier.clear()
 }
