@@ -53,3 +53,12 @@ test "odds too small for a percentage are given as 1 in so many" {
   tab = swept("W".repeat(10) + "L".repeat(10))
   expect tab.has_text(css(".prompt p"), ", about 1 in 16,796 have")
 }
+
+test "odds just under 1 in 1,000 don't read as equal to that threshold" {
+  // By inclusion and exclusion, 26 in a row among 23 wins and 62 losses is 1 in 1,000.48.
+  set_time_limit(120s)
+  tab = swept("L".repeat(26) + "WLL".repeat(18) + "W".repeat(5))
+  tab.type(css(".threshold select"), "0.1% (1 in 1,000)")
+  expect tab.has_text(css(".prompt p"), "That is below the threshold of 0.1% (1 in 1,000).")
+  expect tab.has_text(css(".prompt p"), ", about 1 in 1,001 have")
+}
