@@ -16,9 +16,10 @@ pub fn percent(chance: Chance) -> Text {
 
 // A chance in a sentence, where one that's too small for a percentage still deserves a figure.
 pub fn in_words(chance: Chance) -> Text {
+  require not chance.count.is_zero()
+
   if chance.thousandths() > 0 { return percent(chance) }
-  one_in = chance.total.div_rounded(chance.count, :half_up) else return "none"
-  "about 1 in {grouped(one_in)}"
+  "about 1 in {grouped(chance.one_in())}"
 }
 
 pub fn threshold_text(threshold: Threshold) -> Text {

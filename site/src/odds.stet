@@ -38,6 +38,21 @@ pub fn Chance.thousandths(self) -> Int {
   division.quotient.to_int() else panic("a chance is at most 1")
 }
 
+// The chance as "1 in" this many, for showing.
+pub fn Chance.one_in(self) -> Integer {
+  require not @count.is_zero()
+
+  // It reads as rarer than a threshold just when it is, and it's out by less than one.
+  claim every threshold: Threshold {
+    (result.value() > threshold.one_in) == (@count.value() * threshold.one_in < @total.value())
+  }
+
+  claim (result.value() - 1) * @count.value() < @total.value()
+  claim (result.value() + 1) * @count.value() > @total.value()
+
+  @total.div_rounded(@count, :half_up) else panic("the count isn't zero")
+}
+
 // The chance as a number from 0 to 1, which is only for drawing.
 pub fn Chance.share(self) -> F64 {
   @count.divide_to_float(@total) else panic("a chance is at most 1")
