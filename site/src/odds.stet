@@ -38,7 +38,7 @@ pub fn Chance.thousandths(self) -> Int {
   division.quotient.to_int() else panic("a chance is at most 1")
 }
 
-// The chance as "1 in" this many, for showing.
+// The chance as "1 in" this many, for showing. That's rounded up, which rounds the chance down.
 pub fn Chance.one_in(self) -> Integer {
   require not @count.is_zero()
 
@@ -50,7 +50,7 @@ pub fn Chance.one_in(self) -> Integer {
   claim (result.value() - 1) * @count.value() < @total.value()
   claim (result.value() + 1) * @count.value() > @total.value()
 
-  @total.div_rounded(@count, :half_up) else panic("the count isn't zero")
+  @total.div_rounded(@count, :ceiling) else panic("the count isn't zero")
 }
 
 // The chance as a number from 0 to 1, which is only for drawing.
