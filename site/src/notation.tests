@@ -20,3 +20,13 @@ test "a record reads back as it was written" (outcomes: List<Outcome>) {
   record = outcomes[..min(outcomes.size, max_results)]
   expect read_record(write_record(record)) == record
 }
+
+test "any kind of space separates results" {
+  space = each("\u{a0}", "\u{2009}", "\u{2028}", "\u{202f}", "\u{3000}")
+  expect write_record(read_record("won{space}lost{space}W")) == "WLW"
+}
+
+test "a character that can't be seen isn't a mistake" {
+  unseen = each("\u{ad}", "\u{200b}", "\u{200e}", "\u{feff}")
+  expect write_record(read_record("{unseen}WL{unseen} lo{unseen}st {unseen}")) == "WLL"
+}
