@@ -1,4 +1,5 @@
 // Reads and writes a record as a player would type it.
+import unicode
 import ./record { Outcome }
 
 // Every result is drawn on twelve tables, and with more than this the toast is too small to see.
@@ -12,7 +13,7 @@ pub fn read_record(text: Str) -> List<Outcome> fails Mistake {
   claim if succeeds { result.size <= max_results }
 
   var record = List<Outcome>()
-  for word in with_spaces_for_separators(text).words() {
+  for word in unicode.words(with_spaces_for_separators(text)) {
     record.append(read_word(word.lower_ascii()) else fail Mistake.unknown_word(word))
   }
 
@@ -25,7 +26,9 @@ pub fn write_record(record: [Outcome]) -> Text { record.map(outcome => outcome.l
 fn with_spaces_for_separators(text: Str) -> Text {
   var spaced = ""
   for char in text.chars {
-    is_separator = char is ',' | ';' | '.' | '/' | '|' | '-' | '–' | '—' | '\u{a0}'
+    // Pasted text can have invisible characters, which the player couldn't find to remove.
+    if unicode.is_default_ignorable(char) { continue }
+    is_separator = char is ',' | ';' | '.' | '/' | '|' | '-' | '–' | '—'
     spaced.push_char(if is_separator { ' ' } else { char })
   }
 
