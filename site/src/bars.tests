@@ -76,3 +76,10 @@ test "with 200 results, each table still stands over a label that covers its str
     expect ends[0] <= longest_run(letters_of(tab, seat)) <= ends[ends.size - 1]
   }
 }
+
+test "the odds over a single column aren't cut off on a narrow phone" {
+  set_time_limit(120s)
+  tab = swept("LLL")
+  tab.resize(320, 740)
+  expect tab.bounding_box(css(".bracket strong")).x >= tab.bounding_box(css(".room")).x
+}
