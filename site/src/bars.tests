@@ -83,3 +83,22 @@ test "the odds over a single column aren't cut off on a narrow phone" {
   tab.resize(320, 740)
   expect tab.bounding_box(css(".bracket strong")).x >= tab.bounding_box(css(".room")).x
 }
+
+test "the mound's words stay in the room, and each column's stay in that column" {
+  // These have 1, 2, 3 and 10 columns, which is the most that there can be.
+  set_time_limit(120s)
+  tab = open_blank_tab()
+  tab.set_reduced_motion(true)
+  tab.visit("/#" + each("LLL", "WLL", "LLWLW", "LLLLWLLLLWLLLLW"))
+  for button in ["I can't tell", "Sweep into a mound"] { tab.click(button) }
+  for width in [280, 320, 390, 700, 1280] {
+    tab.resize(width, 740)
+    room = tab.bounding_box(css(".room"))
+    for box in tab.bounding_boxes(css(".bracket *, .tick, .axis, .own .place-card")) {
+      expect room.x <= box.x and box.x + box.width <= room.x + room.width
+      expect room.y <= box.y and box.y + box.height <= room.y + room.height
+    }
+
+    expect not tab.overflows_horizontally(css(".tick"))
+  }
+}
