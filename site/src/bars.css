@@ -24,7 +24,7 @@ li.as-bad { --bar: #f2705a; color: #ffc4b8 }
 
 .tick { position: absolute; inset: calc(100% + 0.5rem) 0 auto; line-height: 1.15; text-align: center }
 .tick b { font: bold 1.25em / 1.1 var(--font-heading) }
-.tick small { display: block; color: inherit; font-size: 0.85em }
+.tick small { display: block; color: inherit; font-size: min(0.85em, var(--stack-width) * 0.32cqw) }
 .axis { position: absolute; bottom: 0.6rem; left: 50%; width: 98cqw; margin: 0; translate: -50%; color: #bcd9d5; font-size: 0.9em; text-align: center }
 
 .bracket {
@@ -38,7 +38,8 @@ li.as-bad { --bar: #f2705a; color: #ffc4b8 }
   border-left: 2px dotted #f2705a;
 }
 
-.bracket span { position: absolute; right: 0; bottom: calc(100% + 0.3rem); white-space: nowrap }
+/* Its words may reach as far as the room's left wall, and then they wrap. */
+.bracket span { position: absolute; right: 0; bottom: calc(100% + 0.3rem); width: calc((98 - var(--mound-left)) * 1cqw); text-align: right }
 .bracket strong { color: #ffc4b8; font: bold 1.6em / 1 var(--font-heading) }
 
 @container (width < 40rem) {
