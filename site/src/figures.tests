@@ -7,3 +7,9 @@ test "only what's certain is 100%, and only what's impossible is 0%" {
   expect [1, 2, 10].map(streak => percent(odds.at_least(streak))) == ["100%", "99.9%", "<0.1%"]
   expect percent(odds.between(0, 0)) == "0%"
 }
+
+test "a sentence gives a percentage for as long as there's one to give" {
+  // These are 726 and 121 of 184,756.
+  odds = Odds(10, 10)
+  expect [8, 9].map(streak => in_words(odds.at_least(streak))) == ["0.3%", "about 1 in 1,527"]
+}

@@ -45,3 +45,15 @@ test "each table is in its streak's column, on the floor or on another" (
     expect spot.level == 0 or mound.spots.has(Spot { ..spot, level: spot.level - 1 })
   }
 }
+
+test "the mound has room for every stack and bar, and no table is on top of the player's" (
+  outcomes: List<Outcome>,
+  seed: Int,
+) {
+  trial = Trial(outcomes[..min(outcomes.size, 30)], seed)
+  mound = Mound(trial)
+  own = mound.spots[trial.lineup.own_seat]
+  expect mound.spots.all(spot => F64(spot.level + 1) <= mound.height())
+  expect mound.columns.all(column => mound.bar_height(column) <= mound.height())
+  expect not mound.spots.has(Spot { ..own, level: own.level + 1 })
+}

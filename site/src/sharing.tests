@@ -12,6 +12,14 @@ test "a copied link takes a friend straight to the guess, and leaves the address
   expect friend.address() == "/"
 }
 
+test "a link holds all of the longest record" {
+  set_time_limit(120s)
+  record = "WLLWL".repeat(40)
+  tab = open_tab("/#{record}")
+  tab.click("Copy link")
+  expect (tab.copied() else "").ends_with("/#{record}")
+}
+
 test "a link that's opened in the middle of a test starts a new one" {
   tab = drop_toast("WLLLWWL")
   tab.click("I can't tell")

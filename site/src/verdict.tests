@@ -20,6 +20,26 @@ test "odds just on the threshold are ordinary, and just under it are unusual" {
   expect under.has_text(css(".prompt p"), ", 4.8% have") and under.has_text(css("h2"), "is unusual")
 }
 
+test "every part of the page gives the same verdict, on the threshold and just under it" {
+  // Two losses are together in 2 of every `wins + 2` orders, which is 1 in 10 with 18 wins.
+  (wins, word, side, tipping_point) = each(
+    (18, "Ordinary", "isn't below", "no streak is that rare"),
+    (19, "Unusual", "is below", "it takes a streak of 2 or more"),
+  )
+  tab = swept("LL" + "W".repeat(wins))
+  tab.type(css(".threshold select"), "10% (1 in 10)")
+  expect tab.has_text(css("h2"), "is {word.lower_ascii()}.")
+  expect tab.has_text(css(".prompt p"), "That {side} the threshold of 10% (1 in 10).")
+  expect tab.texts(css(".stamp")) == [word]
+  expect tab.texts(css(".own-line"))[3] == word
+  expect tab.is_visible("With {wins} wins and 2 losses, {tipping_point}.")
+}
+
+test "never losing, and never losing twice running, each have their own headline" {
+  (record, words) = each(("WW", "You never lost."), ("LWL", "You never lost twice running."))
+  expect swept(record).texts(css("h2")) == ["No sign of a curse. {words}"]
+}
+
 test "the verdict follows the threshold that's showing" {
   // The odds are 726 in 184,756, or 0.39%.
   tab = swept("LWLW" + "L".repeat(8) + "W".repeat(8))
