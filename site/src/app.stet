@@ -14,7 +14,7 @@ import ./prompt { Prompt }
 import ./room { Room }
 import ./sharing { CopyLink }
 import ./toast
-import ./trial { Trial }
+import ./trial { Stage, Trial }
 
 data Saved { text: Text = "", earlier: List<Text> = [], threshold: Threshold = :usual }
 Saved is Json
@@ -61,12 +61,14 @@ fn edit_record() {
 
 fn guess(picked: Seat?) {
   claim @trial?.lineup == old @trial?.lineup
+  claim if old @trial?.stage == Stage.guessing { @trial?.stage == Stage.revealed(picked) }
 
   if edit @trial is some(trial) { trial.guess(picked) }
 }
 
 fn sweep() {
   claim @trial?.lineup == old @trial?.lineup
+  claim if @trial is some(trial) { trial.stage == :swept }
 
   if edit @trial is some(trial) { trial.sweep() }
 }
@@ -78,6 +80,8 @@ fn choose_threshold(choice: Threshold) {
 }
 
 fn shuffle_again() {
+  claim @trial?.lineup.record == old @trial?.lineup.record
+
   if edit @trial is some(trial) { trial.shuffle_again(new_seed()) }
 }
 

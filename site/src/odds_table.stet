@@ -33,6 +33,8 @@ pub view OddsTable(trial: Trial, threshold: Threshold) {
 }
 
 fn lines_for(trial: Trial, threshold: Threshold) -> List<Line> {
+  claim never panics except ["deep recursion"]
+
   own_streak = trial.lineup.own_streak()
   first = max(own_streak - rows_on_each_side, trial.odds.shortest_possible())
   last = min(own_streak + rows_on_each_side, trial.odds.losses)

@@ -1,6 +1,6 @@
 // One record's way through the test, from the guess to the verdict.
 import ./lineup { Lineup, Seat, table_count }
-import ./odds { Chance, Odds, Threshold }
+import ./odds { Chance, Odds, Threshold, streak_is_possible }
 import ./orderings { orderings, reaching }
 import ./record { Outcome, longest_losses, losses_in, wins_in }
 
@@ -75,13 +75,17 @@ pub spec fn reorderings_as_bad(record: [Outcome]) -> Int {
 pub fn Trial.chance(self) -> Chance {
   claim result.count.value() == reorderings_as_bad(@lineup.record)
   claim result.total.value() == reorderings(@lineup.record)
+  claim never panics
 
+  proof streak_is_possible(@odds, @lineup.record)
   @odds.at_least(@lineup.own_streak())
 }
 
 pub fn Trial.is_unusual(self, threshold: Threshold) -> Bool {
   claim result
     == (reorderings_as_bad(@lineup.record) * threshold.one_in < reorderings(@lineup.record))
+  claim never panics
 
+  proof streak_is_possible(@odds, @lineup.record)
   @odds.is_unusual(@lineup.own_streak(), threshold)
 }
