@@ -18,6 +18,19 @@ needs Node 22.15 or later.
     stet test --scripts    # runs the tests and the scripts in test/, which need Chromium
     stet release           # writes site/dist, to be served at the top of a site
 
+## Open questions for the owner
+
+- **Should a dash or an empty cell be refused?** They only separate results, so someone who writes a
+  draw as `L L - L L` or `L,L,,L,L` gets a streak of four. Refusing a dash would refuse `W - L` too.
+- **Is "bad loss" one result?** It's read as two, since each word is one. It could be refused instead.
+- **Should a record outlast its tab?** Closing the tab loses it. Keeping it in the browser would leave
+  it there for the next person.
+- **Should + Win, + Loss and Remove keep your wording?** They rewrite the text as letters, so the
+  results stay, but words and line breaks go.
+- **Should a link hide its record?** It ends in the plain letters, so a friend can read the answer.
+- **Should the columns' percentages add up on screen?** Each is rounded down, so for "A rough night"
+  they come to 29.3% under a bracket of 29.5%. To match, some would have to be rounded up.
+
 ## The rules, and what's proved
 
 These are proved of the functions that the page gets its tables, odds and verdict from, for a record
@@ -31,8 +44,8 @@ of any length. They stop at those functions' answers, since no claim can say wha
   as going through that list would, and your odds are the number with a streak at least as long as
   yours, out of them all (`trial.stet`).
 - **A streak is called unusual when those odds are below the threshold, and only then.** Odds that
-  equal it aren't below it. Rounding down to a tenth of a percent never moves the odds across a
-  threshold (`odds.stet`).
+  equal it aren't below it. Rounding them to a tenth of a percent, or to "1 in" a whole number,
+  never moves them across a threshold (`odds.stet`).
 - **"It takes a streak of 9 or more" is exact.** Every streak from that length up to all your losses
   is unusual, and no shorter one is. No length is given only when none is unusual (`odds.stet`).
 - **A chance is from 0 to 100%** (`odds.stet`).
@@ -49,6 +62,8 @@ of any length. They stop at those functions' answers, since no claim can say wha
 - **Guessing, sweeping and choosing a threshold leave the twelve tables as they were,** and shuffling
   again keeps your record and its odds (`trial.stet`, `app.stet`). The claims in `app.stet` rely on
   Stet's experimental model of a page. That each control calls the right function is only tested.
+- **Replacing your text never loses it,** until you ask for it to be forgotten (`notepad.stet`). That
+  Clear, the examples and links go that way, and that the old text is listed and saved, is only tested.
 
 If `A(w, l)` counts the orders of `w` wins and `l` losses that never lose `k` in a row, the
 recurrence is `A(w, l) = A(w − 1, l) + A(w, l − 1) − A(w − 1, l − k)`.
@@ -60,8 +75,8 @@ recurrence is `A(w, l) = A(w − 1, l) + A(w, l − 1) − A(w − 1, l − k)`.
 - That nothing but the order of its toast sets your table apart before the guess. For one record,
   `test/disguise.mjs` compares all the page's markup, styles and animations with you in each seat.
 - That the toast falls onto its cloth, and that the tables travel into the mound (`test/falling.mjs`).
-- Which streaks share a column, and that the tables are drawn over the right ones, with up to 200
-  results.
+- Which streaks share a column, that yours is the top table of its stack, and that the tables are
+  drawn over the right columns, with up to 200 results.
 - All that's drawn and written, including that the threshold on screen is the one that's used. Page
   tests read back the toast, the bars, the verdict, the bill and the table of odds.
 - Links, reloading, and fitting a phone.
@@ -70,7 +85,8 @@ recurrence is `A(w, l) = A(w − 1, l) + A(w, l − 1) − A(w − 1, l − k)`.
 
 - That a chance can be turned into a bar's height. It's proved to be at most 1, but the library's
   division into a float claims nothing, so `Chance.share` keeps its panic.
-- That the bill and the table of odds only ask about streaks that are in range.
+- That the bill's three terms are only asked for a streak that's in range. For the verdict and the
+  table of odds, that's proved.
 
 ## Choices where the brief was silent
 
@@ -86,10 +102,11 @@ recurrence is `A(w, l) = A(w − 1, l) + A(w, l − 1) − A(w − 1, l − k)`.
 
 ## The code
 
-The page is in `site/src`. The rules are in `record`, `notation`, `orderings`, `counting`, `odds`,
-`lineup`, `trial` and `mound`, which have no vars or views. `app` has the state, `figures` writes
-numbers, and each of the others draws one part of the page. The scripts in `test/` drive Chromium
-themselves, since a page test can't read computed styles, and finishes each animation before it looks.
+The page is in `site/src`. The rules are in `record`, `notation`, `notepad`, `orderings`, `counting`,
+`odds`, `lineup`, `trial` and `mound`, which have no vars or views. `app` has the state, `figures`
+writes numbers, and each of the others draws one part of the page. The scripts in `test/` drive
+Chromium themselves, since a page test can't read computed styles, and finishes each animation before
+it looks.
 
 The page uses Stet's look, icons, toasts and data table. It leaves out tabs, since the stages come in
 a fixed order; tooltips, since every figure is already on show; and shortcuts, since Tab and Enter
