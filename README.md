@@ -23,13 +23,6 @@ needs Node 22.15 or later.
 - **Should a dash or an empty cell be refused?** They only separate results, so someone who writes a
   draw as `L L - L L` or `L,L,,L,L` gets a streak of four. Refusing a dash would refuse `W - L` too.
 - **Is "bad loss" one result?** It's read as two, since each word is one. It could be refused instead.
-- **Should a record outlast its tab?** Closing the tab loses it. Keeping it in the browser would leave
-  it there for the next person.
-- **Should + Win, + Loss and Remove keep your wording?** They rewrite the text as letters, so the
-  results stay, but words and line breaks go.
-- **Should a link hide its record?** It ends in the plain letters, so a friend can read the answer.
-- **Should the columns' percentages add up on screen?** Each is rounded down, so for "A rough night"
-  they come to 29.3% under a bracket of 29.5%. To match, some would have to be rounded up.
 
 ## The rules, and what's proved
 
@@ -99,6 +92,11 @@ recurrence is `A(w, l) = A(w − 1, l) + A(w, l − 1) − A(w − 1, l − k)`.
 - A text that Clear, an example or a link replaces is listed under the form, to be brought back.
 - A tab remembers its texts and threshold through a reload. A link doesn't carry the threshold.
   Nothing is sent anywhere.
+- A record goes with its tab, so it isn't left in the browser for the next person.
+- The buttons that add or remove a result rewrite the text as letters. The results stay, but words
+  and line breaks go.
+- A link shows its record in plain letters, so a friend could read the answer from it.
+- Each percentage is rounded down, so the columns' can add up to a little less than the bracket's.
 
 ## The code
 
