@@ -32,6 +32,13 @@ test "a mistake is named, and the buttons can't overwrite the text around it" {
   }
 }
 
+test "one stray letter is marked, and its whole run isn't quoted back" {
+  tab = open_tab("/")
+  tab.type(css("#record"), "WWLWLLWWWLWLWWLLLLKLLWLWWWLWLLWW")
+  expect tab.has_text(css("#advice"), "See character 19: “WLLLLKLLWLWW”")
+  expect tab.texts(css("#advice mark")) == ["K"] and tab.is_disabled("Drop the toast")
+}
+
 test "a full record takes no more, and one that's too long is refused" {
   tab = open_tab("/")
   tab.type(css("#record"), "W".repeat(200))
