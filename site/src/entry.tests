@@ -39,6 +39,20 @@ test "one stray letter is marked, and its whole run isn't quoted back" {
   expect tab.texts(css("#advice mark")) == ["K"] and tab.is_disabled("Drop the toast")
 }
 
+test "wherever the trouble is, the advice gives its place and marks it in a short quote" {
+  tab = open_tab("/")
+  (above, line) = each(("", ""), ("won, lost\n\n", "line 3, "))
+  stray = each("K", "3", "DD", "🍞", "x".repeat(40))
+  for (ahead, behind) in [(0, 30), (1, 1), (7, 7), (30, 0), (90, 90)] {
+    run = "W".repeat(ahead) + stray + "L".repeat(behind)
+    tab.type(css("#record"), above + run)
+    quote = tab.texts(css("#advice samp")).join("")
+    expect quote.char_count() == min(12, run.char_count()) and run.contains(quote)
+    expect tab.texts(css("#advice mark")) == [stray.first_chars(12)]
+    expect tab.has_text(css("#advice"), "See {line}character {ahead + 1}: “{quote}”")
+  }
+}
+
 test "a full record takes no more, and one that's too long is refused" {
   tab = open_tab("/")
   tab.type(css("#record"), "W".repeat(200))
