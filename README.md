@@ -85,6 +85,8 @@ recurrence is `A(w, l) = A(w − 1, l) + A(w, l − 1) − A(w − 1, l − k)`.
 
 - The threshold is 5% unless you choose 10%, 1% or 0.1%.
 - Draws, digits and unknown words are refused, since skipping them would change the streaks.
+- A refusal says what's wrong, what to write instead, and where. It quotes up to twelve characters of
+  that line, and marks the trouble. Invisible characters are ignored, and aren't counted or quoted.
 - The limit of 200 results keeps the toast visible. At that size, the page pauses for a second or two
   before the toast falls.
 - Picking a shuffle that happens to match your record isn't called wrong.

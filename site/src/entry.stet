@@ -1,8 +1,9 @@
 // The first screen, where the player types a record.
 import icons { Icon }
-import ./notation { Mistake, max_results, read_record, write_record }
+import ./notation { Fault, Mistake, max_results, read_record, write_record }
 import ./notepad { Notepad }
 import ./odds { Threshold }
+import ./quote { text_of }
 import ./record { Outcome, losses_in, wins_in }
 import ./toaster { Toaster }
 import ./verdict { ThresholdChoice }
@@ -21,12 +22,12 @@ fn read_draft(text: Str) -> Draft {
   Draft { record }
 }
 
-fn advice(mistake: Mistake) -> Text {
-  match mistake {
-    :unknown_word(word) =>
-      "Can't read “{word}”. Use W for a win and L for a loss, and leave out draws."
-    :too_many(count) =>
-      "That's {count.with_commas()} results, and a table only holds {max_results}."
+// What's wrong, and what to write instead.
+fn advice(fault: Fault) -> Text {
+  match fault {
+    :unreadable =>
+      "Can't read the marked part. Use W for a win and L for a loss, and leave out draws."
+    :too_many(count) => "That's {count.with_commas()} results, and a table only holds {max_results}. Stop before the marked one."
   }
 }
 
@@ -75,7 +76,7 @@ pub view Entry(
       </label>
       <p id="advice" role="status" class.danger={@draft.mistake is not none}>
         if @draft.mistake is some(mistake) {
-          {advice(mistake)}
+          <Refusal mistake={mistake}/>
         } else {
           "Type W and L, or words like “won” and “lost”, for up to {max_results} results."
         }
@@ -119,6 +120,18 @@ pub view Entry(
     </form>
     <Toaster wins={wins_in(@draft.record)} losses={losses_in(@draft.record)}/>
   </div>
+}
+
+view Refusal(mistake: Mistake) {
+  quote = mistake.quote
+  line = if quote.line == 1 { "" } else { "line {quote.line}, " }
+
+  "{advice(mistake.fault)} See {line}character {quote.character}: "
+  <span class="quote">
+    "“"
+    <samp>{text_of(quote.before)} <mark>{text_of(quote.marked)}</mark> {text_of(quote.after)}</samp>
+    "”"
+  </span>
 }
 
 view EarlierTexts(edit notepad: Notepad) {

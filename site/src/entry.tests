@@ -26,7 +26,10 @@ test "the buttons add and remove whole results, even after words" {
 test "a mistake is named, and the buttons can't overwrite the text around it" {
   tab = open_tab("/")
   tab.type(css("#record"), "WW draw L")
-  expect tab.has_text(css("#advice"), "Can't read “draw”.")
+  expect tab.texts(css("#advice")) == [
+    "Can't read the marked part. Use W for a win and L for a loss, and leave out draws. See character 4: “WW draw L”",
+  ]
+  expect tab.texts(css("#advice mark")) == ["draw"]
   for button in ["Drop the toast", "+ Win", "+ Loss", "Remove the last result"] {
     expect tab.is_disabled(button)
   }
@@ -40,12 +43,12 @@ test "one stray letter is marked, and its whole run isn't quoted back" {
 }
 
 test "wherever the trouble is, the advice gives its place and marks it in a short quote" {
-  tab = open_tab("/")
   (above, line) = each(("", ""), ("won, lost\n\n", "line 3, "))
   stray = each("K", "3", "DD", "🍞", "x".repeat(40))
   for (ahead, behind) in [(0, 30), (1, 1), (7, 7), (30, 0), (90, 90)] {
     run = "W".repeat(ahead) + stray + "L".repeat(behind)
-    tab.type(css("#record"), above + run)
+    tab = open_tab("/")
+    tab.paste(css("#record"), above + run)
     quote = tab.texts(css("#advice samp")).join("")
     expect quote.char_count() == min(12, run.char_count()) and run.contains(quote)
     expect tab.texts(css("#advice mark")) == [stray.first_chars(12)]
@@ -58,7 +61,9 @@ test "a full record takes no more, and one that's too long is refused" {
   tab.type(css("#record"), "W".repeat(200))
   expect tab.is_disabled("+ Win") and not tab.is_disabled("Drop the toast")
   tab.type(css("#record"), "W".repeat(201))
-  expect tab.is_visible("That's 201 results, and a table only holds 200.")
+  expect tab.texts(css("#advice")) == [
+    "That's 201 results, and a table only holds 200. Stop before the marked one. See character 201: “WWWWWWWWWWWW”",
+  ]
   expect tab.is_disabled("Drop the toast")
 }
 

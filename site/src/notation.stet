@@ -1,57 +1,92 @@
 // Reads and writes a record as a player would type it.
 import unicode
+import ./quote { Quote, Span, max_quoted, text_of }
 import ./record { Outcome }
 
 // Every result is drawn on twelve tables, and with more than this the toast is too small to see.
 pub const max_results = 200
 
-pub type Mistake = unknown_word(Text) | too_many(count: Int)
+pub type Fault = unreadable | too_many(count: Int)
+
+pub data Mistake { fault: Fault, quote: Quote }
+
+// One result, and where it is in the text.
+data Written { outcome: Outcome, span: Span }
 
 // Takes runs of letters such as "WLLW" and words such as "won, lost". It refuses anything else,
 // since skipping a draw or guessing at "L3" would silently change the streaks.
 pub fn read_record(text: Str) -> List<Outcome> fails Mistake {
   claim if succeeds { result.size <= max_results }
 
-  var record = List<Outcome>()
-  for word in unicode.words(with_spaces_for_separators(text)) {
-    record.append(read_word(word.lower_ascii()) else fail Mistake.unknown_word(word))
+  // Pasted text can have invisible characters, which the player couldn't find to remove.
+  chars = text.char_list().filter(char => not unicode.is_default_ignorable(char))
+  results = read_results(chars)
+  if results.get(max_results) is some(extra) {
+    fail Mistake(:too_many(results.size), chars, extra.span)
   }
 
-  if record.size > max_results { fail Mistake.too_many(record.size) }
-  record
+  results.map(written => written.outcome)
 }
 
 pub fn write_record(record: [Outcome]) -> Text { record.map(outcome => outcome.letter).join("") }
 
-fn with_spaces_for_separators(text: Str) -> Text {
-  var spaced = ""
-  for char in text.chars {
-    // Pasted text can have invisible characters, which the player couldn't find to remove.
-    if unicode.is_default_ignorable(char) { continue }
-    is_separator = char is ',' | ';' | '.' | '/' | '|' | '-' | '–' | '—'
-    spaced.push_char(if is_separator { ' ' } else { char })
-  }
-
-  spaced
+fn Mistake.new(fault: Fault, chars: [Char], trouble: Span) -> Mistake {
+  Mistake { fault, quote: Quote(chars, trouble) }
 }
 
-fn read_word(word: Str) -> List<Outcome>? {
-  match word {
-    "win" | "won" | "good" => [:win]
-    "loss" | "lose" | "lost" | "bad" => [:loss]
-    else => read_letters(word)
-  }
+fn is_separator(char: Char) -> Bool {
+  char.is_space() or char is ',' | ';' | '.' | '/' | '|' | '-' | '–' | '—'
 }
 
-fn read_letters(word: Str) -> List<Outcome>? {
-  var outcomes = List<Outcome>()
-  for letter in word.chars {
-    match letter {
-      'w' => outcomes.push(:win)
-      'l' => outcomes.push(:loss)
-      else => return none
+fn read_results(chars: [Char]) -> List<Written> fails Mistake {
+  var results = List<Written>()
+  var from: Size = 0
+  for to in 0..=chars.size {
+    if to == chars.size or is_separator(chars[to]) {
+      results.append(read_word(chars, Span { from, to }))
+      from = to + 1
     }
   }
 
-  outcomes
+  results
+}
+
+fn read_word(chars: [Char], word: Span) -> List<Written> fails Mistake {
+  if word_outcome(chars[word.from..word.to]) is some(outcome) {
+    return [Written { outcome, span: word }]
+  }
+
+  var results = List<Written>()
+  for at in word.from..word.to {
+    outcome = letter_outcome(chars[at])
+      else fail Mistake(:unreadable, chars, unreadable_part(chars, word, at))
+    results.push(Written { outcome, span: Span { from: at, to: at + 1 } })
+  }
+
+  results
+}
+
+fn word_outcome(word: [Char]) -> Outcome? {
+  match text_of(word).lower_ascii() {
+    "win" | "won" | "good" => :win
+    "loss" | "lose" | "lost" | "bad" => :loss
+    else => none
+  }
+}
+
+table letter_outcome(letter: Char) -> Outcome? {
+  'W' or 'w' => :win
+  'L' or 'l' => :loss
+  else       => none
+}
+
+// A word such as "draw" is wrong as a whole. In a run of results, only the first strays are.
+fn unreadable_part(chars: [Char], word: Span, first_stray: Size) -> Span {
+  letters = chars[word.from..word.to]
+  results = letters.count(letter => letter_outcome(letter) is not none)
+  if letters.size <= max_quoted and 2 * results < letters.size { return word }
+
+  var to = first_stray
+  while to < word.to and letter_outcome(chars[to]) is none { to += 1 }
+  Span { from: first_stray, to }
 }

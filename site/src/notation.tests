@@ -1,3 +1,13 @@
+// A text's results as letters, or else its fault and its quote, with the marked part in brackets.
+fn reading(text: Str) -> Text {
+  record = read_record(text) catch mistake {
+    Quote { before, marked, after, .. } = mistake.quote
+    return "{mistake.fault} {text_of(before)}[{text_of(marked)}]{text_of(after)}"
+  }
+
+  write_record(record)
+}
+
 expect read_record("") == []
 expect read_record("WlL w") == [:win, :loss, :loss, :win]
 expect write_record(read_record("Won, lost; LOSS\nwin/good\tbad | lose.")) == "WLLWWLL"
@@ -7,13 +17,14 @@ test "a dash separates results, and isn't a loss" {
 }
 
 test "draws, counts and stray words are refused by name" {
-  word = each("WDL", "L3", "1", "well", "🍞")
-  expect read_record("WW {word} L") fails Mistake.unknown_word(word)
+  quote = each("W[D]L", "L[3]", "[1]", "w[e]ll", "[🍞]", "[draw]", "[K]WL")
+  word = quote.replace("[", "").replace("]", "")
+  expect reading("WW {word} L") == "unreadable WW {quote} L"
 }
 
 test "a record can have 200 results, and no more" {
   expect read_record("W ".repeat(200)).size == 200
-  expect read_record("W".repeat(201)) fails Mistake.too_many(201)
+  expect read_record("W".repeat(201)) fails Mistake { fault: :too_many(201), .. }
 }
 
 test "a record reads back as it was written" (outcomes: List<Outcome>) {

@@ -30,5 +30,6 @@ test "a link that's opened in the middle of a test starts a new one" {
 
 test "a damaged link opens in the field, with its mistake named" {
   tab = open_tab("/#WLX")
-  expect tab.value(css("#record")) == "WLX" and tab.has_text(css("#advice"), "Can't read “WLX”.")
+  expect tab.value(css("#record")) == "WLX" and tab.has_text(css("#advice"), "Can't read")
+  expect tab.texts(css("#advice samp")) == ["WLX"] and tab.texts(css("#advice mark")) == ["X"]
 }
