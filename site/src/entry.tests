@@ -56,6 +56,15 @@ test "wherever the trouble is, the advice gives its place and marks it in a shor
   }
 }
 
+test "a draw that's written as a dash is refused" {
+  tab = open_tab("/")
+  tab.paste(css("#record"), "W W W L L L - L L L W W W")
+  expect tab.is_disabled("Drop the toast") and tab.texts(css("#advice mark")) == ["-"]
+  expect tab.texts(css("#advice")) == [
+    "A dash is out of place. Leave out draws, and write a line with no dashes, or with just one between each two results. See character 13: “ L L - L L L”",
+  ]
+}
+
 test "a full record takes no more, and one that's too long is refused" {
   tab = open_tab("/")
   tab.type(css("#record"), "W".repeat(200))
