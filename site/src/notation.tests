@@ -41,3 +41,59 @@ test "a character that can't be seen isn't a mistake" {
   unseen = each("\u{ad}", "\u{200b}", "\u{200e}", "\u{feff}")
   expect write_record(read_record("{unseen}WL{unseen} lo{unseen}st {unseen}")) == "WLL"
 }
+
+// A text is built from these, so its results are known without reading it. In a shape, R is any
+// result, and what can't be seen is left out unless it's a tab or a line break.
+table Piece       | typed: Str | letter: Str | shape: Str {
+  w               | "W"        | "W"         | "R"
+  lost            | " lost "   | "L"         | "R"
+  hyphen          | "-"        | ""          | "-"
+  comma           | ","        | ""          | ","
+  tab             | "\t"       | ""          | "\t"
+  space           | " "        | ""          | ""
+  line_break      | "\n"       | ""          | "\n"
+  l               | "l"        | "L"         | "R"
+  win             | " Win "    | "W"         | "R"
+  good            | " good "   | "W"         | "R"
+  bad             | " BAD "    | "L"         | "R"
+  en_dash         | "–"        | ""          | "-"
+  em_dash         | "—"        | ""          | "-"
+  semicolon       | ";"        | ""          | ";"
+  slash           | "/"        | ""          | "/"
+  bar             | "|"        | ""          | "|"
+  period          | "."        | ""          | "."
+  wide_space      | "\u{3000}" | ""          | ""
+  invisible       | "\u{200b}" | ""          | ""
+  carriage_return | "\r"       | ""          | "\n"
+}
+
+// The rules for a line, as README.md gives them.
+fn is_sound_line(shape: Str) -> Bool {
+  inner = shape.trim_chars(ascii_set(",;/|\t."))
+  not shape.has('-') or inner == "R" + "-R".repeat(shape.count("-"))
+}
+
+fn expect_true_reading(pieces: [Piece]) {
+  text = pieces.map(piece => piece.typed).join("")
+  shapes = pieces.map(piece => piece.shape).join("")
+  is_sound = shapes.lines().all(is_sound_line)
+  expected = if is_sound { pieces.map(piece => piece.letter).join("") } else { "refused" }
+  found = write_record(read_record(text)) catch _ { "refused" }
+  expect (text, found) == (text, expected)
+}
+
+type Pieces = List<Piece> where it.size <= 12
+
+test "a text is read as just its results, unless it breaks a rule" (pieces: Pieces) {
+  expect_true_reading(pieces)
+}
+
+test "so is every short text" {
+  set_time_limit(120s)
+  (kinds, length) = each((Piece.all.size, 3), (7, 5))
+  for number in 0..Int(kinds).pow(length) {
+    expect_true_reading(
+      List.filled_by(length, at => Piece.all[number / Int(kinds).pow(at) % kinds])
+    )
+  }
+}
