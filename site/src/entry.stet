@@ -27,6 +27,8 @@ fn advice(fault: Fault) -> Text {
   match fault {
     :unreadable =>
       "Can't read the marked part. Use W for a win and L for a loss, and leave out draws."
+    :stray_dash => "A dash is out of place. Leave out draws, and write a line with no dashes, or with just one between each two results."
+    :missing_dash => "Two results have no dash between them, though others on their line do. Put one between each two results, or take them all out."
     :too_many(count) => "That's {count.with_commas()} results, and a table only holds {max_results}. Stop before the marked one."
   }
 }

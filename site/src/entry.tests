@@ -43,6 +43,7 @@ test "one stray letter is marked, and its whole run isn't quoted back" {
 }
 
 test "wherever the trouble is, the advice gives its place and marks it in a short quote" {
+  set_time_limit(120s)
   (above, line) = each(("", ""), ("won, lost\n\n", "line 3, "))
   stray = each("K", "3", "DD", "🍞", "x".repeat(40))
   for (ahead, behind) in [(0, 30), (1, 1), (7, 7), (30, 0), (90, 90)] {

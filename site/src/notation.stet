@@ -1,12 +1,12 @@
 // Reads and writes a record as a player would type it.
 import unicode
-import ./quote { Quote, Span, max_quoted, text_of }
+import ./quote { Quote, Span, lines_in, max_quoted, text_of }
 import ./record { Outcome }
 
 // Every result is drawn on twelve tables, and with more than this the toast is too small to see.
 pub const max_results = 200
 
-pub type Fault = unreadable | too_many(count: Int)
+pub type Fault = unreadable | stray_dash | missing_dash | too_many(count: Int)
 
 pub data Mistake { fault: Fault, quote: Quote }
 
@@ -25,6 +25,8 @@ pub fn read_record(text: Str) -> List<Outcome> fails Mistake {
     fail Mistake(:too_many(results.size), chars, extra.span)
   }
 
+  for line in lines_in(chars) { check_dashes(chars, line, results) }
+
   results.map(written => written.outcome)
 }
 
@@ -34,8 +36,12 @@ fn Mistake.new(fault: Fault, chars: [Char], trouble: Span) -> Mistake {
   Mistake { fault, quote: Quote(chars, trouble) }
 }
 
+fn is_dash(char: Char) -> Bool { char is '-' | '–' | '—' }
+
+fn is_cell_mark(char: Char) -> Bool { char is ',' | ';' | '/' | '|' | '\t' }
+
 fn is_separator(char: Char) -> Bool {
-  char.is_space() or char is ',' | ';' | '.' | '/' | '|' | '-' | '–' | '—'
+  char.is_space() or is_dash(char) or is_cell_mark(char) or char == '.'
 }
 
 fn read_results(chars: [Char]) -> List<Written> fails Mistake {
@@ -89,4 +95,35 @@ fn unreadable_part(chars: [Char], word: Span, first_stray: Size) -> Span {
   var to = first_stray
   while to < word.to and letter_outcome(chars[to]) is none { to += 1 }
   Span { from: first_stray, to }
+}
+
+// A dash may be a draw, unless it's how this line separates all of its results.
+fn check_dashes(chars: [Char], line: Span, results: [Written]) fails Mistake {
+  if dashes_in(chars, line) is none { return }
+
+  spans = results.map(written => written.span).filter(span => line.from <= span.from < line.to)
+  var joins = List<Span>(), unjoined = List<Span>()
+  for next in 0..=spans.size {
+    from = if next == 0 { line.from } else { spans[next - 1].to }
+    to = if next == spans.size { line.to } else { spans[next].from }
+    is_between_results = 0 < next < spans.size
+    if dashes_in(chars, Span { from, to }) is some(dashes) {
+      is_alone = chars[from..to].count(char => is_cell_mark(char) or not char.is_space()) == 1
+      if not (is_between_results and is_alone) { fail Mistake(:stray_dash, chars, dashes) }
+      joins.push(dashes)
+    } else if is_between_results {
+      unjoined.push(Span { from: spans[next - 1].from, to: spans[next].to })
+    }
+  }
+
+  // Whichever way of separating results is the rarer one gets the blame.
+  if unjoined.size >= joins.size { fail Mistake(:stray_dash, chars, joins[0]) }
+  if unjoined.first() is some(pair) { fail Mistake(:missing_dash, chars, pair) }
+}
+
+// From the first dash in a span to the last.
+fn dashes_in(chars: [Char], span: Span) -> Span? {
+  part = chars[span.from..span.to]
+  (first, last) = (try part.find_where(is_dash), try part.find_last_where(is_dash))
+  Span { from: span.from + first, to: span.from + last + 1 }
 }

@@ -16,6 +16,23 @@ test "a dash separates results, and isn't a loss" {
   expect write_record(read_record("W-L–W")) == "WLW"
 }
 
+test "a line may have one dash between each two results" {
+  for text in ["W-L-L", "won – lost – lost", "W—L\nL", "|W - L|\r\nL", "W-L-L."] {
+    expect reading(text) == "WLL"
+  }
+}
+
+test "any other dash is refused, and marked" {
+  expect reading("L L - L L") == "stray_dash L L [-] L L"
+  expect reading("LL-LL") == "stray_dash LL[-]LL"
+  expect reading("L--L") == "stray_dash L[--]L"
+  expect reading("W-L-") == "stray_dash W-L[-]"
+  expect reading("L, —, L") == "stray_dash L, [—], L"
+  expect reading("L\t-\tL") == "stray_dash L\t[-]\tL"
+  expect reading("L\n–\nL") == "stray_dash [–]"
+  expect reading("W-L-LL-W") == "missing_dash W-L-[LL]-W"
+}
+
 test "draws, counts and stray words are refused by name" {
   quote = each("W[D]L", "L[3]", "[1]", "w[e]ll", "[🍞]", "[draw]", "[K]WL")
   word = quote.replace("[", "").replace("]", "")
