@@ -66,6 +66,16 @@ test "a draw that's written as a dash is refused" {
   ]
 }
 
+test "a draw that's left as an empty cell is refused" {
+  (text, quote, marked) = each(("L,L,,L,L", "L,L,,L,L", ",,"), ("L\tL\t\tL", "L⇥L⇥⇥L", "⇥⇥"))
+  tab = open_tab("/")
+  tab.paste(css("#record"), text)
+  expect tab.is_disabled("Drop the toast") and tab.texts(css("#advice mark")) == [marked]
+  expect tab.texts(css("#advice")) == [
+    "There's an empty cell. Write its result in it, or take it out if it was a draw. See character 4: “{quote}”",
+  ]
+}
+
 test "a full record takes no more, and one that's too long is refused" {
   tab = open_tab("/")
   tab.type(css("#record"), "W".repeat(200))
