@@ -86,6 +86,12 @@ table Piece       | typed: Str | letter: Str | shape: Str {
 
 // The rules for a line, as README.md gives them.
 fn is_sound_line(shape: Str) -> Bool {
+  visible = shape.replace("\t", "")
+  if visible.is_empty() { return true }
+  if shape.contains("\t\t") or [",,", ";;", "//", "||"].any(cell => visible.contains(cell)) {
+    return false
+  }
+
   inner = shape.trim_chars(ascii_set(",;/|\t."))
   not shape.has('-') or inner == "R" + "-R".repeat(shape.count("-"))
 }
