@@ -20,7 +20,6 @@ needs Node 22.15 or later.
 
 ## Open questions for the owner
 
-- **Should an empty cell be refused?** Someone who writes a draw as `L,L,,L,L` gets a streak of four.
 - **Is "bad loss" one result?** It's read as two, since each word is one. It could be refused instead.
 
 ## The rules, and what's proved
@@ -86,6 +85,10 @@ recurrence is `A(w, l) = A(w − 1, l) + A(w, l − 1) − A(w − 1, l − k)`.
 - Draws, digits and unknown words are refused, since skipping them would change the streaks.
 - A line with a dash in it (hyphen, en or em) needs exactly one between each two results, with only
   spaces beside it, and none elsewhere. So `W-L-L` is read, and `L L - L L` and `L, —, L` are refused.
+- An empty cell is refused. That's the same mark twice on one line (comma, semicolon, slash, bar or
+  tab), with nothing visible between.
+- **Some draws can't be seen.** Blank lines, even ones of tabs, and one such mark at either end of a line
+  only separate, so a draw that's left as one of those is skipped. And `L - L` is two losses in a row.
 - A refusal says what's wrong, what to write instead, and where. It quotes up to twelve characters of
   that line, and marks the trouble. Invisible characters are ignored, and aren't counted or quoted.
 - The limit of 200 results keeps the toast visible. At that size, the page pauses for a second or two

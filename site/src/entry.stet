@@ -29,6 +29,7 @@ fn advice(fault: Fault) -> Text {
       "Can't read the marked part. Use W for a win and L for a loss, and leave out draws."
     :stray_dash => "A dash is out of place. Leave out draws, and write a line with no dashes, or with just one between each two results."
     :missing_dash => "Two results have no dash between them, though others on their line do. Put one between each two results, or take them all out."
+    :empty_cell => "There's an empty cell. Write its result in it, or take it out if it was a draw."
     :too_many(count) => "That's {count.with_commas()} results, and a table only holds {max_results}. Stop before the marked one."
   }
 }
@@ -131,10 +132,12 @@ view Refusal(mistake: Mistake) {
   "{advice(mistake.fault)} See {line}character {quote.character}: "
   <span class="quote">
     "“"
-    <samp>{text_of(quote.before)} <mark>{text_of(quote.marked)}</mark> {text_of(quote.after)}</samp>
+    <samp>{shown(quote.before)} <mark>{shown(quote.marked)}</mark> {shown(quote.after)}</samp>
     "”"
   </span>
 }
+
+fn shown(chars: [Char]) -> Text { text_of(chars).replace("\t", "⇥") }
 
 view EarlierTexts(edit notepad: Notepad) {
   // An example already has a button of its own.

@@ -6,7 +6,7 @@ import ./record { Outcome }
 // Every result is drawn on twelve tables, and with more than this the toast is too small to see.
 pub const max_results = 200
 
-pub type Fault = unreadable | stray_dash | missing_dash | too_many(count: Int)
+pub type Fault = unreadable | stray_dash | missing_dash | empty_cell | too_many(count: Int)
 
 pub data Mistake { fault: Fault, quote: Quote }
 
@@ -25,7 +25,10 @@ pub fn read_record(text: Str) -> List<Outcome> fails Mistake {
     fail Mistake(:too_many(results.size), chars, extra.span)
   }
 
-  for line in lines_in(chars) { check_dashes(chars, line, results) }
+  for line in lines_in(chars) {
+    check_cells(chars, line)
+    check_dashes(chars, line, results)
+  }
 
   results.map(written => written.outcome)
 }
@@ -95,6 +98,21 @@ fn unreadable_part(chars: [Char], word: Span, first_stray: Size) -> Span {
   var to = first_stray
   while to < word.to and letter_outcome(chars[to]) is none { to += 1 }
   Span { from: first_stray, to }
+}
+
+// The same mark twice, with nothing visible between, is an empty cell, which may be a draw.
+fn check_cells(chars: [Char], line: Span) fails Mistake {
+  if chars[line.from..line.to].all(char => char.is_space()) { return }
+
+  for from in line.from..line.to {
+    mark = chars[from]
+    if not is_cell_mark(mark) { continue }
+    rest = chars[from + 1..line.to]
+    next = rest.find_where(char => char == mark or not char.is_space()) else continue
+    if rest[next] == mark {
+      fail Mistake(:empty_cell, chars, Span { from, to: from + next + 2 })
+    }
+  }
 }
 
 // A dash may be a draw, unless it's how this line separates all of its results.

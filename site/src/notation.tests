@@ -33,6 +33,20 @@ test "any other dash is refused, and marked" {
   expect reading("W-L-LL-W") == "missing_dash W-L-[LL]-W"
 }
 
+test "an empty cell is refused, and marked" {
+  expect reading("L,L,,L,L") == "empty_cell L,L[,,]L,L"
+  for cell in ["; ;", "\t\t", "//", "|\t|", "\t \t"] {
+    expect reading("L{cell}L") == "empty_cell L[{cell}]L"
+    expect reading("L{cell}") == "empty_cell L[{cell}]"
+  }
+}
+
+test "blank lines, unlike marks, and one mark at either end of a line only separate" {
+  for text in ["W, L,\n\nL, W", "|W|L|\n|L|W|", "W,\tL;/LW", "WL\n\t\t\nLW"] {
+    expect reading(text) == "WLLW"
+  }
+}
+
 test "draws, counts and stray words are refused by name" {
   quote = each("W[D]L", "L[3]", "[1]", "w[e]ll", "[🍞]", "[draw]", "[K]WL")
   word = quote.replace("[", "").replace("]", "")
