@@ -76,6 +76,15 @@ test "a draw that's left as an empty cell is refused" {
   ]
 }
 
+test "a bad loss is refused, and isn't counted twice" {
+  tab = open_tab("/")
+  tab.paste(css("#record"), "win, win, win, bad loss, bad loss, bad loss, win, win, win")
+  expect tab.is_disabled("Drop the toast") and tab.texts(css("#advice mark")) == ["bad"]
+  expect tab.texts(css("#advice")) == [
+    "The words good and bad count as results, so they can't be mixed with other ways of writing one. Use only good and bad, or leave them out. See character 16: “in, bad loss”",
+  ]
+}
+
 test "a full record takes no more, and one that's too long is refused" {
   tab = open_tab("/")
   tab.type(css("#record"), "W".repeat(200))
