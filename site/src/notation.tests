@@ -113,7 +113,9 @@ fn is_sound_line(shape: Str) -> Bool {
 fn expect_true_reading(pieces: [Piece]) {
   text = pieces.map(piece => piece.typed).join("")
   shapes = pieces.map(piece => piece.shape).join("")
-  is_sound = shapes.lines().all(is_sound_line)
+  adjectives = pieces.count(piece => piece is :good | :bad)
+  is_sound =
+    shapes.lines().all(is_sound_line) and (adjectives == 0 or adjectives == shapes.count("R"))
   expected = if is_sound { pieces.map(piece => piece.letter).join("") } else { "refused" }
   found = write_record(read_record(text)) catch _ { "refused" }
   expect (text, found) == (text, expected)
