@@ -18,10 +18,6 @@ needs Node 22.15 or later.
     stet test --scripts    # runs the tests and the scripts in test/, which need Chromium
     stet release           # writes site/dist, to be served at the top of a site
 
-## Open questions for the owner
-
-- **Is "bad loss" one result?** It's read as two, since each word is one. It could be refused instead.
-
 ## The rules, and what's proved
 
 These are proved of the functions that the page gets its tables, odds and verdict from, for a record
@@ -89,6 +85,7 @@ recurrence is `A(w, l) = A(w − 1, l) + A(w, l − 1) − A(w − 1, l − k)`.
   tab), with nothing visible between.
 - **Some draws can't be seen.** Blank lines, even ones of tabs, and one such mark at either end of a line
   only separate, so a draw that's left as one of those is skipped. And `L - L` is two losses in a row.
+- A text that mixes "good" or "bad" with any other way of writing a result is refused.
 - A refusal says what's wrong, what to write instead, and where. It quotes up to twelve characters of
   that line, and marks the trouble. Invisible characters are ignored, and aren't counted or quoted.
 - The limit of 200 results keeps the toast visible. At that size, the page pauses for a second or two

@@ -30,6 +30,7 @@ fn advice(fault: Fault) -> Text {
     :stray_dash => "A dash is out of place. Leave out draws, and write a line with no dashes, or with just one between each two results."
     :missing_dash => "Two results have no dash between them, though others on their line do. Put one between each two results, or take them all out."
     :empty_cell => "There's an empty cell. Write its result in it, or take it out if it was a draw."
+    :mixed_words => "The words good and bad count as results, so they can't be mixed with other ways of writing one. Use only good and bad, or leave them out."
     :too_many(count) => "That's {count.with_commas()} results, and a table only holds {max_results}. Stop before the marked one."
   }
 }

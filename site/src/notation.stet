@@ -6,12 +6,18 @@ import ./record { Outcome }
 // Every result is drawn on twelve tables, and with more than this the toast is too small to see.
 pub const max_results = 200
 
-pub type Fault = unreadable | stray_dash | missing_dash | empty_cell | too_many(count: Int)
+pub type Fault =
+  | unreadable
+  | stray_dash
+  | missing_dash
+  | empty_cell
+  | mixed_words
+  | too_many(count: Int)
 
 pub data Mistake { fault: Fault, quote: Quote }
 
-// One result, and where it is in the text.
-data Written { outcome: Outcome, span: Span }
+// One result, and where it is in the text. The adjectives are "good" and "bad".
+data Written { outcome: Outcome, span: Span, is_adjective: Bool = false }
 
 // Takes runs of letters such as "WLLW" and words such as "won, lost". It refuses anything else,
 // since skipping a draw or guessing at "L3" would silently change the streaks.
@@ -21,6 +27,12 @@ pub fn read_record(text: Str) -> List<Outcome> fails Mistake {
   // Pasted text can have invisible characters, which the player couldn't find to remove.
   chars = text.char_list().filter(char => not unicode.is_default_ignorable(char))
   results = read_results(chars)
+
+  // "bad loss" may be one result or two.
+  if results.first_where(it => it.is_adjective != results[0].is_adjective) is some(other) {
+    fail Mistake(:mixed_words, chars, other.span)
+  }
+
   if results.get(max_results) is some(extra) {
     fail Mistake(:too_many(results.size), chars, extra.span)
   }
@@ -61,8 +73,9 @@ fn read_results(chars: [Char]) -> List<Written> fails Mistake {
 }
 
 fn read_word(chars: [Char], word: Span) -> List<Written> fails Mistake {
-  if word_outcome(chars[word.from..word.to]) is some(outcome) {
-    return [Written { outcome, span: word }]
+  spelling = text_of(chars[word.from..word.to]).lower_ascii()
+  if word_outcome(spelling) is some(outcome) {
+    return [Written { outcome, span: word, is_adjective: spelling is "good" | "bad" }]
   }
 
   var results = List<Written>()
@@ -75,8 +88,8 @@ fn read_word(chars: [Char], word: Span) -> List<Written> fails Mistake {
   results
 }
 
-fn word_outcome(word: [Char]) -> Outcome? {
-  match text_of(word).lower_ascii() {
+fn word_outcome(word: Str) -> Outcome? {
+  match word {
     "win" | "won" | "good" => :win
     "loss" | "lose" | "lost" | "bad" => :loss
     else => none

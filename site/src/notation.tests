@@ -10,7 +10,7 @@ fn reading(text: Str) -> Text {
 
 expect read_record("") == []
 expect read_record("WlL w") == [:win, :loss, :loss, :win]
-expect write_record(read_record("Won, lost; LOSS\nwin/good\tbad | lose.")) == "WLLWWLL"
+expect write_record(read_record("Won, lost; LOSS\nwin/W\tL | lose.")) == "WLLWWLL"
 
 test "a dash separates results, and isn't a loss" {
   expect write_record(read_record("W-L–W")) == "WLW"
@@ -45,6 +45,14 @@ test "blank lines, unlike marks, and one mark at either end of a line only separ
   for text in ["W, L,\n\nL, W", "|W|L|\n|L|W|", "W,\tL;/LW", "WL\n\t\t\nLW"] {
     expect reading(text) == "WLLW"
   }
+}
+
+test "good and bad are read only if every result is written that way" {
+  expect reading("good, bad, BAD") == "WLL"
+  expect reading("win, bad loss") == "mixed_words in, [bad] loss"
+  expect reading("good L") == "mixed_words good [L]"
+  expect reading("Won, lost; LOSS\nwin/good\tbad | lose.") == "mixed_words win/[good]\tbad"
+  expect reading("bad\nlost") == "mixed_words [lost]"
 }
 
 test "draws, counts and stray words are refused by name" {
