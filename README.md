@@ -33,6 +33,8 @@ of any length. They stop at those functions' answers, since no claim can say wha
 - **A streak is called unusual when those odds are below the threshold, and only then.** Odds that
   equal it aren't below it. Rounding them to a tenth of a percent, or to "1 in" a whole number,
   never moves them across a threshold (`odds.stet`).
+- **"The toast can't tell" just when your worst streak is two or more, and no streak is rare enough**
+  for the threshold. The stamp and every row of the table of odds then get that verdict (`trial.stet`).
 - **"It takes a streak of 9 or more" is exact.** Every streak from that length up to all your losses
   is unusual, and no shorter one is. No length is given only when none is unusual (`odds.stet`).
 - **A chance is from 0 to 100%** (`odds.stet`).

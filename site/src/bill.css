@@ -32,3 +32,4 @@ dd { margin: 0 0 0 auto; text-align: right; overflow-wrap: anywhere }
 }
 
 .stamp.unusual { color: #c8402f }
+.stamp.cant-tell { color: #6f6052 }

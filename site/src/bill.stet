@@ -7,7 +7,7 @@ import ./trial { Trial }
 pub view Bill(trial: Trial, threshold: Threshold) {
   live streak = trial.lineup.own_streak()
   live chance = trial.chance()
-  live is_unusual = trial.is_unusual(threshold)
+  live verdict = trial.verdict(threshold)
 
   <section class="bill" aria-label="The bill">
     <h3>"The bill"</h3>
@@ -28,8 +28,8 @@ pub view Bill(trial: Trial, threshold: Threshold) {
       <Item class="sum" name="Your odds" amount={percent(@chance)}/>
       <Item name="Threshold" amount={threshold_text(threshold)}/>
     </dl>
-    <p class="stamp" class.unusual={@is_unusual}>
-      {if @is_unusual { "Unusual" } else { "Ordinary" }}
+    <p class="stamp" class.unusual={@verdict == :unusual} class.cant-tell={@verdict == :cant_tell}>
+      {@verdict.label}
     </p>
   </section>
 }

@@ -45,7 +45,7 @@ fn lines_for(trial: Trial, threshold: Threshold) -> List<Line> {
       streak: "{streak} or more",
       orders: grouped(chance.count),
       odds: percent(chance),
-      verdict: if trial.odds.is_unusual(streak, threshold) { "Unusual" } else { "Ordinary" },
+      verdict: trial.verdict_on(streak, threshold).label,
       is_own: streak == own_streak,
     })
   }

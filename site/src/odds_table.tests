@@ -14,7 +14,8 @@ test "the table lists the possible streaks near the player's, and judges each" {
   ]
   expect tab.texts(css(".own-line")) == ["3 or more", "126", "50.0%", "Ordinary"]
   tab.type(css(".threshold select"), "1% (1 in 100)")
-  expect tab.texts(css("tbody tr"))[4] == "5 or more 6 2.3% Ordinary"
+  expect tab.texts(css("tbody tr"))[4] == "5 or more 6 2.3% Can't tell"
+  expect tab.texts(css("tbody tr > :last-child")) == ["Can't tell"; 5]
 }
 
 test "the table goes three streaks each way" {

@@ -7,6 +7,12 @@ import ./record { Outcome, longest_losses, losses_in, wins_in }
 // A player who gives up has picked no table.
 pub type Stage = guessing | revealed(picked: Seat?) | swept
 
+pub table Verdict | label: Str {
+  ordinary | "Ordinary"
+  unusual | "Unusual"
+  cant_tell | "Can't tell"
+}
+
 // How many shuffled copies the player has seen, and how many of them did at least as badly.
 pub data Tally { copies: Int = 0, as_bad: Int = 0 }
 
@@ -81,11 +87,31 @@ pub fn Trial.chance(self) -> Chance {
   @odds.at_least(@lineup.own_streak())
 }
 
-pub fn Trial.is_unusual(self, threshold: Threshold) -> Bool {
-  claim result
+// The verdict on the player's streak.
+pub fn Trial.verdict(self, threshold: Threshold) -> Verdict {
+  claim (result == :unusual)
     == (reorderings_as_bad(@lineup.record) * threshold.one_in < reorderings(@lineup.record))
+  claim (result == :cant_tell) == is_beyond_telling(@lineup.record, threshold)
   claim never panics
 
   proof streak_is_possible(@odds, @lineup.record)
-  @odds.is_unusual(@lineup.own_streak(), threshold)
+  @verdict_on(@lineup.own_streak(), threshold)
+}
+
+// The verdict on any streak, for the table of odds.
+pub fn Trial.verdict_on(self, streak: Int, threshold: Threshold) -> Verdict {
+  require 0 <= streak <= @odds.losses
+  spec as_bad = reaching(@odds.wins, @odds.losses, streak)
+  claim (result == :unusual) == (as_bad * threshold.one_in < reorderings(@lineup.record))
+  claim (result == :cant_tell) == is_beyond_telling(@lineup.record, threshold)
+
+  if @lineup.own_streak() >= 2 and @odds.shortest_unusual(threshold) is none { return :cant_tell }
+  if @odds.is_unusual(streak, threshold) { :unusual } else { :ordinary }
+}
+
+// The player lost twice running, but no order of these results would be rare enough.
+spec fn is_beyond_telling(record: [Outcome], threshold: Threshold) -> Bool {
+  longest_losses(record) >= 2 and every streak in 0..=losses_in(record) {
+    reaching(wins_in(record), losses_in(record), streak) * threshold.one_in >= reorderings(record)
+  }
 }

@@ -5,11 +5,12 @@ import ./trial { Trial }
 
 pub fn headline(trial: Trial, threshold: Threshold) -> Text {
   streak = trial.lineup.own_streak()
-  if trial.is_unusual(threshold) { return "Crumbs. Losing {streak} in a row is unusual." }
-  match streak {
-    0 => "No sign of a curse. You never lost."
-    1 => "No sign of a curse. You never lost twice running."
-    else => "No sign of a curse. Losing {streak} in a row is ordinary."
+  match trial.verdict(threshold) {
+    :unusual => "Crumbs. Losing {streak} in a row is unusual."
+    :cant_tell => "The toast can't tell."
+    :ordinary if streak == 0 => "No sign of a curse. You never lost."
+    :ordinary if streak == 1 => "No sign of a curse. You never lost twice running."
+    :ordinary => "No sign of a curse. Losing {streak} in a row is ordinary."
   }
 }
 
@@ -21,8 +22,13 @@ pub fn reasoning(trial: Trial, threshold: Threshold) -> Text {
     "Of all the orders that your results could have fallen in, {in_words(chance)} have a losing streak at least as long."
   }
 
-  side = if trial.is_unusual(threshold) { "is below" } else { "isn't below" }
-  "{evidence} That {side} the threshold of {threshold_text(threshold)}."
+  limit = "the threshold of {threshold_text(threshold)}"
+  match trial.verdict(threshold) {
+    :unusual => "{evidence} That is below {limit}."
+    :ordinary => "{evidence} That isn't below {limit}."
+    :cant_tell =>
+      "{evidence} That isn't below {limit}. No order of these results would be rare enough."
+  }
 }
 
 pub view ThresholdChoice(threshold: Threshold, on.choose: Threshold) {

@@ -4,18 +4,38 @@ import ./playing { swept }
 with test_tabs
 
 test "a common streak is called ordinary" {
-  tab = swept("WLLLW")
+  tab = swept("LLLWLWLWWW")
   expect tab.texts(css("h2")) == ["No sign of a curse. Losing 3 in a row is ordinary."]
   expect tab.has_text(
     css(".prompt p"),
-    ", 30.0% have a losing streak at least as long. That isn't below the threshold of 5% (1 in 20).",
+    ", 50.0% have a losing streak at least as long. That isn't below the threshold of 5% (1 in 20).",
   )
+  expect not tab.has_text(css(".prompt p"), "rare enough")
 }
 
-test "odds just on the threshold are ordinary, and just under it are unusual" {
+test "the toast can't tell if no order would be rare enough" {
+  (record, odds) = each(("L".repeat(12), "100%"), ("WWWLLLWWW", "8.3%"), ("WLLLW", "30.0%"))
+  tab = swept(record)
+  expect tab.texts(css("h2")) == ["The toast can't tell."]
+  expect tab.has_text(css(".prompt p"), " {odds}")
+  expect tab.has_text(
+    css(".prompt p"),
+    "That isn't below the threshold of 5% (1 in 20). No order of these results would be rare enough.",
+  )
+  expect tab.texts(css(".stamp")) == ["Can't tell"]
+  expect tab.texts(css(".own-line"))[2..] == [odds, "Can't tell"]
+}
+
+test "a more lenient threshold can let it tell" {
+  tab = swept("WWWLLLWWW")
+  expect tab.texts(css(".bill dd"))[7..10] == ["84", "−77", "7"]
+  tab.type(css(".threshold select"), "10% (1 in 10)")
+  expect tab.texts(css("h2")) == ["Crumbs. Losing 3 in a row is unusual."]
+}
+
+test "odds just on the threshold aren't unusual, and just under it are" {
   level = swept("LL" + "W".repeat(38))
-  expect level.has_text(css(".prompt p"), ", 5.0% have")
-    and level.has_text(css("h2"), "is ordinary")
+  expect level.has_text(css(".prompt p"), ", 5.0% have") and level.has_text(css("h2"), "can't tell")
   under = swept("LL" + "W".repeat(39))
   expect under.has_text(css(".prompt p"), ", 4.8% have") and under.has_text(css("h2"), "is unusual")
 }
@@ -23,12 +43,12 @@ test "odds just on the threshold are ordinary, and just under it are unusual" {
 test "every part of the page gives the same verdict, on the threshold and just under it" {
   // Two losses are together in 2 of every `wins + 2` orders, which is 1 in 10 with 18 wins.
   (wins, word, side, tipping_point) = each(
-    (18, "Ordinary", "isn't below", "no streak is that rare"),
+    (18, "Can't tell", "isn't below", "no streak is that rare"),
     (19, "Unusual", "is below", "it takes a streak of 2 or more"),
   )
   tab = swept("LL" + "W".repeat(wins))
   tab.type(css(".threshold select"), "10% (1 in 10)")
-  expect tab.has_text(css("h2"), "is {word.lower_ascii()}.")
+  expect tab.has_text(css("h2"), " {word.lower_ascii()}.")
   expect tab.has_text(css(".prompt p"), "That {side} the threshold of 10% (1 in 10).")
   expect tab.texts(css(".stamp")) == [word]
   expect tab.texts(css(".own-line"))[3] == word
@@ -36,8 +56,10 @@ test "every part of the page gives the same verdict, on the threshold and just u
 }
 
 test "never losing, and never losing twice running, each have their own headline" {
-  (record, words) = each(("WW", "You never lost."), ("LWL", "You never lost twice running."))
-  expect swept(record).texts(css("h2")) == ["No sign of a curse. {words}"]
+  (record, words) = each(("WWW", "You never lost."), ("LWL", "You never lost twice running."))
+  tab = swept(record)
+  expect tab.texts(css("h2")) == ["No sign of a curse. {words}"]
+  expect tab.texts(css(".stamp")) == ["Ordinary"] and not tab.has_text(css("tbody"), "Can't tell")
 }
 
 test "the verdict follows the threshold that's showing" {
@@ -62,9 +84,13 @@ test "a threshold that's chosen before the toast falls is the one that's used" {
   expect tab.has_text(css("h2"), "is unusual")
 }
 
-test "nothing but wins, or nothing but losses, is no curse" {
-  tab = swept(each("W", "WWW", "L", "LLLLLLLLLLLL"))
-  expect tab.has_text(css("h2"), "No sign of a curse.")
+test "nothing but wins, or nothing but losses, has only one order" {
+  record = each("W", "WWW", "L", "LLLLLLLLLLLL")
+  tab = swept(record)
+  expect tab.has_text(
+    css("h2"),
+    if record.contains("LL") { "The toast can't tell." } else { "No sign of a curse." },
+  )
   expect tab.has_text(css(".prompt p"), "can only fall in one order")
 }
 
