@@ -19,6 +19,7 @@ pub fn in_words(chance: Chance) -> Text {
   require not chance.count.is_zero()
 
   if chance.thousandths() > 0 { return percent(chance) }
+  if chance.is_below_a_billionth() { return "fewer than 1 in a billion" }
   "about 1 in {grouped(chance.one_in())}"
 }
 

@@ -13,3 +13,9 @@ test "a sentence gives a percentage for as long as there's one to give" {
   odds = Odds(10, 10)
   expect [8, 9].map(streak => in_words(odds.at_least(streak))) == ["0.3%", "about 1 in 1,527"]
 }
+
+test "a sentence stops counting at 1 in a billion" {
+  // These are 19 of 17,672,631,900, and 20 of 35,345,263,800.
+  expect in_words(Odds(18, 19).at_least(19)) == "about 1 in 930,138,522"
+  expect in_words(Odds(19, 19).at_least(19)) == "fewer than 1 in a billion"
+}

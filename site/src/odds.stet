@@ -24,6 +24,12 @@ pub fn Chance.is_below(self, threshold: Threshold) -> Bool {
   @count.mul_int(threshold.one_in).compare(@total) < 0
 }
 
+pub fn Chance.is_below_a_billionth(self) -> Bool {
+  claim result == (@count.value() * 1_000_000_000 < @total.value())
+
+  @count.mul_int(1_000_000_000).compare(@total) < 0
+}
+
 // The chance in tenths of a percent, for showing. It's rounded down, so that it's always on the
 // same side of a threshold as the exact chance is.
 pub fn Chance.thousandths(self) -> Int {

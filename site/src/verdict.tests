@@ -108,3 +108,12 @@ test "odds just under 1 in 1,000 don't read as equal to that threshold" {
   expect tab.has_text(css(".prompt p"), "That is below the threshold of 0.1% (1 in 1,000).")
   expect tab.has_text(css(".prompt p"), ", about 1 in 1,001 have")
 }
+
+test "odds below 1 in a billion are only given in full on the bill" {
+  set_time_limit(120s)
+  (count, words) = each((100, "fewer than 1 in a billion"), (18, "about 1 in 477,638,700"))
+  tab = open_tab("/#" + "W".repeat(count) + "L".repeat(count))
+  for button in ["I can't tell", "Sweep into a mound"] { tab.click(button) }
+  expect tab.has_text(css(".prompt p"), ", {words} have")
+  expect tab.texts(css(".bill dl > div")).has("As bad, or worse {count + 1}")
+}
