@@ -38,11 +38,14 @@ view Recurrence(wins: Size, losses: Size, streak: Int) {
   live step = last_step(wins, losses, streak)
 
   <div class="recurrence">
-    <h4>"Orders that stay under {streak} in a row until the last slice, which is…"</h4>
+    <h4>"Orders with no losing streak of {streak} before their last slice:"</h4>
     <dl>
-      <Item name="a win" amount={grouped(@step.then_win)}/>
-      <Item name="a loss" amount="+{grouped(@step.then_loss)}"/>
-      <Item name="one loss too many" amount="−{grouped(@step.spoiled)}"/>
+      <Item name="Those that end in a win" amount={grouped(@step.then_win)}/>
+      <Item name="Plus those that end in a loss" amount="+{grouped(@step.then_loss)}"/>
+      <Item
+        name="Minus those where that loss makes a streak of {streak}, as they're no luckier"
+        amount="−{grouped(@step.spoiled)}"
+      />
       <Item class="sum" name="Luckier than yours" amount={grouped(@step.sum())}/>
     </dl>
   </div>

@@ -6,11 +6,21 @@ with test_tabs
 test "the bill adds up" {
   // Three wins leave four gaps. Four orders have every loss in one gap, and 12 have three in one.
   tab = swept("WLLLWLW")
+  expect tab.texts(css(".bill h4"))
+    == ["Orders with no losing streak of 3 before their last slice:"]
   expect tab.texts(css(".bill dl > div")) == [
-    "Toast, butter up 3", "Toast, butter down 4", "Worst streak 3",
-    "a win 6", "a loss +16", "one loss too many −3", "Luckier than yours 19",
-    "All possible orders 35", "Luckier than yours −19", "As bad, or worse 16",
-    "Your odds 45.7%", "Threshold 5% (1 in 20)",
+    "Toast, butter up 3",
+    "Toast, butter down 4",
+    "Worst streak 3",
+    "Those that end in a win 6",
+    "Plus those that end in a loss +16",
+    "Minus those where that loss makes a streak of 3, as they're no luckier −3",
+    "Luckier than yours 19",
+    "All possible orders 35",
+    "Luckier than yours −19",
+    "As bad, or worse 16",
+    "Your odds 45.7%",
+    "Threshold 5% (1 in 20)",
   ]
 }
 
