@@ -81,7 +81,7 @@ recurrence is `A(w, l) = A(w − 1, l) + A(w, l − 1) − A(w − 1, l − k)`.
 
 - The threshold is 5% unless you choose 10%, 1% or 0.1%.
 - The verdict gives odds below 1 in 1,000,000,000 as "fewer than 1 in a billion". The bill always has
-  the exact counts.
+  the exact counts, and a long count wraps only after a comma.
 - Draws, digits and unknown words are refused, since skipping them would change the streaks.
 - A line with a dash in it (hyphen, en or em) needs exactly one between each two results, with only
   spaces beside it, and none elsewhere. So `W-L-L` is read, and `L L - L L` and `L, —, L` are refused.

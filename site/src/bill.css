@@ -14,7 +14,7 @@ dl { display: block; margin: 0 }
 .bill > dl, .recurrence { margin-top: 0.75rem; padding-top: 0.75rem; border-top: 1px dashed #a3917c }
 dl > div { display: flex; flex-wrap: wrap; column-gap: 1rem }
 dt, dd { color: inherit; font: inherit }
-dd { margin: 0 0 0 auto; text-align: right; overflow-wrap: anywhere }
+dd { margin: 0 0 0 auto; text-align: right }
 .sum { font-weight: bold }
 
 .stamp {

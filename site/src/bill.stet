@@ -3,6 +3,7 @@ import ./counting { last_step }
 import ./figures { grouped, percent, threshold_text }
 import ./odds { Threshold }
 import ./trial { Trial }
+import ./wrappable { Wrappable }
 
 pub view Bill(trial: Trial, threshold: Threshold) {
   live streak = trial.lineup.own_streak()
@@ -51,4 +52,6 @@ view Recurrence(wins: Size, losses: Size, streak: Int) {
   </div>
 }
 
-view Item(name: Str, amount: Str, ...div) {<div ...><dt>{name}</dt> " " <dd>{amount}</dd></div>}
+view Item(name: Str, amount: Str, ...div) {
+  <div ...><dt>{name}</dt> " " <dd><Wrappable figure={amount}/></dd></div>
+}

@@ -1,4 +1,4 @@
-import test_tabs { css }
+import test_tabs { css, open_blank_tab }
 import ./playing { swept }
 
 with test_tabs
@@ -48,4 +48,22 @@ test "the longest record is counted to the last digit" {
   expect amounts[9]
     == "14,061,382,146,783,910,444,612,185,117,794,870,762,152,653,573,485,270,798,760"
   expect amounts[10] == "15.5%"
+}
+
+test "a long count wraps only after a comma, on the bill and in the table of odds" {
+  set_time_limit(120s)
+  tab = open_blank_tab()
+  tab.set_reduced_motion(true)
+  tab.visit("/#" + "WWWWLLLL".repeat(25))
+  for button in ["I can't tell", "Sweep into a mound"] { tab.click(button) }
+  for (width, cell) in [(320, ".recurrence .sum dd"), (600, "td:nth-child(2):has(.own-line)")] {
+    tab.resize(width, 740)
+    groups = tab.texts(css("{cell} .group"))
+    expect groups == tab.texts(css(cell)).join("").split_inclusive(',').map(group => copy group)
+    expect not tab.overflows_horizontally(css("html, .bill, {cell}"))
+
+    // The count takes several lines, and a group that was split would be two lines tall.
+    boxes = tab.bounding_boxes(css("{cell} .group"))
+    expect boxes.any(box => box.y > boxes[0].y) and boxes.all(box => box.height < 25.0)
+  }
 }

@@ -4,6 +4,7 @@ import extra/data_table
 import ./figures { grouped, percent }
 import ./odds { Threshold }
 import ./trial { Trial }
+import ./wrappable { Wrappable }
 
 const rows_on_each_side = 3
 
@@ -27,7 +28,13 @@ pub view OddsTable(trial: Trial, threshold: Threshold) {
     class="odds-table"
   >
     view cell(line, field) {
-      <span class.own-line={line.is_own}>{@table.cell_text(line, field)}</span>
+      <span class.own-line={line.is_own}>
+        if field == "orders" {
+          <Wrappable figure={line.orders}/>
+        } else {
+          {@table.cell_text(line, field)}
+        }
+      </span>
     }
   </data_table.Table>
 }
