@@ -42,6 +42,8 @@ of any length. They stop at those functions' answers, since no claim can say wha
   possible to all your losses in a row. Their counts add up to all the orders, and those from your
   column on add up to the verdict's count (`mound.stet`). The percentages on screen are each rounded
   down, so they can add up to a little less.
+- **Every streak from the mound's "Unusual from 9" onward is unusual at the threshold, and none before
+  it is.** That streak starts a column, and there's no mark only when no streak is unusual (`mound.stet`).
 - **Each table stands in its own streak's column,** on the floor or on another table, and no two share
   a spot (`mound.stet`).
 - **Each of the bill's three terms counts what its label says,** and they come to the number of

@@ -106,7 +106,7 @@ view Page() {
         on.sweep={sweep()}
         on.shuffle={shuffle_again()}
       />
-      <Room trial={trial} on.pick={guess(value)}/>
+      <Room trial={trial} threshold={@threshold} on.pick={guess(value)}/>
       if trial.stage == :swept {
         <Findings
           trial={trial}

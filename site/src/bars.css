@@ -42,8 +42,35 @@ li.as-bad { --bar: #f2705a; color: #ffc4b8 }
 .bracket span { position: absolute; right: 0; bottom: calc(100% + 0.3rem); width: calc((98 - var(--mound-left)) * 1cqw); text-align: right }
 .bracket strong { color: #ffc4b8; font: bold 1.6em / 1 var(--font-heading) }
 
+.unusual-from {
+  position: absolute;
+  top: calc(3rem + 2px);
+  right: 0;
+  width: calc(var(--span) * var(--stack-width) * 1cqw);
+  height: calc(var(--ground) + 0.1rem);
+  margin: 0;
+  border-left: 1px solid var(--paper);
+  background: #fffaf01a;
+}
+
+/* Its words go under the columns' own, where no table can cover them. If those columns are too
+   narrow, the words stick out to the left. */
+.unusual-from span {
+  position: absolute;
+  top: 100%;
+  right: 0;
+  min-width: 100%;
+  padding: 0 0.5em;
+  border-radius: 0 0 0.3em 0.3em;
+  background: var(--paper);
+  color: var(--ink);
+  font-weight: bold;
+  line-height: 1.5;
+  white-space: nowrap;
+}
+
 @container (width < 40rem) {
-  .tick b { display: block; padding: 0 3px; font-size: 1em }
+  .tick b { display: block; padding: 0 1px; font-size: min(1em, var(--stack-width) * 0.44cqw) }
 }
 
 @keyframes fade-in {

@@ -8,6 +8,11 @@ pub view Bars(mound: Mound, own_chance: Chance) {
     <p class="bracket" style.--span="{mound.columns.size - mound.own_column}">
       <span><strong>{percent(own_chance)}</strong> " are as bad as yours, or worse"</span>
     </p>
+    if mound.unusual_column is some(first) {
+      <p class="unusual-from" style.--span="{mound.columns.size - first}">
+        <span>"Unusual from {mound.columns[first].shortest}"</span>
+      </p>
+    }
     <ol aria-label="The odds of each longest losing streak">
       for index, column in mound.columns key index {
         <li class.as-bad={index >= mound.own_column} style.--height={mound.bar_height(column)}>

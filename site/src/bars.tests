@@ -1,7 +1,10 @@
-import test_tabs { css, open_blank_tab, wait }
-import ./playing { all_toast, letters_of, longest_run, place, swept }
+import test_tabs { css, wait }
+import ./playing { all_toast, letters_of, longest_run, place, swept, swept_at_once }
 
 with test_tabs
+
+// This is "A month of ranked".
+const ranked = "WWLWLLWWWLWLWWLLLLLLLWLWWWLWLLWWLWWWWLLWLWLLLWWLWLWWLLWWWLWL"
 
 test "the bars give each streak's odds, and mark those as bad as the player's" {
   tab = swept("LLWLW")
@@ -61,10 +64,7 @@ test "with 200 results, each table still stands over a label that covers its str
   set_time_limit(120s)
   record =
     each("WWLL".repeat(50), ("L".repeat(99) + "W").repeat(2), "W".repeat(100) + "L".repeat(100))
-  tab = open_blank_tab()
-  tab.set_reduced_motion(true)
-  tab.visit("/#{record}")
-  for button in ["I can't tell", "Sweep into a mound"] { tab.click(button) }
+  tab = swept_at_once(record)
   labels = tab.texts(css(".tick b"))
   columns = tab.bounding_boxes(css(".bars li"))
   tables = tab.bounding_boxes(css(".place"))
@@ -85,20 +85,61 @@ test "the odds over a single column aren't cut off on a narrow phone" {
 }
 
 test "the mound's words stay in the room, and each column's stay in that column" {
-  // These have 1, 2, 3 and 10 columns, which is the most that there can be.
+  // These have 1, 2, 3, 10 and 11 columns, which is the most that there can be. The last has the
+  // widest labels too.
   set_time_limit(120s)
-  tab = open_blank_tab()
-  tab.set_reduced_motion(true)
-  tab.visit("/#" + each("LLL", "WLL", "LLWLW", "LLLLWLLLLWLLLLW"))
-  for button in ["I can't tell", "Sweep into a mound"] { tab.click(button) }
+  tab = swept_at_once(each("LLL", "WLL", "LLWLW", "LLLLWLLLLWLLLLW", "L".repeat(144) + "WW"))
   for width in [280, 320, 390, 700, 1280] {
     tab.resize(width, 740)
     room = tab.bounding_box(css(".room"))
-    for box in tab.bounding_boxes(css(".bracket *, .tick, .axis, .own .place-card")) {
+    for box in tab.bounding_boxes(
+      css(".bracket *, .unusual-from *, .tick, .axis, .own .place-card")
+    ) {
       expect room.x <= box.x and box.x + box.width <= room.x + room.width
       expect room.y <= box.y and box.y + box.height <= room.y + room.height
     }
 
     expect not tab.overflows_horizontally(css(".tick"))
+  }
+}
+
+test "the mark follows the threshold, and its streak starts a column as the player's does" {
+  set_time_limit(120s)
+  tab = swept_at_once(ranked)
+  tables = List.filled_by(12, seat => letters_of(tab, seat))
+  expect tab.has_text(css("h2"), "is ordinary") and tab.is_visible("Unusual from 9")
+  for (threshold, streak, label) in [
+    ("10% (1 in 10)", 8, "8"), ("1% (1 in 100)", 10, "10–29"), ("0.1% (1 in 1,000)", 13, "13–29"),
+    ("5% (1 in 20)", 9, "9"),
+  ] {
+    tab.type(css(".threshold select"), threshold)
+    expect tab.texts(css(".unusual-from")) == ["Unusual from {streak}"]
+    at = tab.texts(css(".tick b")).find(label) else panic("no column is {label}")
+    column = tab.bounding_boxes(css(".bars li"))[at]
+    expect (tab.bounding_box(css(".unusual-from")).x - column.x).abs() < 1.0
+    expect tab.texts(css(".as-bad b"))[0] == "7" and tab.texts(css(".bracket strong")) == ["12.7%"]
+    expect List.filled_by(12, seat => letters_of(tab, seat)) == tables
+  }
+}
+
+test "there's no mark if no streak is unusual" {
+  expect swept(each("L".repeat(12), "WWW", "WWWLLLWWW")).count(css(".unusual-from")) == 0
+}
+
+test "the mark can be read at 320 pixels, even on the player's own column" {
+  set_time_limit(120s)
+  (record, streak) = each(("WWWLLLWWW", 3), ("L".repeat(8) + "WL".repeat(21) + "W".repeat(10), 8))
+  tab = swept_at_once(record)
+  tab.resize(320, 740)
+  tab.type(css(".threshold select"), "10% (1 in 10)")
+  expect tab.texts(css(".unusual-from")) == ["Unusual from {streak}"]
+  own_column = tab.bounding_boxes(css(".as-bad"))[0]
+  expect (tab.bounding_box(css(".unusual-from")).x - own_column.x).abs() < 1.0
+  words = tab.bounding_box(css(".unusual-from span"))
+  expect words.height >= 16.0
+  for box in tab.bounding_boxes(
+    css(".place, .own .place-card, .bar, .tick, .bracket span, .axis")
+  ) {
+    expect box.y + box.height <= words.y or words.y + words.height <= box.y
   }
 }

@@ -1,5 +1,5 @@
-import test_tabs { css, open_blank_tab }
-import ./playing { swept }
+import test_tabs { css }
+import ./playing { swept, swept_at_once }
 
 with test_tabs
 
@@ -52,10 +52,7 @@ test "the longest record is counted to the last digit" {
 
 test "a long count wraps only after a comma, on the bill and in the table of odds" {
   set_time_limit(120s)
-  tab = open_blank_tab()
-  tab.set_reduced_motion(true)
-  tab.visit("/#" + "WWWWLLLL".repeat(25))
-  for button in ["I can't tell", "Sweep into a mound"] { tab.click(button) }
+  tab = swept_at_once("WWWWLLLL".repeat(25))
   for (width, cell) in [(320, ".recurrence .sum dd"), (600, "td:nth-child(2):has(.own-line)")] {
     tab.resize(width, 740)
     groups = tab.texts(css("{cell} .group"))

@@ -1,6 +1,6 @@
 // Sorts the tables into columns by their longest losing streaks.
 import ./lineup { Seat, table_count }
-import ./odds { Chance, Odds, streak_is_possible }
+import ./odds { Chance, Odds, Threshold, streak_is_possible }
 import ./orderings { none_reach, orderings, reaching, within, within_or_beyond }
 import ./record { Outcome, longest_losses }
 import ./trial { Trial, reorderings, reorderings_as_bad }
@@ -17,8 +17,8 @@ pub data Column { shortest: Int, longest: Int, chance: Chance }
 // Level 0 is the floor.
 pub data Spot { column: Int, level: Int }
 
-// `spots` has a spot for each seat.
-pub data Mound { columns: List<Column>, spots: List<Spot>, own_column: Int }
+// `spots` has a spot for each seat. `unusual_column` is where unusual streaks begin, if any are.
+pub data Mound { columns: List<Column>, spots: List<Spot>, own_column: Int, unusual_column: Int? }
 
 // The columns run from the shortest possible streak to the longest, with no gap or overlap.
 spec fn cover_each_streak_once(columns: [Column], odds: Odds) -> Bool {
@@ -58,7 +58,7 @@ spec fn are_stacked(spots: [Spot]) -> Bool {
   }
 }
 
-pub fn Mound.new(trial: Trial) -> Mound {
+pub fn Mound.new(trial: Trial, threshold: Threshold) -> Mound {
   claim cover_each_streak_once(result.columns, trial.odds)
   claim have_true_odds(result.columns, trial.odds)
   claim orderings_in(result.columns) == reorderings(trial.lineup.record)
@@ -67,6 +67,12 @@ pub fn Mound.new(trial: Trial) -> Mound {
   // odds.
   claim result.columns[result.own_column].shortest == longest_losses(trial.lineup.record)
   claim orderings_in(result.columns[result.own_column..]) == reorderings_as_bad(trial.lineup.record)
+
+  // Every streak from the marked column's first onward is unusual, and none before it is.
+  claim every streak in 0..=trial.odds.losses {
+    (result.unusual_column is some(at) and streak >= result.columns[at].shortest)
+      == trial.odds.is_unusual(streak, threshold)
+  }
 
   // Each table stands in its own streak's column.
   claim result.spots.size == trial.lineup.tables.size
@@ -78,21 +84,31 @@ pub fn Mound.new(trial: Trial) -> Mound {
   claim never panics except ["deep recursion"]
 
   lineup = trial.lineup
-  columns = columns_for(trial.odds, lineup.own_streak())
+  unusual_from = trial.odds.shortest_unusual(threshold)
+  columns = columns_for(trial.odds, lineup.own_streak(), unusual_from)
   var column_by_seat = List<Int>()
   for seat, streak in lineup.streaks() {
     invariant column_by_seat.size == seat
     invariant every done, at in column_by_seat { is_in_column(lineup.tables[done], columns, at) }
 
     proof streak_is_possible(trial.odds, lineup.tables[seat])
-    column = columns.find_where(it => streak <= it.longest) else panic("every streak has a column")
-    column_by_seat.push(column)
+    column_by_seat.push(column_of(streak, columns))
   }
 
   own_column = column_by_seat[lineup.own_seat]
+  unusual_column = unusual_from.map(streak => column_of(streak, columns))
   proof columns_add_up(columns, trial.odds, 0)
   proof columns_add_up(columns, trial.odds, own_column)
-  Mound { columns, spots: stack(column_by_seat, columns.size, lineup.own_seat), own_column }
+  Mound {
+    columns,
+    spots: stack(column_by_seat, columns.size, lineup.own_seat),
+    own_column,
+    unusual_column,
+  }
+}
+
+fn column_of(streak: Int, columns: [Column]) -> Int {
+  columns.find_where(column => streak <= column.longest) else panic("every streak has a column")
 }
 
 // The player's table goes on top of its stack, where there's room for its card.
@@ -144,11 +160,16 @@ pub fn Mound.height(self) -> F64 {
   height
 }
 
-fn columns_for(odds: Odds, own_streak: Int) -> List<Column> {
+fn columns_for(odds: Odds, own_streak: Int, unusual_from: Int?) -> List<Column> {
   claim cover_each_streak_once(result, odds) and have_true_odds(result, odds)
 
   // No column mixes streaks that are as bad as the player's with ones that aren't.
   claim every column in result { column.longest < own_streak or own_streak <= column.shortest }
+
+  // Nor does one mix unusual streaks with ordinary ones.
+  claim if unusual_from is some(streak) {
+    every column in result { column.longest < streak or streak <= column.shortest }
+  }
 
   (first, last) = likely_streaks(odds)
   width = (last - first + 1).ceil_div(likely_columns)
@@ -157,7 +178,7 @@ fn columns_for(odds: Odds, own_streak: Int) -> List<Column> {
   for longest in odds.shortest_possible()..=odds.losses {
     next = longest + 1
     is_likely_edge = first < next <= last + 1 and (next - own_streak) % width == 0
-    if is_likely_edge or next == own_streak or longest == odds.losses {
+    if is_likely_edge or next == own_streak or next == unusual_from or longest == odds.losses {
       columns.push(Column { shortest, longest, chance: odds.between(shortest, longest) })
       shortest = next
     }

@@ -1,7 +1,9 @@
 import ./record { Outcome }
 
 fn spans(wins: Size, losses: Size, own_streak: Int) -> Text {
-  columns_for(Odds(wins, losses), own_streak).map(it => "{it.shortest}-{it.longest}").join(" ")
+  columns_for(Odds(wins, losses), own_streak, none)
+    .map(it => "{it.shortest}-{it.longest}")
+    .join(" ")
 }
 
 expect spans(2, 3, 2) == "1-1 2-2 3-3"
@@ -16,11 +18,14 @@ test "widely spread streaks share columns" {
   expect spans(1, 39, 27) == "20-20 21-23 24-26 27-29 30-32 33-35 36-38 39-39"
 }
 
-test "a few columns cover every possible streak, and one starts at the player's" {
+test "a few columns cover every possible streak, and start at the player's and the mark" {
   odds = Odds(each(0, 1, 2, 7, 25), each(0, 1, 2, 9, 40))
+  unusual_from = each(none, odds.shortest_unusual(:usual), odds.shortest_unusual(:severe))
   for own_streak in odds.shortest_possible()..=odds.losses {
-    columns = columns_for(odds, own_streak)
-    expect columns.size <= 10 and columns.any(column => column.shortest == own_streak)
+    columns = columns_for(odds, own_streak, unusual_from)
+    expect columns.size <= if unusual_from is none { 10 } else { 11 }
+    expect columns.any(column => column.shortest == own_streak)
+    expect unusual_from is none or columns.any(column => column.shortest == unusual_from)
     var next = odds.shortest_possible()
     for column in columns {
       expect column.shortest == next
@@ -34,10 +39,11 @@ test "a few columns cover every possible streak, and one starts at the player's"
 test "each table is in its streak's column, on the floor or on another" (
   outcomes: List<Outcome>,
   seed: Int,
+  threshold: Threshold,
 ) {
   record = outcomes[..min(outcomes.size, 30)]
   trial = Trial(record, seed)
-  mound = Mound(trial)
+  mound = Mound(trial, threshold)
   for seat, spot in mound.spots {
     column = mound.columns[spot.column]
     expect column.shortest <= trial.lineup.streaks()[seat] <= column.longest
@@ -49,9 +55,10 @@ test "each table is in its streak's column, on the floor or on another" (
 test "the mound has room for every stack and bar, and no table is on top of the player's" (
   outcomes: List<Outcome>,
   seed: Int,
+  threshold: Threshold,
 ) {
   trial = Trial(outcomes[..min(outcomes.size, 30)], seed)
-  mound = Mound(trial)
+  mound = Mound(trial, threshold)
   own = mound.spots[trial.lineup.own_seat]
   expect mound.spots.all(spot => F64(spot.level + 1) <= mound.height())
   expect mound.columns.all(column => mound.bar_height(column) <= mound.height())

@@ -1,5 +1,5 @@
 // Steps and questions that the page tests share.
-import test_tabs { BrowserTab, css, open_tab, wait }
+import test_tabs { BrowserTab, css, open_blank_tab, open_tab, wait }
 
 pub fn drop_toast(record: Str) -> BrowserTab {
   tab = open_tab("/")
@@ -43,5 +43,14 @@ pub fn swept(record: Str) -> BrowserTab {
   tab = drop_toast(record)
   tab.click("I can't tell")
   tab.click("Sweep into a mound")
+  tab
+}
+
+// This skips the typing and the animations, for a long record or a test of the layout.
+pub fn swept_at_once(record: Str) -> BrowserTab {
+  tab = open_blank_tab()
+  tab.set_reduced_motion(true)
+  tab.visit("/#{record}")
+  for button in ["I can't tell", "Sweep into a mound"] { tab.click(button) }
   tab
 }

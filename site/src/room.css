@@ -64,7 +64,7 @@
   --mound-left: calc(50 - var(--stacks) * var(--stack-width) / 2);
   --level-height: min(var(--stack-width) * 0.52, var(--mound-height) / var(--levels));
   --shrink: calc(var(--level-height) / var(--table-height));
-  height: calc(var(--ground) + 5.6rem);
+  height: calc(var(--ground) + 7.2rem);
 }
 
 /* A table shrinks about its middle, so it's the middle that's put in place. */

@@ -4,11 +4,12 @@ import ./bars { Bars }
 import ./dining_table { DiningTable }
 import ./lineup { Seat, table_count }
 import ./mound { Mound, Spot }
+import ./odds { Threshold }
 import ./trial { Trial }
 
-pub view Room(trial: Trial, on.pick: Seat) {
+pub view Room(trial: Trial, threshold: Threshold, on.pick: Seat) {
   // The mound is arranged around the player's table, so none of it may reach the page too soon.
-  live mound: Mound? = if trial.stage == :swept { Mound(trial) } else { none }
+  live mound: Mound? = if trial.stage == :swept { Mound(trial, threshold) } else { none }
 
   // The tables appear under the pointer, so the end of a double click mustn't count as a guess.
   var takes_guesses = false

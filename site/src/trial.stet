@@ -8,9 +8,9 @@ import ./record { Outcome, longest_losses, losses_in, wins_in }
 pub type Stage = guessing | revealed(picked: Seat?) | swept
 
 pub table Verdict | label: Str {
-  ordinary | "Ordinary"
-  unusual | "Unusual"
-  cant_tell | "Can't tell"
+  ordinary        | "Ordinary"
+  unusual         | "Unusual"
+  cant_tell       | "Can't tell"
 }
 
 // How many shuffled copies the player has seen, and how many of them did at least as badly.
