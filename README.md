@@ -98,6 +98,8 @@ recurrence is `A(w, l) = A(w − 1, l) + A(w, l − 1) − A(w − 1, l − k)`.
   before the toast falls.
 - Picking a shuffle that happens to match your record isn't called wrong.
 - Rare streaks share a column of the mound, as do widely spread ones. Yours always starts a column.
+- The tallest bar or stack fills the mound's height. Tables in narrow columns get longer legs, so that
+  the stacks keep to the bars' scale.
 - A text that Clear, an example or a link replaces is listed under the form, to be brought back.
 - A tab remembers its texts and threshold through a reload. A link doesn't carry the threshold.
   Nothing is sent anywhere.

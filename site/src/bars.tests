@@ -143,3 +143,19 @@ test "the mark can be read at 320 pixels, even on the player's own column" {
     expect box.y + box.height <= words.y or words.y + words.height <= box.y
   }
 }
+
+test "the mound fills its room, and its tables still stand on each other, to the bars' scale" {
+  set_time_limit(120s)
+  tab = swept_at_once(each(ranked, "LLLLWLLLLWLLLLW", "LLL"))
+  for width in [320, 390, 1280] {
+    tab.resize(width, 800)
+    room = tab.bounding_box(css(".bracket"))
+    (tables, bars) = (tab.bounding_boxes(css(".place")), tab.bounding_boxes(css(".bar")))
+    expect (tables + bars).any(box => box.y < room.y + 0.2 * room.height)
+    expect tab.bounding_box(css(".own .place-card")).y >= room.y
+    expect (bars.sum(bar => bar.height) - 12.0 * tables[0].height).abs() < 2.0
+    for seat, legs in tab.bounding_boxes(css(".legs")) {
+      expect (legs.y + legs.height - tables[seat].y - tables[seat].height).abs() < 1.0
+    }
+  }
+}

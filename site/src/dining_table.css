@@ -1,5 +1,7 @@
 svg { display: block; width: 100%; height: auto; overflow: visible; pointer-events: none }
-.legs { fill: #b98548 }
+
+/* --stretch makes the whole table that many times as tall, by lengthening just its legs. */
+.legs { fill: #b98548; transform-origin: 0 130px; scale: 1 calc((var(--stretch, 1) * 160 - 130) / 30); transition: scale 0.9s }
 .drape { fill: var(--drape, #8fbfba); transition: fill 0.3s }
 .cloth { fill: var(--cloth, #eef5f0); transition: fill 0.3s }
 .streak { fill: #ff7a62; animation: appear 0.6s }

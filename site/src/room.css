@@ -59,20 +59,26 @@
 .floor.swept {
   --mound-height: 29;
   --widest-stack: 18;
-  --ground: calc(var(--mound-height) * 1cqw + 5.5rem);
+  --headroom: 5.5rem;
+  --ground: calc(var(--mound-height) * 1cqw + var(--headroom));
   --stack-width: min(94 / var(--stacks), var(--widest-stack));
   --mound-left: calc(50 - var(--stacks) * var(--stack-width) / 2);
-  --level-height: min(var(--stack-width) * 0.52, var(--mound-height) / var(--levels));
-  --shrink: calc(var(--level-height) / var(--table-height));
+
+  /* The tallest stack or bar fills the mound's height. A table that would then be too wide for its
+     column is drawn smaller, on longer legs, so that the stacks keep to the bars' scale. */
+  --level-height: calc(var(--mound-height) / var(--levels));
+  --shrink: min(var(--level-height) / var(--table-height), var(--stack-width) * 0.86 / var(--table-width));
+  --stretch: calc(var(--level-height) / var(--shrink) / var(--table-height));
   height: calc(var(--ground) + 7.2rem);
 }
 
 /* A table shrinks about its middle, so it's the middle that's put in place. */
 .swept .place {
+  padding-bottom: calc((var(--stretch) - 1) * var(--table-height) * 1cqw);
   translate: calc((var(--mound-left) + (var(--stack) + 0.5) * var(--stack-width) - var(--table-width) / 2) * 1cqw)
-    calc(var(--ground) - ((var(--level) + 0.5) * var(--level-height) + var(--table-height) / 2) * 1cqw);
+    calc(var(--ground) - ((var(--level) + 0.5) * var(--level-height) + var(--stretch) * var(--table-height) / 2) * 1cqw);
   scale: var(--shrink);
-  transition: translate 0.9s cubic-bezier(0.5, -0.15, 0.3, 1.1), scale 0.9s;
+  transition: translate 0.9s cubic-bezier(0.5, -0.15, 0.3, 1.1), scale 0.9s, padding 0.9s;
   transition-delay: calc(var(--seat) * 40ms);
 }
 
@@ -82,5 +88,5 @@
 
 @container (width < 40rem) {
   .floor { --across: 3 }
-  .floor.swept { --mound-height: 42; --widest-stack: 32 }
+  .floor.swept { --mound-height: 48; --widest-stack: 32; --headroom: 4.6rem }
 }
