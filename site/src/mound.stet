@@ -70,8 +70,9 @@ pub fn Mound.new(trial: Trial, threshold: Threshold) -> Mound {
 
   // Every streak from the marked column's first onward is unusual, and none before it is.
   claim every streak in 0..=trial.odds.losses {
+    as_bad = reaching(trial.odds.wins, trial.odds.losses, streak)
     (result.unusual_column is some(at) and streak >= result.columns[at].shortest)
-      == trial.odds.is_unusual(streak, threshold)
+      == (as_bad * threshold.one_in < reorderings(trial.lineup.record))
   }
 
   // Each table stands in its own streak's column.
