@@ -5,8 +5,8 @@ that the same results could have come in.
 
 1. Type up to 200 wins and losses, as `WLLW` or `won, lost`, or borrow an example.
 2. They fall as toast on one of twelve tables, and the other eleven get shuffled copies. Pick yours.
-3. Sweep the tables into a mound, by longest losing streak. The bars behind it are the true odds, and
-   the bill shows the counting.
+3. Sweep the tables into a mound, by longest losing streak. The bars behind it are the true odds, a
+   mark shows where unusual begins, and the bill shows the counting.
 
 You can change the threshold, shuffle again, or copy a link that lets a friend look for your table.
 
@@ -23,6 +23,10 @@ needs Node 22.15 or later.
 These are proved of the functions that the page gets its tables, odds and verdict from, for a record
 of any length. They stop at those functions' answers, since no claim can say what a view draws.
 
+- **A text that isn't refused is read as exactly the results written in it, in order.** A record of
+  up to 200 results that the page writes as letters, for the field or a link, is never refused, and
+  reads back as itself (`notation.stet`). Which other texts are refused is only tested.
+- **A refusal's quote has twelve characters at most** (`quote.stet`).
 - **Every shuffled copy has exactly your wins and losses.** There are twelve tables, and yours has
   your record in its own order (`lineup.stet`).
 - **Your worst streak is a real run of losses, and no run is longer** (`record.stet`).
@@ -61,7 +65,8 @@ recurrence is `A(w, l) = A(w − 1, l) + A(w, l − 1) − A(w − 1, l − k)`.
 
 ## What's only tested
 
-- Reading what you type.
+- Which texts are refused, what a refusal marks, and that reading never panics. The reader is compared
+  with a plain model of the rules for dashes, empty cells and mixed words.
 - That the shuffles, and the choice of your table, are fair.
 - That nothing but the order of its toast sets your table apart before the guess. For one record,
   `test/disguise.mjs` compares all the page's markup, styles and animations with you in each seat.
@@ -69,8 +74,8 @@ recurrence is `A(w, l) = A(w − 1, l) + A(w, l − 1) − A(w − 1, l − k)`.
 - Which streaks share a column, that yours is the top table of its stack, and that the tables are
   drawn over the right columns, with up to 200 results.
 - All that's drawn and written, including that the threshold on screen is the one that's used. Page
-  tests read back the toast, the bars, the verdict, the bill and the table of odds.
-- Links, reloading, and fitting a phone.
+  tests read back the toast, the bars, the mark, the verdict, the bill and the table of odds.
+- Links, reloading, fitting a phone, where counts wrap, and that the mound fills its room.
 
 ## What's checked as the page runs
 
@@ -111,9 +116,9 @@ recurrence is `A(w, l) = A(w − 1, l) + A(w, l − 1) − A(w − 1, l − k)`.
 
 ## The code
 
-The page is in `site/src`. The rules are in `record`, `notation`, `notepad`, `orderings`, `counting`,
-`odds`, `lineup`, `trial` and `mound`, which have no vars or views. `app` has the state, `figures`
-writes numbers, and each of the others draws one part of the page. The scripts in `test/` drive
+The page is in `site/src`. The rules are in `record`, `notation`, `quote`, `notepad`, `orderings`,
+`counting`, `odds`, `lineup`, `trial` and `mound`, which have no vars or views. `app` has the state,
+`figures` writes numbers, and each of the others draws one part of the page. The scripts in `test/` drive
 Chromium themselves, since a page test can't read computed styles, and finishes each animation before
 it looks.
 

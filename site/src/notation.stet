@@ -19,13 +19,30 @@ pub data Mistake { fault: Fault, quote: Quote }
 // One result, and where it is in the text. The adjectives are "good" and "bad".
 data Written { outcome: Outcome, span: Span, is_adjective: Bool = false }
 
+// Each way of writing a win has just one W or G in it, and each loss has just one L or B. So these
+// are a text's results, however it's split into words.
+spec fn results_in(chars: [Char]) -> [Outcome] { chars.flat_map(result_at) }
+
+spec fn result_at(char: Char) -> [Outcome] {
+  match char {
+    'W' | 'w' | 'G' | 'g' => [:win]
+    'L' | 'l' | 'B' | 'b' => [:loss]
+    else => []
+  }
+}
+
+spec fn are_letters(chars: [Char]) -> Bool {
+  every char in chars { char is 'W' | 'L' }
+}
+
 // Takes runs of letters such as "WLLW" and words such as "won, lost". It refuses anything else,
 // since skipping a draw or guessing at "L3" would silently change the streaks.
 pub fn read_record(text: Str) -> List<Outcome> fails Mistake {
   claim if succeeds { result.size <= max_results }
+  claim if succeeds { result == results_in(text.char_list()) }
+  claim if are_letters(text.char_list()) and text.size <= max_results { succeeds }
 
-  // Pasted text can have invisible characters, which the player couldn't find to remove.
-  chars = text.char_list().filter(char => not unicode.is_default_ignorable(char))
+  chars = visible_chars(text)
   results = read_results(chars)
 
   // "bad loss" may be one result or two.
@@ -45,10 +62,30 @@ pub fn read_record(text: Str) -> List<Outcome> fails Mistake {
   results.map(written => written.outcome)
 }
 
-pub fn write_record(record: [Outcome]) -> Text { record.map(outcome => outcome.letter).join("") }
+pub fn write_record(record: [Outcome]) -> Text {
+  claim result.size == record.size and are_letters(result.char_list())
+  claim results_in(result.char_list()) == record
+
+  var letters = ""
+  for outcome in record { letters.add(outcome.letter) }
+  letters
+}
 
 fn Mistake.new(fault: Fault, chars: [Char], trouble: Span) -> Mistake {
   Mistake { fault, quote: Quote(chars, trouble) }
+}
+
+// Pasted text can have invisible characters, which the player couldn't find to remove.
+fn visible_chars(text: Str) -> List<Char> {
+  claim results_in(result) == results_in(text.char_list())
+  claim if are_letters(text.char_list()) { result == text.char_list() }
+
+  var chars = List<Char>()
+  for char in text.char_list() {
+    if not unicode.is_default_ignorable(char) { chars.push(char) }
+  }
+
+  chars
 }
 
 fn is_dash(char: Char) -> Bool { char is '-' | '–' | '—' }
@@ -60,9 +97,18 @@ fn is_separator(char: Char) -> Bool {
 }
 
 fn read_results(chars: [Char]) -> List<Written> fails Mistake {
+  claim if succeeds { result.map(written => written.outcome) == results_in(chars) }
+  claim if are_letters(chars) {
+    succeeds and result.size == chars.size and result.all(it => not it.is_adjective)
+  }
+
   var results = List<Written>()
   var from: Size = 0
   for to in 0..=chars.size {
+    invariant from <= to
+      and results.map(written => written.outcome) == results_in(chars[..min(from, chars.size)])
+    invariant to <= chars.size or from == to
+
     if to == chars.size or is_separator(chars[to]) {
       results.append(read_word(chars, Span { from, to }))
       from = to + 1
@@ -73,7 +119,17 @@ fn read_results(chars: [Char]) -> List<Written> fails Mistake {
 }
 
 fn read_word(chars: [Char], word: Span) -> List<Written> fails Mistake {
-  spelling = text_of(chars[word.from..word.to]).lower_ascii()
+  require word.to <= chars.size
+  spec letters = chars[word.from..word.to]
+  claim if succeeds {
+    result.map(written => written.outcome) == results_in(letters)
+  }
+
+  claim if are_letters(letters) {
+    succeeds and result.size == letters.size and result.all(it => not it.is_adjective)
+  }
+
+  spelling = text_of(chars[word.from..word.to].map(char => char.lower_ascii()))
   if word_outcome(spelling) is some(outcome) {
     return [Written { outcome, span: word, is_adjective: spelling is "good" | "bad" }]
   }
@@ -157,4 +213,13 @@ fn dashes_in(chars: [Char], span: Span) -> Span? {
   part = chars[span.from..span.to]
   (first, last) = (try part.find_where(is_dash), try part.find_last_where(is_dash))
   Span { from: span.from + first, to: span.from + last + 1 }
+}
+
+// What the page writes is never refused, and reads back as itself.
+pub proof fn reads_back(record: [Outcome]) {
+  require record.size <= max_results
+
+  spec text = write_record(record)
+  claim not (read_record(text) fails _)
+  claim if read_record(text) returns read_back { read_back == record }
 }

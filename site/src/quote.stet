@@ -48,6 +48,8 @@ pub fn lines_in(chars: [Char]) -> List<Span> {
 }
 
 pub fn text_of(chars: [Char]) -> Text {
+  claim result.char_list() == chars
+
   var text = ""
   for char in chars { text.push_char(char) }
   text
