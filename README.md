@@ -3,7 +3,7 @@
 Think you're cursed? This page shows how ordinary your worst losing streak is among all the orders
 that the same results could have come in.
 
-1. Type up to 200 wins and losses, as `WLLW` or `won, lost`, or borrow an example.
+1. Type up to 200 wins, draws and losses, as `WDLL` or `won, drew, lost`, or borrow an example.
 2. They fall as toast on one of twelve tables, and the other eleven get shuffled copies. Pick yours.
 3. Sweep the tables into a mound, by longest losing streak. The bars behind it are the true odds, a
    mark shows where unusual begins, and the bill shows the counting.
@@ -17,6 +17,26 @@ needs Node 22.15 or later.
     stet prove             # proves the claims
     stet test --scripts    # runs the tests and the scripts in test/, which need Chromium
     stet release           # writes site/dist, to be served at the top of a site
+
+## Draws
+
+A draw is written D, "draw", "drew", "tie" or "tied", and lands on its edge. It's shuffled with the
+rest, so an order is an arrangement of all the wins, draws and losses. A record with draws has a
+choice beside each threshold control:
+
+| A draw… | A streak counts, and marks in red | `WLLDLW` has a streak of |
+|-|-|-|
+| ends a streak (the default) | losses in a row | 2 |
+| is skipped | losses with no win between them | 3 |
+| adds to a streak | losses and draws in a row, and is called winless | 4 |
+
+- Every streak, count and verdict on the page follows the choice. Of equally long streaks, the
+  earliest is marked.
+- Changing the choice leaves the toast as it fell, and recounts the tally over every copy that's been
+  dealt since the toast was dropped. Changing it back restores every figure.
+- A tab remembers the choice. A link to a record with draws carries it, as in `#LDLW&draws=adds`, and
+  makes it the tab's choice. A link with draws and no choice sets the default.
+- A record without draws has no choice, and neither it nor its link uses or changes the last one.
 
 ## The rules, and what's proved
 
@@ -89,7 +109,8 @@ recurrence is `A(w, l) = A(w − 1, l) + A(w, l − 1) − A(w − 1, l − k)`.
 - The threshold is 5% unless you choose 10%, 1% or 0.1%.
 - The verdict gives odds below 1 in 1,000,000,000 as "fewer than 1 in a billion". The bill always has
   the exact counts, and a long count wraps only after a comma.
-- Draws, digits and unknown words are refused, since skipping them would change the streaks.
+- A win is also "win", "won", "victory" or "good", and a loss is "loss", "lose", "lost", "defeat" or
+  "bad". Digits and unknown words are refused, since skipping them would change the streaks.
 - A line with a dash in it (hyphen, en or em) needs exactly one between each two results, with only
   spaces beside it, and none elsewhere. So `W-L-L` is read, and `L L - L L` and `L, —, L` are refused.
 - An empty cell is refused. That's the same mark twice on one line (comma, semicolon, slash, bar or
@@ -99,12 +120,14 @@ recurrence is `A(w, l) = A(w − 1, l) + A(w, l − 1) − A(w − 1, l − k)`.
 - A text that mixes "good" or "bad" with any other way of writing a result is refused.
 - A refusal says what's wrong, what to write instead, and where. It quotes up to twelve characters of
   that line, and marks the trouble. Invisible characters are ignored, and aren't counted or quoted.
+  It says to write D for a draw, and never to leave one out.
 - The limit of 200 results keeps the toast visible. At that size, the page pauses for a second or two
   before the toast falls.
 - Picking a shuffle that happens to match your record isn't called wrong.
 - Rare streaks share a column of the mound, as do widely spread ones. Yours always starts a column.
 - The tallest bar or stack fills the mound's height. Tables in narrow columns get longer legs, so that
   the stacks keep to the bars' scale.
+- Where the columns are too narrow for their figures, every other column's figures go on a second row.
 - A text that Clear, an example or a link replaces is listed under the form, to be brought back.
 - A tab remembers its texts and threshold through a reload. A link doesn't carry the threshold.
   Nothing is sent anywhere.
