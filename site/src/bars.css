@@ -22,9 +22,20 @@ li.as-bad { --bar: #f2705a; color: #ffc4b8 }
   animation: rise 0.8s 1.1s ease-out backwards;
 }
 
-.tick { position: absolute; inset: calc(100% + 0.5rem) 0 auto; line-height: 1.15; text-align: center }
-.tick b { font: bold 1.25em / 1.1 var(--font-heading) }
-.tick small { display: block; color: inherit; font-size: min(0.85em, var(--stack-width) * 0.32cqw) }
+.tick { position: absolute; top: calc(100% + 0.5rem); left: 50%; translate: -50%; line-height: 1.15; text-align: center; white-space: nowrap }
+.tick small { display: block; color: inherit; font-size: max(0.85em, 0.75rem) }
+
+/* With two rows, each label has the width of two columns. Only a very long one has to shrink. */
+.tick b {
+  --width: calc(var(--stack-width) * 1cqw + min(var(--stack-width) * 1cqw, var(--second-row) * 2));
+  display: block;
+  font: bold min(1.25em, var(--width) * 1.5 / var(--characters)) / 1.2lh var(--font-heading);
+}
+
+/* A line leads down from a column to its figures on the second row. */
+li:nth-child(even) .tick { margin-top: var(--second-row) }
+li:nth-child(even)::after { content: ""; position: absolute; top: calc(100% + 0.35rem); left: 50%; height: var(--second-row); border-left: 1px solid; opacity: 0.5 }
+
 .axis { position: absolute; bottom: 0.6rem; left: 50%; width: 98cqw; margin: 0; translate: -50%; color: #bcd9d5; font-size: 0.9em; text-align: center }
 
 .bracket {
@@ -47,10 +58,12 @@ li.as-bad { --bar: #f2705a; color: #ffc4b8 }
   top: calc(3rem + 2px);
   right: 0;
   width: calc(var(--span) * var(--stack-width) * 1cqw);
-  height: calc(var(--ground) + 0.1rem);
+  height: calc(var(--ground) + 0.1rem + var(--second-row));
   margin: 0;
-  border-left: 1px solid var(--paper);
-  background: #fffaf01a;
+
+  /* The line down its left side stops at the ground if there are two rows, or it would cross them. */
+  --line-length: max(var(--ground) - 3rem, 100% - var(--second-row) * 3);
+  background: linear-gradient(var(--paper) 0 0) 0 0 / 1px var(--line-length) no-repeat #fffaf01a;
 }
 
 /* Its words go under the columns' own, where no table can cover them. If those columns are too
@@ -67,10 +80,6 @@ li.as-bad { --bar: #f2705a; color: #ffc4b8 }
   font-weight: bold;
   line-height: 1.5;
   white-space: nowrap;
-}
-
-@container (width < 40rem) {
-  .tick b { display: block; padding: 0 1px; font-size: min(1em, var(--stack-width) * 0.44cqw) }
 }
 
 @keyframes fade-in {

@@ -15,10 +15,12 @@ pub view Bars(mound: Mound, own_chance: Chance) {
     }
     <ol aria-label="The odds of each longest losing streak">
       for index, column in mound.columns key index {
+        label = streaks_in(column)
         <li class.as-bad={index >= mound.own_column} style.--height={mound.bar_height(column)}>
           <div class="bar"></div>
           <div class="tick">
-            <b>{streaks_in(column)}</b> " " <small>{percent(column.chance)}</small>
+            <b style.--characters={label.char_count()}>{label}</b> " "
+            <small>{percent(column.chance)}</small>
           </div>
         </li>
       }

@@ -1,10 +1,19 @@
-import test_tabs { css, wait }
+import test_tabs { BoundingBox, css, wait }
 import ./playing { all_toast, letters_of, longest_run, place, swept, swept_at_once }
 
 with test_tabs
 
 // This is "A month of ranked".
 const ranked = "WWLWLLWWWLWLWWLLLLLLLWLWWWLWLLWWLWWWWLLWLWLLLWWLWLWWLLWWWLWL"
+
+fn middle(box: BoundingBox) -> F64 { box.x + box.width / 2.0 }
+
+// They're on different rows, or else have a clear gap between them.
+fn are_apart(left: BoundingBox, right: BoundingBox) -> Bool {
+  left.x + left.width + 4.0 <= right.x
+    or left.y + left.height <= right.y
+    or right.y + right.height <= left.y
+}
 
 test "the bars give each streak's odds, and mark those as bad as the player's" {
   tab = swept("LLWLW")
@@ -84,7 +93,7 @@ test "the odds over a single column aren't cut off on a narrow phone" {
   expect tab.bounding_box(css(".bracket strong")).x >= tab.bounding_box(css(".room")).x
 }
 
-test "the mound's words stay in the room, and each column's stay in that column" {
+test "the mound's words stay in the room, and each column's stay under it, apart from the rest" {
   // These have 1, 2, 3, 10 and 11 columns, which is the most that there can be. The last has the
   // widest labels too.
   set_time_limit(120s)
@@ -99,8 +108,33 @@ test "the mound's words stay in the room, and each column's stay in that column"
       expect room.y <= box.y and box.y + box.height <= room.y + room.height
     }
 
+    (columns, ticks) = (tab.bounding_boxes(css(".bars li")), tab.bounding_boxes(css(".tick")))
+    for at, tick in ticks {
+      expect (middle(tick) - middle(columns[at])).abs() < 1.0
+      expect ticks[..at].all(earlier => are_apart(earlier, tick))
+
+      // A figure may be wider than its column, but never reaches the middle of the next.
+      expect tick.width < 2.0 * columns[at].width
+    }
+
     expect not tab.overflows_horizontally(css(".tick"))
   }
+}
+
+test "narrow columns' figures are large, and each is on one line" {
+  set_time_limit(120s)
+  tab = swept_at_once(ranked)
+  tab.resize(320, 740)
+  tab.type(css(".threshold select"), "0.1% (1 in 1,000)")
+  expect tab.texts(css(".tick"))[6..] == ["9 1.3%", "10–12 0.8%", "13–29 <0.1%"]
+
+  // A line of 12-pixel type is nearly 14 pixels tall.
+  expect tab.bounding_boxes(css(".tick *")).all(figure => 13.5 <= figure.height < 20.0)
+  ticks = tab.bounding_boxes(css(".tick"))
+  for at, tick in ticks { expect ticks[..at].all(earlier => are_apart(earlier, tick)) }
+  mark = tab.bounding_box(css(".unusual-from span"))
+  expect ticks.all(tick => tick.y + tick.height <= mark.y)
+  expect mark.y + mark.height <= tab.bounding_box(css(".axis")).y
 }
 
 test "the mark follows the threshold, and its streak starts a column as the player's does" {

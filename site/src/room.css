@@ -69,7 +69,11 @@
   --level-height: calc(var(--mound-height) / var(--levels));
   --shrink: min(var(--level-height) / var(--table-height), var(--stack-width) * 0.86 / var(--table-width));
   --stretch: calc(var(--level-height) / var(--shrink) / var(--table-height));
-  height: calc(var(--ground) + 7.2rem);
+
+  /* This is the height of a second row for the columns' figures, or nothing if the columns are wide
+     enough to need just one. */
+  --second-row: clamp(0rem, (2.9rem - var(--stack-width) * 1cqw) * 1000, 2.25rem);
+  height: calc(var(--ground) + 7.2rem + var(--second-row));
 }
 
 /* A table shrinks about its middle, so it's the middle that's put in place. */
