@@ -1,8 +1,29 @@
 // Counts orderings exactly, in whole numbers of any size, without listing them.
+//
+// To a streak, a draw is either a win, a loss or nothing at all. So the recurrence counts patterns
+// of just wins and losses, and each pattern stands for all the ways of placing the draws in it.
 import big { Integer }
 import ./orderings {
   all_avoid, avoiding, avoids_until, is_spoiled, meaning_of_terms, orderings, recurrence,
   some_ordering_exists, without_wins,
+}
+import ./record { DrawRule, Mix }
+
+// Counts the orderings of a mix that never have a streak of this length.
+pub fn count_luckier(mix: Mix, rule: DrawRule, streak: Int) -> Integer {
+  count_avoiding(mix.enders(rule), mix.adders(rule), streak).mul(count_placings(mix, rule))
+}
+
+// Counts the ways of mixing the draws in with the results that a streak can't tell them from, or
+// with all the others if they're skipped.
+pub fn count_placings(mix: Mix, rule: DrawRule) -> Integer {
+  others = match rule {
+    :ends => mix.wins
+    :skipped => mix.wins + mix.losses
+    :adds => mix.losses
+  }
+
+  count_orderings(others, mix.draws)
 }
 
 pub fn count_orderings(wins: Size, losses: Size) -> Integer {

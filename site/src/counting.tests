@@ -25,3 +25,31 @@ test "counts stay exact far beyond 64 bits" {
   // Each loss needs a gap of its own, and the 100 wins leave 101 gaps.
   expect count_avoiding(100, 100, 2).decimal() == "101"
 }
+
+// Every string with just these letters in it.
+fn orders_of(wins: Int, draws: Int, losses: Int) -> List<Text> {
+  var records: List<Text> = [""]
+  for _ in 0..wins + draws + losses {
+    records = records.flat_map(record => [record + "W", record + "D", record + "L"])
+    records.retain(
+      it => it.count("W") <= wins and it.count("D") <= draws and it.count("L") <= losses
+    )
+  }
+
+  records
+}
+
+fn has_streak(record: Str, draw_as: Str, streak: Size) -> Bool {
+  record.replace("D", draw_as).contains("L".repeat(streak))
+}
+
+test "with draws, the counts agree with listing every ordering, under each rule" {
+  mix = Mix { wins: each(0..=2), draws: each(0..=3), losses: each(0..=3) }
+  all = orders_of(mix.wins, mix.draws, mix.losses)
+  for (rule, draw_as) in [(DrawRule.ends, "W"), (DrawRule.skipped, ""), (DrawRule.adds, "L")] {
+    for streak in 0..=mix.draws + mix.losses + 1 {
+      expect count_luckier(mix, rule, streak).to_int()
+        == all.count(record => not has_streak(record, draw_as, streak))
+    }
+  }
+}

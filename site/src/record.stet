@@ -5,6 +5,22 @@ pub table Outcome | letter: Str {
   loss            | "L"
 }
 
+// What a draw does to a streak. A win always ends one, and a loss always adds to one.
+pub table DrawRule | label: Str {
+  ends             | "ends a streak"
+  skipped          | "is skipped"
+  adds             | "adds to a streak"
+}
+
+// How many there are of each result, in whatever order.
+pub data Mix { wins: Size, draws: Size, losses: Size }
+
+// How many of the results end a streak.
+pub fn Mix.enders(self, rule: DrawRule) -> Size { if rule == :ends { @wins + @draws } else { @wins } }
+
+// How many of the results add to a streak, which is the longest that one can be.
+pub fn Mix.adders(self, rule: DrawRule) -> Size { if rule == :adds { @losses + @draws } else { @losses } }
+
 pub fn wins_in(record: [Outcome]) -> Size { record.count(outcome => outcome == :win) }
 
 pub fn losses_in(record: [Outcome]) -> Size { record.count(outcome => outcome == :loss) }
