@@ -4,7 +4,7 @@
 import assert from "node:assert/strict";
 import { withToastDropped } from "./chromium.mjs";
 
-const record = "WLLWLW";
+const record = "WLDWLW";
 
 // The chance that some seat never comes up in this many fair deals is about 1 in 10^14.
 const mostDeals = 400;
@@ -12,7 +12,7 @@ const mostDeals = 400;
 // Runs in the browser. It gives each element's markup, focus, computed styles and animations.
 function describePage() {
   const withoutSides = markup =>
-    markup.replace(/#butter-(up|down)/, "#side").replace(/ [WL](?=[ "])/g, " ?");
+    markup.replace(/#(butter-up|butter-down|on-edge)/, "#side").replace(/ [WDL](?=[ "])/g, " ?");
   const styleOf = (element, pseudo) => {
     const style = getComputedStyle(element, pseudo);
     if (pseudo && style.content === "none") return "";

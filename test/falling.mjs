@@ -50,7 +50,7 @@ async function expectFall(page, record) {
   }
 }
 
-for (const record of ["L", "WLLWLLLW", "WWLL".repeat(50)]) {
+for (const record of ["L", "WLLWLLLW", "WDDL", "WWLL".repeat(50)]) {
   await withToastDropped(record, page => expectFall(page, record));
 }
 

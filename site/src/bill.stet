@@ -6,19 +6,19 @@ import ./trial { Trial }
 import ./wrappable { Wrappable }
 
 pub view Bill(trial: Trial, threshold: Threshold) {
-  live streak = trial.lineup.own_streak()
+  live streak = trial.own_streak()
   live chance = trial.chance()
   live verdict = trial.verdict(threshold)
 
   <section class="bill" aria-label="The bill">
     <h3>"The bill"</h3>
     <dl>
-      <Item name="Toast, butter up" amount="{trial.odds.wins}"/>
-      <Item name="Toast, butter down" amount="{trial.odds.losses}"/>
+      <Item name="Toast, butter up" amount="{trial.odds.mix.wins}"/>
+      <Item name="Toast, butter down" amount="{trial.odds.mix.losses}"/>
       <Item name="Worst streak" amount="{@streak}"/>
     </dl>
-    if trial.odds.wins > 0 and @streak > 0 {
-      <Recurrence wins={trial.odds.wins} losses={trial.odds.losses} streak={@streak}/>
+    if trial.odds.mix.wins > 0 and trial.odds.mix.draws == 0 and @streak > 0 {
+      <Recurrence wins={trial.odds.mix.wins} losses={trial.odds.mix.losses} streak={@streak}/>
     }
     <dl>
       <Item name="All possible orders" amount={grouped(@chance.total)}/>

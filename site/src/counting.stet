@@ -27,7 +27,7 @@ pub fn count_placings(mix: Mix, rule: DrawRule) -> Integer {
 }
 
 pub fn count_orderings(wins: Size, losses: Size) -> Integer {
-  claim result.value() == orderings(wins, losses).size and result.value() >= 1
+  claim result.value() == orderings(wins, 0, losses).size and result.value() >= 1
 
   proof all_avoid(wins, losses, losses + 1)
   proof some_ordering_exists(wins, losses)
@@ -91,7 +91,7 @@ pub fn Step.sum(self) -> Integer { @then_win.add(@then_loss).sub(@spoiled) }
 pub fn last_step(wins: Size, losses: Size, streak: Int) -> Step {
   require wins >= 1, 1 <= streak <= losses
   claim result.sum().value() == avoiding(wins, losses, streak)
-  spec all = orderings(wins, losses)
+  spec all = orderings(wins, 0, losses)
   claim result.then_win.value() == all.count(record => avoids_until(:win, record, streak))
   claim result.then_loss.value() == all.count(record => avoids_until(:loss, record, streak))
   claim result.spoiled.value() == all.count(record => is_spoiled(record, streak))

@@ -1,6 +1,6 @@
 // A table, with a record laid out on it in rows that read from left to right.
 import random
-import ./record { Outcome, worst_streak }
+import ./record { DrawRule, Outcome, adds_to_streak, worst_streak }
 import ./toast { Slice, slice_size }
 
 // The part of the cloth that toast can land on.
@@ -39,9 +39,9 @@ fn Grid.placement(self, position: Int) -> Text {
 
 // `scatter` seeds the small differences in how the slices fall. It mustn't come from the seed that
 // chose the player's seat, or a slice's tilt could give that away.
-pub view DiningTable(served: [Outcome], scatter: Int, shows_streak: Bool) {
+pub view DiningTable(served: [Outcome], rule: DrawRule, scatter: Int, shows_streak: Bool) {
   live grid = roomiest_grid(served.size)
-  live streak = worst_streak(served)
+  live streak = worst_streak(served, rule)
   live gap_ms = min(110, longest_shower_ms / max(served.size, 1))
 
   <svg viewBox="0 0 240 160" aria-hidden="true">
@@ -52,7 +52,7 @@ pub view DiningTable(served: [Outcome], scatter: Int, shows_streak: Bool) {
       for position, outcome in served key position {
         wobble = wobble_of(scatter, position)
         <g transform={@grid.placement(position)}>
-          if shows_streak and @streak.covers(position) {
+          if shows_streak and @streak.covers(position) and adds_to_streak(outcome, rule) {
             <rect class="streak" x="-12.5" y="-11.2" width="25" height="23.6" rx="2"/>
           }
           <g

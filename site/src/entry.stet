@@ -4,7 +4,7 @@ import ./notation { Fault, Mistake, max_results, read_record, write_record }
 import ./notepad { Notepad }
 import ./odds { Threshold }
 import ./quote { text_of }
-import ./record { Outcome, losses_in, wins_in }
+import ./record { Outcome, mix_of }
 import ./toaster { Toaster }
 import ./verdict { ThresholdChoice }
 
@@ -122,7 +122,7 @@ pub view Entry(
       </div>
       <EarlierTexts notepad={edit @notepad}/>
     </form>
-    <Toaster wins={wins_in(@draft.record)} losses={losses_in(@draft.record)}/>
+    <Toaster wins={mix_of(@draft.record).wins} losses={mix_of(@draft.record).losses}/>
   </div>
 }
 

@@ -25,11 +25,11 @@ test "the buttons add and remove whole results, even after words" {
 
 test "a mistake is named, and the buttons can't overwrite the text around it" {
   tab = open_tab("/")
-  tab.type(css("#record"), "WW draw L")
+  tab.type(css("#record"), "WW void L")
   expect tab.texts(css("#advice")) == [
-    "Can't read the marked part. Use W for a win and L for a loss, and leave out draws. See character 4: “WW draw L”",
+    "Can't read the marked part. Use W for a win and L for a loss, and leave out draws. See character 4: “WW void L”",
   ]
-  expect tab.texts(css("#advice mark")) == ["draw"]
+  expect tab.texts(css("#advice mark")) == ["void"]
   for button in ["Drop the toast", "+ Win", "+ Loss", "Remove the last result"] {
     expect tab.is_disabled(button)
   }
@@ -45,7 +45,7 @@ test "one stray letter is marked, and its whole run isn't quoted back" {
 test "wherever the trouble is, the advice gives its place and marks it in a short quote" {
   set_time_limit(120s)
   (above, line) = each(("", ""), ("won, lost\n\n", "line 3, "))
-  stray = each("K", "3", "DD", "🍞", "x".repeat(40))
+  stray = each("K", "3", "XX", "🍞", "x".repeat(40))
   for (ahead, behind) in [(0, 30), (1, 1), (7, 7), (30, 0), (90, 90)] {
     run = "W".repeat(ahead) + stray + "L".repeat(behind)
     tab = open_tab("/")

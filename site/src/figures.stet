@@ -1,9 +1,11 @@
 // Writes counts and chances for people to read.
 import big { Integer }
-import ./odds { Chance, Odds, Threshold }
+import ./odds { Chance, Threshold }
+import ./record { Mix }
 
-pub fn wins_and_losses(odds: Odds) -> Text {
-  "{odds.wins.with_noun("win", "wins")} and {odds.losses.with_noun("loss", "losses")}"
+pub fn mix_text(mix: Mix) -> Text {
+  draws = if mix.draws == 0 { "" } else { ", {mix.draws.with_noun("draw", "draws")}" }
+  "{mix.wins.with_noun("win", "wins")}{draws} and {mix.losses.with_noun("loss", "losses")}"
 }
 
 pub fn percent(chance: Chance) -> Text {

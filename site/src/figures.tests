@@ -1,21 +1,23 @@
+import ./odds { drawless_odds }
+
 expect grouped(Integer.from_int(1234567)) == "1,234,567"
-expect percent(Odds(2, 3).at_least(3)) == "30.0%"
-expect percent(Odds(1, 2).at_least(2)) == "66.6%"
+expect percent(drawless_odds(2, 3).at_least(3)) == "30.0%"
+expect percent(drawless_odds(1, 2).at_least(2)) == "66.6%"
 
 test "only what's certain is 100%, and only what's impossible is 0%" {
-  odds = Odds(10, 10)
+  odds = drawless_odds(10, 10)
   expect [1, 2, 10].map(streak => percent(odds.at_least(streak))) == ["100%", "99.9%", "<0.1%"]
   expect percent(odds.between(0, 0)) == "0%"
 }
 
 test "a sentence gives a percentage for as long as there's one to give" {
   // These are 726 and 121 of 184,756.
-  odds = Odds(10, 10)
+  odds = drawless_odds(10, 10)
   expect [8, 9].map(streak => in_words(odds.at_least(streak))) == ["0.3%", "about 1 in 1,527"]
 }
 
 test "a sentence stops counting at 1 in a billion" {
   // These are 19 of 17,672,631,900, and 20 of 35,345,263,800.
-  expect in_words(Odds(18, 19).at_least(19)) == "about 1 in 930,138,522"
-  expect in_words(Odds(19, 19).at_least(19)) == "fewer than 1 in a billion"
+  expect in_words(drawless_odds(18, 19).at_least(19)) == "about 1 in 930,138,522"
+  expect in_words(drawless_odds(19, 19).at_least(19)) == "fewer than 1 in a billion"
 }

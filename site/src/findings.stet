@@ -1,6 +1,6 @@
 // Everything below the mound: the bill, and how to read it.
 import ./bill { Bill }
-import ./figures { wins_and_losses }
+import ./figures { mix_text }
 import ./odds { Odds, Threshold }
 import ./odds_table { OddsTable }
 import ./trial { Trial }
@@ -34,7 +34,7 @@ pub view Findings(trial: Trial, threshold: Threshold, on.choose_threshold: Thres
 }
 
 fn tipping_point(odds: Odds, threshold: Threshold) -> Text {
-  toast = wins_and_losses(odds)
+  toast = mix_text(odds.mix)
   match odds.shortest_unusual(threshold) {
     some(streak) => "With {toast}, it takes a streak of {streak} or more."
     none => "With {toast}, no streak is that rare."

@@ -1,6 +1,6 @@
 // The twelve tables: one has the player's record, and the other eleven have shuffled copies.
 import random
-import ./record { Outcome, longest_losses, losses_in, wins_in, worst_streak }
+import ./record { DrawRule, Outcome, longest_streak, mix_of, worst_streak }
 
 pub const table_count = 12
 
@@ -13,9 +13,7 @@ pub type Lineup {
   pub readonly own_seat: Seat,
 }
   claim @tables.size == table_count and @tables[@own_seat] == @record
-  claim every served in @tables {
-    wins_in(served) == wins_in(@record) and losses_in(served) == losses_in(@record)
-  }
+  claim every served in @tables { mix_of(served) == mix_of(@record) }
   // No slice is lost, added or turned over. This doesn't rely on the functions that count them.
   claim every served in @tables { is_permutation(served, @record) }
 
@@ -47,21 +45,22 @@ pub fn Lineup.judge(self, picked: Seat) -> Guess {
   if @tables[picked] == @record { :identical_copy } else { :wrong }
 }
 
-// The longest losing streak on each table.
-pub fn Lineup.streaks(self) -> List<Int> {
+// The longest streak on each table.
+pub fn Lineup.streaks(self, rule: DrawRule) -> List<Int> {
   claim result.size == table_count
-  claim every seat, served in @tables { result[seat] == longest_losses(served) }
+  claim every seat, served in @tables { result[seat] == longest_streak(served, rule) }
 
-  @tables.map(served => Int(worst_streak(served).length))
+  @tables.map(served => Int(worst_streak(served, rule).length))
 }
 
-pub fn Lineup.own_streak(self) -> Int { worst_streak(@record).length }
+pub fn Lineup.own_streak(self, rule: DrawRule) -> Int { worst_streak(@record, rule).length }
 
 // How many of the eleven copies have a streak at least as long as the player's.
-pub fn Lineup.copies_as_bad(self) -> Int {
+pub fn Lineup.copies_as_bad(self, rule: DrawRule) -> Int {
   spec copies = @tables[..@own_seat] + @tables[@own_seat + 1..]
-  claim result == copies.count(served => longest_losses(served) >= longest_losses(@record))
+  claim result
+    == copies.count(served => longest_streak(served, rule) >= longest_streak(@record, rule))
 
-  own_streak = @own_streak()
-  @streaks().count(streak => streak >= own_streak) - 1
+  own_streak = @own_streak(rule)
+  @streaks(rule).count(streak => streak >= own_streak) - 1
 }

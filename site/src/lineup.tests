@@ -3,7 +3,7 @@ import ./notation { read_record, write_record }
 test "the copies are shuffled, each in its own way" {
   lineup = Lineup(read_record("W".repeat(20) + "L".repeat(20)), 7)
   expect Set.of(lineup.tables).size == 12
-  expect lineup.own_streak() == 20 and lineup.copies_as_bad() == 0
+  expect lineup.own_streak(:ends) == 20 and lineup.copies_as_bad(:ends) == 0
 }
 
 test "the record is about equally likely to be on any table" {
@@ -26,6 +26,6 @@ test "a copy is about equally likely to be in any order" {
 
 test "a copy that ties with the player counts as being as bad" {
   lineup = Lineup(read_record("LLL"), 1)
-  expect lineup.copies_as_bad() == 11
+  expect lineup.copies_as_bad(:ends) == 11
   expect lineup.judge((lineup.own_seat + 1) % 12) == :identical_copy
 }

@@ -1,8 +1,8 @@
-// Sorts the tables into columns by their longest losing streaks.
+// Sorts the tables into columns by their longest streaks.
 import ./lineup { Seat, table_count }
 import ./odds { Chance, Odds, Threshold, streak_is_possible }
-import ./orderings { none_reach, orderings, reaching, within, within_or_beyond }
-import ./record { Outcome, longest_losses }
+import ./orderings { none_reach, orderings_of, reaching, within, within_or_beyond }
+import ./record { longest_streak }
 import ./trial { Trial, reorderings, reorderings_as_bad }
 
 // The likely streaks share about this many columns, which is as many as a phone has room for.
@@ -24,7 +24,7 @@ pub data Mound { columns: List<Column>, spots: List<Spot>, own_column: Int, unus
 spec fn cover_each_streak_once(columns: [Column], odds: Odds) -> Bool {
   not columns.is_empty()
     and columns[0].shortest == odds.shortest_possible()
-    and columns[columns.size - 1].longest == odds.losses
+    and columns[columns.size - 1].longest == odds.longest_possible()
     and are_consecutive(columns)
 }
 
@@ -35,8 +35,8 @@ spec fn are_consecutive(columns: [Column]) -> Bool {
 
 spec fn have_true_odds(columns: [Column], odds: Odds) -> Bool {
   every column in columns {
-    column.chance.count.value() == within(odds.wins, odds.losses, column.shortest, column.longest)
-      and column.chance.total.value() == orderings(odds.wins, odds.losses).size
+    column.chance.count.value() == within(odds.mix, odds.rule, column.shortest, column.longest)
+      and column.chance.total.value() == orderings_of(odds.mix).size
   }
 }
 
@@ -44,8 +44,8 @@ spec fn orderings_in(columns: [Column]) -> Int {
   columns.sum(column => column.chance.count.value())
 }
 
-spec fn is_in_column(served: [Outcome], columns: [Column], at: Int) -> Bool {
-  0 <= at < columns.size and columns[at].shortest <= longest_losses(served) <= columns[at].longest
+spec fn is_in_column(streak: Int, columns: [Column], at: Int) -> Bool {
+  0 <= at < columns.size and columns[at].shortest <= streak <= columns[at].longest
 }
 
 spec fn tables_in(spots: [Spot], column: Int) -> Int { spots.count(spot => spot.column == column) }
@@ -65,12 +65,14 @@ pub fn Mound.new(trial: Trial, threshold: Threshold) -> Mound {
 
   // The player's streak starts a column, so that one and those after it add up to the verdict's
   // odds.
-  claim result.columns[result.own_column].shortest == longest_losses(trial.lineup.record)
-  claim orderings_in(result.columns[result.own_column..]) == reorderings_as_bad(trial.lineup.record)
+  claim result.columns[result.own_column].shortest
+    == longest_streak(trial.lineup.record, trial.odds.rule)
+  claim orderings_in(result.columns[result.own_column..])
+    == reorderings_as_bad(trial.lineup.record, trial.odds.rule)
 
   // Every streak from the marked column's first onward is unusual, and none before it is.
-  claim every streak in 0..=trial.odds.losses {
-    as_bad = reaching(trial.odds.wins, trial.odds.losses, streak)
+  claim every streak in 0..=trial.odds.longest_possible() {
+    as_bad = reaching(trial.odds.mix, trial.odds.rule, streak)
     (result.unusual_column is some(at) and streak >= result.columns[at].shortest)
       == (as_bad * threshold.one_in < reorderings(trial.lineup.record))
   }
@@ -78,7 +80,7 @@ pub fn Mound.new(trial: Trial, threshold: Threshold) -> Mound {
   // Each table stands in its own streak's column.
   claim result.spots.size == trial.lineup.tables.size
   claim every seat, served in trial.lineup.tables {
-    is_in_column(served, result.columns, result.spots[seat].column)
+    is_in_column(longest_streak(served, trial.odds.rule), result.columns, result.spots[seat].column)
   }
 
   claim are_stacked(result.spots)
@@ -86,11 +88,13 @@ pub fn Mound.new(trial: Trial, threshold: Threshold) -> Mound {
 
   lineup = trial.lineup
   unusual_from = trial.odds.shortest_unusual(threshold)
-  columns = columns_for(trial.odds, lineup.own_streak(), unusual_from)
+  columns = columns_for(trial.odds, trial.own_streak(), unusual_from)
   var column_by_seat = List<Int>()
-  for seat, streak in lineup.streaks() {
+  for seat, streak in lineup.streaks(trial.odds.rule) {
     invariant column_by_seat.size == seat
-    invariant every done, at in column_by_seat { is_in_column(lineup.tables[done], columns, at) }
+    invariant every done, at in column_by_seat {
+      is_in_column(longest_streak(lineup.tables[done], trial.odds.rule), columns, at)
+    }
 
     proof streak_is_possible(trial.odds, lineup.tables[seat])
     column_by_seat.push(column_of(streak, columns))
@@ -176,10 +180,13 @@ fn columns_for(odds: Odds, own_streak: Int, unusual_from: Int?) -> List<Column> 
   width = (last - first + 1).ceil_div(likely_columns)
   var columns = List<Column>()
   var shortest = odds.shortest_possible()
-  for longest in odds.shortest_possible()..=odds.losses {
+  for longest in odds.shortest_possible()..=odds.longest_possible() {
     next = longest + 1
     is_likely_edge = first < next <= last + 1 and (next - own_streak) % width == 0
-    if is_likely_edge or next == own_streak or next == unusual_from or longest == odds.losses {
+    if is_likely_edge
+        or next == own_streak
+        or next == unusual_from
+        or longest == odds.longest_possible() {
       columns.push(Column { shortest, longest, chance: odds.between(shortest, longest) })
       shortest = next
     }
@@ -190,23 +197,24 @@ fn columns_for(odds: Odds, own_streak: Int, unusual_from: Int?) -> List<Column> 
 
 // The shortest and the longest streak that aren't in a tail.
 fn likely_streaks(odds: Odds) -> (Int, Int) {
-  claim 0 <= result.0 <= result.1 <= odds.losses
+  claim 0 <= result.0 <= result.1 <= odds.longest_possible()
   claim never panics except ["deep recursion"]
 
-  spec total = orderings(odds.wins, odds.losses).size
+  spec total = orderings_of(odds.mix).size
   var first = odds.shortest_possible()
   while odds.between(0, first).thousandths() < tail_thousandths {
     // Most orderings have a streak of `first` or more, so the two tails can't meet.
-    invariant 0 <= first <= odds.losses and 2 * reaching(odds.wins, odds.losses, first) > total
+    invariant 0 <= first <= odds.longest_possible()
+      and 2 * reaching(odds.mix, odds.rule, first) > total
 
-    proof within_or_beyond(odds.wins, odds.losses, 0, first)
-    proof none_reach(odds.wins, odds.losses)
+    proof within_or_beyond(odds.mix, odds.rule, 0, first)
+    proof none_reach(odds.mix, odds.rule)
     first += 1
   }
 
-  var last = Int(odds.losses)
+  var last = Int(odds.longest_possible())
   while odds.at_least(last).thousandths() < tail_thousandths {
-    invariant first <= last <= odds.losses
+    invariant first <= last <= odds.longest_possible()
 
     last -= 1
   }
@@ -217,13 +225,13 @@ fn likely_streaks(odds: Odds) -> (Int, Int) {
 proof fn columns_add_up(columns: [Column], odds: Odds, from: Int) {
   require cover_each_streak_once(columns, odds), have_true_odds(columns, odds)
   require 0 <= from < columns.size
-  claim orderings_in(columns[from..]) == reaching(odds.wins, odds.losses, columns[from].shortest)
+  claim orderings_in(columns[from..]) == reaching(odds.mix, odds.rule, columns[from].shortest)
   decreases columns.size - from
 
-  within_or_beyond(odds.wins, odds.losses, columns[from].shortest, columns[from].longest)
+  within_or_beyond(odds.mix, odds.rule, columns[from].shortest, columns[from].longest)
   if from + 1 < columns.size {
     columns_add_up(columns, odds, from + 1)
   } else {
-    none_reach(odds.wins, odds.losses)
+    none_reach(odds.mix, odds.rule)
   }
 }

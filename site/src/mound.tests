@@ -1,7 +1,8 @@
+import ./odds { drawless_odds }
 import ./record { Outcome }
 
 fn spans(wins: Size, losses: Size, own_streak: Int) -> Text {
-  columns_for(Odds(wins, losses), own_streak, none)
+  columns_for(drawless_odds(wins, losses), own_streak, none)
     .map(it => "{it.shortest}-{it.longest}")
     .join(" ")
 }
@@ -19,9 +20,9 @@ test "widely spread streaks share columns" {
 }
 
 test "a few columns cover every possible streak, and start at the player's and the mark" {
-  odds = Odds(each(0, 1, 2, 7, 25), each(0, 1, 2, 9, 40))
+  odds = drawless_odds(each(0, 1, 2, 7, 25), each(0, 1, 2, 9, 40))
   unusual_from = each(none, odds.shortest_unusual(:usual), odds.shortest_unusual(:severe))
-  for own_streak in odds.shortest_possible()..=odds.losses {
+  for own_streak in odds.shortest_possible()..=odds.longest_possible() {
     columns = columns_for(odds, own_streak, unusual_from)
     expect columns.size <= if unusual_from is none { 10 } else { 11 }
     expect columns.any(column => column.shortest == own_streak)
@@ -32,7 +33,7 @@ test "a few columns cover every possible streak, and start at the player's and t
       next = column.longest + 1
     }
 
-    expect next == odds.losses + 1
+    expect next == odds.longest_possible() + 1
   }
 }
 
@@ -46,7 +47,7 @@ test "each table is in its streak's column, on the floor or on another" (
   mound = Mound(trial, threshold)
   for seat, spot in mound.spots {
     column = mound.columns[spot.column]
-    expect column.shortest <= trial.lineup.streaks()[seat] <= column.longest
+    expect column.shortest <= trial.lineup.streaks(trial.odds.rule)[seat] <= column.longest
     expect mound.spots.count(other => other == spot) == 1
     expect spot.level == 0 or mound.spots.has(Spot { ..spot, level: spot.level - 1 })
   }

@@ -32,7 +32,7 @@ spec fn result_at(char: Char) -> [Outcome] {
 }
 
 spec fn are_letters(chars: [Char]) -> Bool {
-  every char in chars { char is 'W' | 'L' }
+  every char in chars { char is 'W' | 'D' | 'L' }
 }
 
 // Takes runs of letters such as "WLLW" and words such as "won, lost". It refuses anything else,
@@ -154,6 +154,7 @@ fn word_outcome(word: Str) -> Outcome? {
 
 table letter_outcome(letter: Char) -> Outcome? {
   'W' or 'w' => :win
+  'D' or 'd' => :draw
   'L' or 'l' => :loss
   else       => none
 }

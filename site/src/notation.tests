@@ -9,6 +9,7 @@ fn reading(text: Str) -> Text {
 }
 
 expect read_record("") == []
+expect read_record("wDl") == [:win, :draw, :loss]
 expect read_record("WlL w") == [:win, :loss, :loss, :win]
 expect write_record(read_record("Won, lost; LOSS\nwin/W\tL | lose.")) == "WLLWWLL"
 
@@ -55,8 +56,8 @@ test "good and bad are read only if every result is written that way" {
   expect reading("bad\nlost") == "mixed_words [lost]"
 }
 
-test "draws, counts and stray words are refused by name" {
-  quote = each("W[D]L", "L[3]", "[1]", "w[e]ll", "[🍞]", "[draw]", "[K]WL")
+test "counts and stray words are refused by name" {
+  quote = each("W[X]L", "L[3]", "[1]", "w[e]ll", "[🍞]", "[void]", "[K]WL")
   word = quote.replace("[", "").replace("]", "")
   expect reading("WW {word} L") == "unreadable WW {quote} L"
 }

@@ -1,9 +1,11 @@
-// The exact odds of each losing streak, and the rule for calling one unusual. Nothing here is
+// The exact odds of each streak, and the rule for calling one unusual. Nothing here is
 // random, and nothing is decided with a floating-point number.
 import big { Integer }
-import ./counting { count_avoiding, count_orderings }
-import ./orderings { avoidable_if_losses_fit, each_avoids_or_reaches, orderings, reaching, within }
-import ./record { Outcome, longest_losses, losses_fit_in_streaks, losses_in, wins_in }
+import ./counting { count_avoiding, count_orderings, count_placings }
+import ./orderings {
+  avoidable_if_losses_fit, each_avoids_or_reaches, orderings_of, reaching, within,
+}
+import ./record { DrawRule, Mix, Outcome, adders_fit_in_streaks, longest_streak, mix_of }
 
 pub table Threshold | one_in: Int {
   lenient           | 10
@@ -64,55 +66,57 @@ pub fn Chance.share(self) -> F64 {
   @count.divide_to_float(@total) else panic("a chance is at most 1")
 }
 
-// The odds of every streak for some wins and losses. `as_bad[streak]` is the number of orderings
-// that have a losing streak at least that long.
+// The odds of every streak for some results. `as_bad[streak]` is the number of orderings that have
+// a streak at least that long.
 pub type Odds {
-  pub readonly wins: Size,
-  pub readonly losses: Size,
+  pub readonly mix: Mix,
+  pub readonly rule: DrawRule,
   total: Integer,
   as_bad: List<Integer>,
 }
-  claim @total.value() == orderings(@wins, @losses).size and @total.value() >= 1
-  claim @as_bad.size == @losses + 2
-  claim every streak in 0..@as_bad.size {
-    @as_bad[streak].value() == reaching(@wins, @losses, streak)
-  }
+  claim @total.value() == orderings_of(@mix).size and @total.value() >= 1
+  claim @as_bad.size == @mix.adders(@rule) + 2
+  claim every streak in 0..@as_bad.size { @as_bad[streak].value() == reaching(@mix, @rule, streak) }
 
-pub fn Odds.new(wins: Size, losses: Size) -> Odds {
-  claim result.wins == wins and result.losses == losses
+pub fn Odds.new(mix: Mix, rule: DrawRule) -> Odds {
+  claim result.mix == mix and result.rule == rule
 
-  total = count_orderings(wins, losses)
+  (enders, adders) = (mix.enders(rule), mix.adders(rule))
+  patterns = count_orderings(enders, adders)
+  placings = count_placings(mix, rule)
   var as_bad = List<Integer>()
-  for streak in 0..=losses + 1 {
-    proof each_avoids_or_reaches(wins, losses, streak)
-    as_bad.push(total.sub(count_avoiding(wins, losses, streak)))
+  for streak in 0..=adders + 1 {
+    proof each_avoids_or_reaches(mix, rule, streak)
+    as_bad.push(patterns.sub(count_avoiding(enders, adders, streak)).mul(placings))
   }
 
-  Odds { wins, losses, total, as_bad }
+  Odds { mix, rule, total: patterns.mul(placings), as_bad }
 }
 
-// The chance that a reordering has a losing streak of this length or longer.
+pub fn Odds.longest_possible(self) -> Size { @mix.adders(@rule) }
+
+// The chance that a reordering has a streak of this length or longer.
 pub fn Odds.at_least(self, streak: Int) -> Chance {
-  require 0 <= streak <= @losses
-  claim result.count.value() == reaching(@wins, @losses, streak)
-  claim result.total.value() == orderings(@wins, @losses).size
+  require 0 <= streak <= @longest_possible()
+  claim result.count.value() == reaching(@mix, @rule, streak)
+  claim result.total.value() == orderings_of(@mix).size
 
   Chance { count: @as_bad[streak], total: @total }
 }
 
-// The chance that a reordering's longest losing streak is from `shortest` to `longest`, inclusive.
+// The chance that a reordering's longest streak is from `shortest` to `longest`, inclusive.
 pub fn Odds.between(self, shortest: Int, longest: Int) -> Chance {
-  require 0 <= shortest <= longest <= @losses
-  claim result.count.value() == within(@wins, @losses, shortest, longest)
-  claim result.total.value() == orderings(@wins, @losses).size
+  require 0 <= shortest <= longest <= @longest_possible()
+  claim result.count.value() == within(@mix, @rule, shortest, longest)
+  claim result.total.value() == orderings_of(@mix).size
 
   Chance { count: @as_bad[shortest].sub(@as_bad[longest + 1]), total: @total }
 }
 
 pub fn Odds.is_unusual(self, streak: Int, threshold: Threshold) -> Bool {
-  require 0 <= streak <= @losses
-  spec as_bad = reaching(@wins, @losses, streak)
-  spec total = orderings(@wins, @losses).size
+  require 0 <= streak <= @longest_possible()
+  spec as_bad = reaching(@mix, @rule, streak)
+  spec total = orderings_of(@mix).size
   claim result == (as_bad * threshold.one_in < total)
 
   // Nobody is alarmed by a streak that they couldn't have avoided, or by never having lost.
@@ -121,22 +125,21 @@ pub fn Odds.is_unusual(self, streak: Int, threshold: Threshold) -> Bool {
   @at_least(streak).is_below(threshold)
 }
 
-// The shortest streak that would be unusual, or none if even losing everything in a row wouldn't
-// be.
+// The shortest streak that would be unusual, or none if even the longest wouldn't be.
 pub fn Odds.shortest_unusual(self, threshold: Threshold) -> Int? {
-  claim if result is some(shortest) { 1 <= shortest <= @losses }
+  claim if result is some(shortest) { 1 <= shortest <= @longest_possible() }
 
   // Every streak that long or longer is unusual, and no other is.
-  claim every streak in 0..=@losses {
+  claim every streak in 0..=@longest_possible() {
     (result is some(shortest) and streak >= shortest)
-      == (reaching(@wins, @losses, streak) * threshold.one_in < orderings(@wins, @losses).size)
+      == (reaching(@mix, @rule, streak) * threshold.one_in < orderings_of(@mix).size)
   }
 
-  for streak in 0..=@losses {
+  for streak in 0..=@longest_possible() {
     if @is_unusual(streak, threshold) {
       // A longer streak is no likelier, so it's unusual too.
-      prove every longer in streak..=@losses {
-        reaching(@wins, @losses, longer) <= reaching(@wins, @losses, streak)
+      prove every longer in streak..=@longest_possible() {
+        reaching(@mix, @rule, longer) <= reaching(@mix, @rule, streak)
       }
 
       return streak
@@ -146,24 +149,25 @@ pub fn Odds.shortest_unusual(self, threshold: Threshold) -> Int? {
   none
 }
 
-// The streak that's left when the losses are spread as evenly as they can be around the wins.
+// The streak that's left when the results that end one are spread as evenly as they can be.
 pub fn Odds.shortest_possible(self) -> Int {
-  claim 0 <= result <= @losses
+  claim 0 <= result <= @longest_possible()
 
   // Every ordering has a streak this long, and some have none that's longer.
-  claim reaching(@wins, @losses, result) == orderings(@wins, @losses).size
-  claim reaching(@wins, @losses, result + 1) < orderings(@wins, @losses).size
+  claim reaching(@mix, @rule, result) == orderings_of(@mix).size
+  claim reaching(@mix, @rule, result + 1) < orderings_of(@mix).size
 
-  shortest = Int(@losses).ceil_div(@wins + 1)
-  proof avoidable_if_losses_fit(@wins, @losses, shortest)
-  proof avoidable_if_losses_fit(@wins, @losses, shortest + 1)
-  proof each_avoids_or_reaches(@wins, @losses, shortest)
+  (enders, adders) = (@mix.enders(@rule), @mix.adders(@rule))
+  shortest = Int(adders).ceil_div(enders + 1)
+  proof avoidable_if_losses_fit(enders, adders, shortest)
+  proof avoidable_if_losses_fit(enders, adders, shortest + 1)
+  proof each_avoids_or_reaches(@mix, @rule, shortest)
   shortest
 }
 
 pub proof fn streak_is_possible(odds: Odds, record: [Outcome]) {
-  require odds.wins == wins_in(record), odds.losses == losses_in(record)
-  claim odds.shortest_possible() <= longest_losses(record) <= odds.losses
+  require odds.mix == mix_of(record)
+  claim odds.shortest_possible() <= longest_streak(record, odds.rule) <= odds.longest_possible()
 
-  losses_fit_in_streaks(record)
+  adders_fit_in_streaks(record, odds.rule)
 }

@@ -42,9 +42,9 @@ pub view OddsTable(trial: Trial, threshold: Threshold) {
 fn lines_for(trial: Trial, threshold: Threshold) -> List<Line> {
   claim never panics except ["deep recursion"]
 
-  own_streak = trial.lineup.own_streak()
+  own_streak = trial.own_streak()
   first = max(own_streak - rows_on_each_side, trial.odds.shortest_possible())
-  last = min(own_streak + rows_on_each_side, trial.odds.losses)
+  last = min(own_streak + rows_on_each_side, trial.odds.longest_possible())
   var lines = List<Line>()
   for streak in first..=last {
     chance = trial.odds.at_least(streak)

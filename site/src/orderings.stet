@@ -1,30 +1,39 @@
 // Says what "all possible reorderings" means, by listing them. None of this is ever run: it's what
 // the recurrence in counting.stet is proved against.
-import ./record { Outcome, final_losses, longest_losses, losses_in, wins_in }
-
-// Every ordering ends in either a win or a loss.
-pub spec fn orderings(wins: Int, losses: Int) -> [[Outcome]] {
-  decreases wins + losses
-
-  if wins < 0 or losses < 0 { return [] }
-  if wins == 0 and losses == 0 { return [[]] }
-  followed_by(orderings(wins - 1, losses), :win) + followed_by(orderings(wins, losses - 1), :loss)
+import ./record {
+  DrawRule, Mix, Outcome, adds_to_streak, ends_streak, final_streak, longest_streak, mix_of,
 }
+
+// Every ordering ends in a win, a draw or a loss.
+pub spec fn orderings(wins: Int, draws: Int, losses: Int) -> [[Outcome]] {
+  decreases wins + draws + losses
+
+  if wins < 0 or draws < 0 or losses < 0 { return [] }
+  if wins == 0 and draws == 0 and losses == 0 { return [[]] }
+  followed_by(orderings(wins - 1, draws, losses), :win)
+    + followed_by(orderings(wins, draws - 1, losses), :draw)
+    + followed_by(orderings(wins, draws, losses - 1), :loss)
+}
+
+pub spec fn orderings_of(mix: Mix) -> [[Outcome]] { orderings(mix.wins, mix.draws, mix.losses) }
 
 spec fn followed_by(records: [[Outcome]], last: Outcome) -> [[Outcome]] {
   records.map(record => record + [last])
 }
 
-// The list has each record with these wins and losses exactly once, and has nothing else.
-pub proof fn each_ordering_is_listed_once(record: [Outcome], wins: Int, losses: Int) {
-  claim orderings(wins, losses).count_of(record)
-    == Int(wins_in(record) == wins and losses_in(record) == losses)
+// The list has each record with these results exactly once, and has nothing else.
+pub proof fn each_ordering_is_listed_once(record: [Outcome], wins: Int, draws: Int, losses: Int) {
+  spec mix = mix_of(record)
+  claim orderings(wins, draws, losses).count_of(record)
+    == Int(mix.wins == wins and mix.draws == draws and mix.losses == losses)
 
-  copies_after(orderings(wins - 1, losses), :win, record)
-  copies_after(orderings(wins, losses - 1), :loss, record)
+  copies_after(orderings(wins - 1, draws, losses), :win, record)
+  copies_after(orderings(wins, draws - 1, losses), :draw, record)
+  copies_after(orderings(wins, draws, losses - 1), :loss, record)
   if not record.is_empty() {
-    each_ordering_is_listed_once(record[..record.size - 1], wins - 1, losses)
-    each_ordering_is_listed_once(record[..record.size - 1], wins, losses - 1)
+    each_ordering_is_listed_once(record[..record.size - 1], wins - 1, draws, losses)
+    each_ordering_is_listed_once(record[..record.size - 1], wins, draws - 1, losses)
+    each_ordering_is_listed_once(record[..record.size - 1], wins, draws, losses - 1)
   }
 }
 
@@ -35,35 +44,40 @@ proof fn copies_after(records: [[Outcome]], last: Outcome, record: [Outcome]) {
   if not records.is_empty() { copies_after(records[..records.size - 1], last, record) }
 }
 
-// How many orderings never have `streak` losses in a row.
+// How many orderings have a streak of this length, or longer.
+pub spec fn reaching(mix: Mix, rule: DrawRule, streak: Int) -> Int {
+  orderings_of(mix).count(record => longest_streak(record, rule) >= streak)
+}
+
+// How many orderings have a longest streak from `shortest` to `longest`, inclusive.
+pub spec fn within(mix: Mix, rule: DrawRule, shortest: Int, longest: Int) -> Int {
+  orderings_of(mix).count(record => shortest <= longest_streak(record, rule) <= longest)
+}
+
+// How many of the records have no streak of this length.
+pub spec fn luckier(records: [[Outcome]], rule: DrawRule, streak: Int) -> Int {
+  records.count(record => longest_streak(record, rule) < streak)
+}
+
+// How many orderings with no draws never have `streak` losses in a row.
 pub spec fn avoiding(wins: Int, losses: Int, streak: Int) -> Int {
-  orderings(wins, losses).count(record => longest_losses(record) < streak)
+  luckier(orderings(wins, 0, losses), :ends, streak)
 }
 
-// How many orderings have `streak` losses in a row, or more.
-pub spec fn reaching(wins: Int, losses: Int, streak: Int) -> Int {
-  orderings(wins, losses).count(record => longest_losses(record) >= streak)
-}
-
-// How many orderings have a longest losing streak from `shortest` to `longest`, inclusive.
-pub spec fn within(wins: Int, losses: Int, shortest: Int, longest: Int) -> Int {
-  orderings(wins, losses).count(record => shortest <= longest_losses(record) <= longest)
-}
-
-pub proof fn within_or_beyond(wins: Int, losses: Int, shortest: Int, longest: Int) {
+pub proof fn within_or_beyond(mix: Mix, rule: DrawRule, shortest: Int, longest: Int) {
   require shortest <= longest
-  claim reaching(wins, losses, shortest)
-    == within(wins, losses, shortest, longest) + reaching(wins, losses, longest + 1)
+  claim reaching(mix, rule, shortest)
+    == within(mix, rule, shortest, longest) + reaching(mix, rule, longest + 1)
 }
 
-pub proof fn each_avoids_or_reaches(wins: Int, losses: Int, streak: Int) {
-  claim avoiding(wins, losses, streak) + reaching(wins, losses, streak)
-    == orderings(wins, losses).size
+pub proof fn each_avoids_or_reaches(mix: Mix, rule: DrawRule, streak: Int) {
+  claim luckier(orderings_of(mix), rule, streak) + reaching(mix, rule, streak)
+    == orderings_of(mix).size
 }
 
 pub proof fn some_ordering_exists(wins: Int, losses: Int) {
   require wins >= 0, losses >= 0
-  claim orderings(wins, losses).size >= 1
+  claim orderings(wins, 0, losses).size >= 1
 
   if wins > 0 { some_ordering_exists(wins - 1, losses) }
 }
@@ -71,7 +85,7 @@ pub proof fn some_ordering_exists(wins: Int, losses: Int) {
 // No ordering has a streak that's longer than all of its losses put together.
 pub proof fn all_avoid(wins: Int, losses: Int, streak: Int) {
   require wins >= 0, losses >= 0, streak > losses
-  claim avoiding(wins, losses, streak) == orderings(wins, losses).size
+  claim avoiding(wins, losses, streak) == orderings(wins, 0, losses).size
   decreases wins + losses
 
   if wins == 0 {
@@ -83,11 +97,10 @@ pub proof fn all_avoid(wins: Int, losses: Int, streak: Int) {
   }
 }
 
-pub proof fn none_reach(wins: Int, losses: Int) {
-  require wins >= 0, losses >= 0
-  claim reaching(wins, losses, losses + 1) == 0
+pub proof fn none_reach(mix: Mix, rule: DrawRule) {
+  claim reaching(mix, rule, mix.adders(rule) + 1) == 0
 
-  all_avoid(wins, losses, losses + 1)
+  all_avoid(mix.enders(rule), mix.adders(rule), mix.adders(rule) + 1)
 }
 
 // The wins leave one more gap than there are wins, and each gap has room for `streak - 1` losses.
@@ -114,26 +127,26 @@ pub proof fn recurrence(wins: Int, losses: Int, streak: Int) {
 
 // Whether a record stays under the streak until its last result, which is `last`.
 pub spec fn avoids_until(last: Outcome, record: [Outcome], streak: Int) -> Bool {
-  record.last() == some(last) and longest_losses(record[..record.size - 1]) < streak
+  record.last() == some(last) and longest_streak(record[..record.size - 1], :ends) < streak
 }
 
 // Whether it's a record's very last result that completes the streak.
 pub spec fn is_spoiled(record: [Outcome], streak: Int) -> Bool {
-  avoids_until(:loss, record, streak) and longest_losses(record) >= streak
+  avoids_until(:loss, record, streak) and longest_streak(record, :ends) >= streak
 }
 
 // What each of the recurrence's three terms counts, among the orderings of the whole record.
 pub proof fn meaning_of_terms(wins: Int, losses: Int, streak: Int) {
   require wins >= 1, losses >= 0, streak >= 1
-  claim orderings(wins, losses).count(record => avoids_until(:win, record, streak))
+  claim orderings(wins, 0, losses).count(record => avoids_until(:win, record, streak))
     == avoiding(wins - 1, losses, streak)
-  claim orderings(wins, losses).count(record => avoids_until(:loss, record, streak))
+  claim orderings(wins, 0, losses).count(record => avoids_until(:loss, record, streak))
     == avoiding(wins, losses - 1, streak)
-  claim orderings(wins, losses).count(record => is_spoiled(record, streak))
+  claim orderings(wins, 0, losses).count(record => is_spoiled(record, streak))
     == avoiding(wins - 1, losses - streak, streak)
 
-  terms_after(orderings(wins - 1, losses), :win, streak)
-  terms_after(orderings(wins, losses - 1), :loss, streak)
+  terms_after(orderings(wins - 1, 0, losses), :win, streak)
+  terms_after(orderings(wins, 0, losses - 1), :loss, streak)
   recurrence(wins, losses, streak)
 }
 
@@ -141,13 +154,13 @@ proof fn terms_after(records: [[Outcome]], last: Outcome, streak: Int) {
   require streak >= 1
 
   spec longer = followed_by(records, last)
-  spec so_far = records.count(record => longest_losses(record) < streak)
+  spec so_far = records.count(record => longest_streak(record, :ends) < streak)
   claim longer.count(record => avoids_until(:win, record, streak))
     == if last == :win { so_far } else { 0 }
   claim longer.count(record => avoids_until(:loss, record, streak))
     == if last == :loss { so_far } else { 0 }
   claim longer.count(record => is_spoiled(record, streak))
-      + longer.count(record => longest_losses(record) < streak)
+      + longer.count(record => longest_streak(record, :ends) < streak)
     == so_far
 
   if not records.is_empty() { terms_after(records[..records.size - 1], last, streak) }
@@ -156,46 +169,50 @@ proof fn terms_after(records: [[Outcome]], last: Outcome, streak: Int) {
 // With no wins, the only ordering is one unbroken losing streak.
 pub proof fn without_wins(losses: Int, streak: Int) {
   require losses >= 0
-  claim orderings(0, losses).size == 1
-  claim orderings(0, losses)[0].size == losses and final_losses(orderings(0, losses)[0]) == losses
+  claim orderings(0, 0, losses).size == 1
+  claim orderings(0, 0, losses)[0].size == losses
+    and final_streak(orderings(0, 0, losses)[0], :ends) == losses
   claim avoiding(0, losses, streak) == Int(losses < streak)
 
   if losses > 0 { without_wins(losses - 1, streak) }
 }
 
-// How many of the records avoid the streak, and also end in fewer than `ending` losses.
-spec fn ending_under(records: [[Outcome]], streak: Int, ending: Int) -> Int {
-  records.count(record => longest_losses(record) < streak and final_losses(record) < ending)
+// How many of the records avoid the streak, and also end in one that's shorter than `ending`.
+spec fn ending_under(records: [[Outcome]], rule: DrawRule, streak: Int, ending: Int) -> Int {
+  records.count(
+    record => longest_streak(record, rule) < streak and final_streak(record, rule) < ending
+  )
 }
 
-// A win makes any ending harmless, and a loss makes it one longer.
-proof fn one_more_outcome(records: [[Outcome]], streak: Int, ending: Int) {
+// One more result makes any ending harmless, or makes it one longer, or is skipped.
+proof fn one_more_outcome(records: [[Outcome]], rule: DrawRule, streak: Int, ending: Int) {
   require 1 <= ending <= streak
-  claim ending_under(followed_by(records, :win), streak, ending)
-    == ending_under(records, streak, streak)
-  claim ending_under(followed_by(records, :loss), streak, ending)
-    == ending_under(records, streak, ending - 1)
+  claim every last: Outcome {
+    before = if ends_streak(last, rule) { streak } else { ending - Int(adds_to_streak(last, rule)) }
+    ending_under(followed_by(records, last), rule, streak, ending)
+      == ending_under(records, rule, streak, before)
+  }
 
   if not records.is_empty() {
-    one_more_outcome(records[..records.size - 1], streak, ending)
+    one_more_outcome(records[..records.size - 1], rule, streak, ending)
   }
 }
 
 proof fn by_last_outcome(wins: Int, losses: Int, streak: Int, ending: Int) {
   require wins >= 1, losses >= 0, 1 <= ending <= streak
-  claim ending_under(orderings(wins, losses), streak, ending)
+  claim ending_under(orderings(wins, 0, losses), :ends, streak, ending)
     == avoiding(wins - 1, losses, streak)
-      + ending_under(orderings(wins, losses - 1), streak, ending - 1)
+      + ending_under(orderings(wins, 0, losses - 1), :ends, streak, ending - 1)
 
-  one_more_outcome(orderings(wins - 1, losses), streak, ending)
-  one_more_outcome(orderings(wins, losses - 1), streak, ending)
+  one_more_outcome(orderings(wins - 1, 0, losses), :ends, streak, ending)
+  one_more_outcome(orderings(wins, 0, losses - 1), :ends, streak, ending)
 }
 
 // To end in exactly `ending` losses, an ordering has to have a win just before them.
 proof fn ending_in_exactly(wins: Int, losses: Int, streak: Int, ending: Int) {
   require wins >= 1, 0 <= ending < streak
-  claim ending_under(orderings(wins, losses), streak, ending + 1)
-    == ending_under(orderings(wins, losses), streak, ending)
+  claim ending_under(orderings(wins, 0, losses), :ends, streak, ending + 1)
+    == ending_under(orderings(wins, 0, losses), :ends, streak, ending)
       + avoiding(wins - 1, losses - ending, streak)
 
   if losses >= 0 {
@@ -210,7 +227,7 @@ proof fn ending_in_exactly(wins: Int, losses: Int, streak: Int, ending: Int) {
 // There's room for `streak - 1` losses before each win, and for `ending - 1` after the last.
 proof fn room_for_losses(wins: Int, losses: Int, streak: Int, ending: Int) {
   require wins >= 0, losses >= 0, 1 <= ending <= streak
-  claim (ending_under(orderings(wins, losses), streak, ending) > 0)
+  claim (ending_under(orderings(wins, 0, losses), :ends, streak, ending) > 0)
     == (losses < wins * (streak - 1) + ending)
   decreases wins + losses
 

@@ -16,7 +16,12 @@ pub fn toast_on(tab: BrowserTab, seat: Int) -> Text {
   var letters = ""
   for position in 1..=tab.count(css("{place(seat)} .slice")) {
     side = tab.attribute(css("{place(seat)} svg > g > g:nth-child({position}) .slice"), "href")
-    letters.add(if side == "#butter-up" { "W" } else { "L" })
+    letters.add(match side else "" {
+      "#butter-up" => "W"
+      "#on-edge" => "D"
+      "#butter-down" => "L"
+      else => panic("a slice lands in one of three ways")
+    })
   }
 
   letters

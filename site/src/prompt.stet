@@ -1,5 +1,5 @@
 // What the page says above the room at each stage, and the buttons that lead on from there.
-import ./figures { wins_and_losses }
+import ./figures { mix_text }
 import ./lineup { Lineup, Seat }
 import ./odds { Threshold }
 import ./trial { Trial }
@@ -10,13 +10,13 @@ pub view Prompt(trial: Trial, threshold: Threshold, on.give_up, on.sweep, on.shu
     match trial.stage {
       :guessing => {
         <Words title="Which table is yours?">
-          "One has your {wins_and_losses(trial.odds)} just as they fell, row by row. The other eleven have the same toast, shuffled. A curse ought to stand out."
+          "One has your {mix_text(trial.odds.mix)} just as they fell, row by row. The other eleven have the same toast, shuffled. A curse ought to stand out."
         </Words>
         <div class="row"><button on.click={on.give_up()}>"I can't tell"</button></div>
       }
       :revealed(picked) => {
         <Words title={reply_to(trial.lineup, picked)}>
-          "Each table's longest losing streak is marked in red. {comparison(trial.lineup)}"
+          "Each table's longest losing streak is marked in red. {comparison(trial)}"
         </Words>
         <div class="row">
           <button on.click={on.shuffle()}>"Guess again"</button>
@@ -51,10 +51,10 @@ fn reply_to(lineup: Lineup, picked: Seat?) -> Text {
   }
 }
 
-fn comparison(lineup: Lineup) -> Text {
-  streak = lineup.own_streak()
+fn comparison(trial: Trial) -> Text {
+  streak = trial.own_streak()
   if streak == 0 { return "But you never lost, so there's nothing to mark." }
-  match lineup.copies_as_bad() {
+  match trial.lineup.copies_as_bad(trial.odds.rule) {
     0 => "Yours is {streak} long, and none of the 11 shuffles did as badly."
     count => "Yours is {streak} long, and {count} of the 11 shuffles did at least as badly."
   }

@@ -45,7 +45,7 @@ view Place(trial: Trial, seat: Seat, spot: Spot?, on.pick) {
   live is_picked = trial.stage == :revealed(seat)
   live name = if @is_own { "Yours" } else if @is_picked { "Your pick" } else { "Table {seat + 1}" }
   live title = if @is_revealed {
-    "{@name} · {trial.lineup.streaks()[seat]} in a row"
+    "{@name} · {trial.lineup.streaks(trial.odds.rule)[seat]} in a row"
   } else {
     @name
   }
@@ -61,7 +61,13 @@ view Place(trial: Trial, seat: Seat, spot: Spot?, on.pick) {
     disabled={@is_revealed}
     on.click={on.pick()}
   >
-    <DiningTable key={trial.seed} served={@served} scatter={seat} shows_streak={@is_revealed}/>
+    <DiningTable
+      key={trial.seed}
+      served={@served}
+      rule={trial.odds.rule}
+      scatter={seat}
+      shows_streak={@is_revealed}
+    />
     <span class="place-card">
       {if trial.stage == :swept { @name } else { @title }}
     </span>

@@ -17,6 +17,26 @@ test "one table has the record, and all have its wins and losses" {
   }
 }
 
+test "draws land on their edge, and are shuffled with the rest" {
+  tab = drop_toast("WWWDDDDLLLLL")
+  tables = all_toast(tab)
+  expect tables.has("WWWDDDDLLLLL")
+    and tab.has_text(css(".prompt p"), "your 3 wins, 4 draws and 5 losses")
+  expect tables.all(letters => ["W", "D", "L"].map(letter => letters.count(letter)) == [3, 4, 5])
+  expect Set.of(tables.map(letters => letters.replace("W", "L"))).size > 6
+}
+
+test "a draw is less than two thirds as wide as a win or a loss, and about as tall" {
+  set_time_limit(120s)
+  tab = drop_toast("WDL")
+  tab.set_reduced_motion(true)
+  tab.resize(320, 740)
+  draw = tab.bounding_box(css("{place(0)} [href='#on-edge']"))
+  for flat in tab.bounding_boxes(css("{place(0)} [href^='#butter']")) {
+    expect draw.width < flat.width * 2.0 / 3.0 and draw.height > flat.height * 0.8
+  }
+}
+
 test "nothing is marked until the guess, and a right one is praised" {
   tab = drop_toast(typed)
   own = all_toast(tab).find(typed) else panic("the record is on a table")

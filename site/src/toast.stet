@@ -1,5 +1,5 @@
-// The two sides of a slice of toast. They're drawn once, and every slice on the page refers to
-// them.
+// The three ways that a slice of toast can land. Each is drawn once, and every slice on the page
+// refers to one.
 import ./record { Outcome }
 
 // A slice is centered on the origin, and fits in a square of this size.
@@ -27,6 +27,17 @@ pub view Definitions() {
           stroke-width="0.5"
         />
       </g>
+      <g id="on-edge">
+        <ellipse cy="9.6" rx="5.5" ry="1.8" fill="#0003"/>
+        <path
+          d="M-3.4 10V-4.5C-5-6.5-4.6-10.5 0-10.5S5-6.5 3.4-4.5V10Z"
+          fill="#b4600f"
+          stroke="#6e3507"
+          stroke-width="0.8"
+        />
+        <path d="M-1.2-7.5V8" stroke="#e39a45" stroke-width="1.2" stroke-linecap="round"/>
+        <path d="M3.6-2V5" stroke="#ffcf3f" stroke-width="1.8" stroke-linecap="round"/>
+      </g>
       <g id="butter-down">
         <path d="M2 8C2 13 7 12.5 8.5 11.5S12.5 10 11.5 7 9 3 7 4Z" fill="#ffcf3f"/>
         <path d={outline} fill="#21110a" transform="translate(0 1.5)"/>
@@ -46,6 +57,7 @@ pub view Definitions() {
 pub view Slice(outcome: Outcome) {
   match outcome {
     :win => <use class="slice" href="#butter-up"/>
+    :draw => <use class="slice" href="#on-edge"/>
     :loss => <use class="slice" href="#butter-down"/>
   }
 }

@@ -1,8 +1,8 @@
 // One record's way through the test, from the guess to the verdict.
 import ./lineup { Lineup, Seat, table_count }
 import ./odds { Chance, Odds, Threshold, streak_is_possible }
-import ./orderings { orderings, reaching }
-import ./record { Outcome, longest_losses, losses_in, wins_in }
+import ./orderings { orderings_of, reaching }
+import ./record { DrawRule, Outcome, longest_streak, mix_of }
 
 // A player who gives up has picked no table.
 pub type Stage = guessing | revealed(picked: Seat?) | swept
@@ -16,8 +16,8 @@ pub table Verdict | label: Str {
 // How many shuffled copies the player has seen, and how many of them did at least as badly.
 pub data Tally { copies: Int = 0, as_bad: Int = 0 }
 
-fn Tally.adding(self, lineup: Lineup) -> Tally {
-  Tally { copies: @copies + table_count - 1, as_bad: @as_bad + lineup.copies_as_bad() }
+fn Tally.adding(self, lineup: Lineup, rule: DrawRule) -> Tally {
+  Tally { copies: @copies + table_count - 1, as_bad: @as_bad + lineup.copies_as_bad(rule) }
 }
 
 pub type Trial {
@@ -27,7 +27,7 @@ pub type Trial {
   pub readonly stage: Stage = :guessing,
   pub readonly tally: Tally,
 }
-  claim @odds.wins == wins_in(@lineup.record) and @odds.losses == losses_in(@lineup.record)
+  claim @odds.mix == mix_of(@lineup.record)
   // Nothing changes the record or its odds, and only shuffling again changes the tables.
   claim every method {
     @lineup.record == old @lineup.record and identical(@odds, old @odds)
@@ -36,11 +36,12 @@ pub type Trial {
 
 pub fn Trial.new(record: [Outcome], seed: Int) -> Trial {
   claim result.lineup.record == record and result.stage == :guessing
-  claim result.tally.copies == 11 and result.tally.as_bad == result.lineup.copies_as_bad()
+  claim result.tally.copies == 11
+    and result.tally.as_bad == result.lineup.copies_as_bad(result.odds.rule)
 
   lineup = Lineup(record, seed)
-  odds = Odds(wins_in(record), losses_in(record))
-  Trial { seed, lineup, odds, tally: Tally {}.adding(lineup) }
+  odds = Odds(mix_of(record), :ends)
+  Trial { seed, lineup, odds, tally: Tally {}.adding(lineup, odds.rule) }
 }
 
 pub fn Trial.guess(edit self, picked: Seat?) {
@@ -60,58 +61,59 @@ pub fn Trial.sweep(edit self) {
 pub fn Trial.shuffle_again(edit self, seed: Int) {
   claim @stage == if old @stage == :swept { Stage.swept } else { Stage.guessing }
   claim @tally.copies == old @tally.copies + 11
-  claim @tally.as_bad == old @tally.as_bad + @lineup.copies_as_bad()
+  claim @tally.as_bad == old @tally.as_bad + @lineup.copies_as_bad(@odds.rule)
 
   @seed = seed
   @lineup = Lineup(@lineup.record, seed)
-  @tally = @tally.adding(@lineup)
+  @tally = @tally.adding(@lineup, @odds.rule)
   if @stage != :swept { @stage = :guessing }
 }
 
-// These two counts are defined by the record alone, so no seed can affect what's claimed with them.
-pub spec fn reorderings(record: [Outcome]) -> Int {
-  orderings(wins_in(record), losses_in(record)).size
+// These two counts are defined without the tables, so no seed can affect what's claimed with them.
+pub spec fn reorderings(record: [Outcome]) -> Int { orderings_of(mix_of(record)).size }
+
+pub spec fn reorderings_as_bad(record: [Outcome], rule: DrawRule) -> Int {
+  reaching(mix_of(record), rule, longest_streak(record, rule))
 }
 
-pub spec fn reorderings_as_bad(record: [Outcome]) -> Int {
-  reaching(wins_in(record), losses_in(record), longest_losses(record))
-}
+pub fn Trial.own_streak(self) -> Int { @lineup.own_streak(@odds.rule) }
 
-// The chance that a reordering has a losing streak at least as long as the player's.
+// The chance that a reordering has a streak at least as long as the player's.
 pub fn Trial.chance(self) -> Chance {
-  claim result.count.value() == reorderings_as_bad(@lineup.record)
+  claim result.count.value() == reorderings_as_bad(@lineup.record, @odds.rule)
   claim result.total.value() == reorderings(@lineup.record)
   claim never panics
 
   proof streak_is_possible(@odds, @lineup.record)
-  @odds.at_least(@lineup.own_streak())
+  @odds.at_least(@own_streak())
 }
 
 // The verdict on the player's streak.
 pub fn Trial.verdict(self, threshold: Threshold) -> Verdict {
   claim (result == :unusual)
-    == (reorderings_as_bad(@lineup.record) * threshold.one_in < reorderings(@lineup.record))
-  claim (result == :cant_tell) == is_beyond_telling(@lineup.record, threshold)
+    == (reorderings_as_bad(@lineup.record, @odds.rule) * threshold.one_in
+      < reorderings(@lineup.record))
+  claim (result == :cant_tell) == is_beyond_telling(@lineup.record, @odds.rule, threshold)
   claim never panics
 
   proof streak_is_possible(@odds, @lineup.record)
-  @verdict_on(@lineup.own_streak(), threshold)
+  @verdict_on(@own_streak(), threshold)
 }
 
 // The verdict on any streak, for the table of odds.
 pub fn Trial.verdict_on(self, streak: Int, threshold: Threshold) -> Verdict {
-  require 0 <= streak <= @odds.losses
-  spec as_bad = reaching(@odds.wins, @odds.losses, streak)
+  require 0 <= streak <= @odds.longest_possible()
+  spec as_bad = reaching(@odds.mix, @odds.rule, streak)
   claim (result == :unusual) == (as_bad * threshold.one_in < reorderings(@lineup.record))
-  claim (result == :cant_tell) == is_beyond_telling(@lineup.record, threshold)
+  claim (result == :cant_tell) == is_beyond_telling(@lineup.record, @odds.rule, threshold)
 
-  if @lineup.own_streak() >= 2 and @odds.shortest_unusual(threshold) is none { return :cant_tell }
+  if @own_streak() >= 2 and @odds.shortest_unusual(threshold) is none { return :cant_tell }
   if @odds.is_unusual(streak, threshold) { :unusual } else { :ordinary }
 }
 
-// The player lost twice running, but no order of these results would be rare enough.
-spec fn is_beyond_telling(record: [Outcome], threshold: Threshold) -> Bool {
-  longest_losses(record) >= 2 and every streak in 0..=losses_in(record) {
-    reaching(wins_in(record), losses_in(record), streak) * threshold.one_in >= reorderings(record)
+// The player's streak is two or more, but no order of these results would be rare enough.
+spec fn is_beyond_telling(record: [Outcome], rule: DrawRule, threshold: Threshold) -> Bool {
+  longest_streak(record, rule) >= 2 and every streak in 0..=mix_of(record).adders(rule) {
+    reaching(mix_of(record), rule, streak) * threshold.one_in >= reorderings(record)
   }
 }

@@ -4,7 +4,7 @@ import ./odds { Threshold }
 import ./trial { Trial }
 
 pub fn headline(trial: Trial, threshold: Threshold) -> Text {
-  streak = trial.lineup.own_streak()
+  streak = trial.own_streak()
   match trial.verdict(threshold) {
     :unusual => "Crumbs. Losing {streak} in a row is unusual."
     :cant_tell => "The toast can't tell."
