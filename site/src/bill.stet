@@ -2,6 +2,7 @@
 import ./counting { last_step }
 import ./figures { grouped, percent, threshold_text }
 import ./odds { Threshold }
+import ./record { DrawRule, Mix }
 import ./trial { Trial }
 import ./wrappable { Wrappable }
 
@@ -14,11 +15,14 @@ pub view Bill(trial: Trial, threshold: Threshold) {
     <h3>"The bill"</h3>
     <dl>
       <Item name="Toast, butter up" amount="{trial.odds.mix.wins}"/>
+      if trial.odds.mix.draws > 0 {
+        <Item name="Toast, on edge" amount="{trial.odds.mix.draws}"/>
+      }
       <Item name="Toast, butter down" amount="{trial.odds.mix.losses}"/>
       <Item name="Worst streak" amount="{@streak}"/>
     </dl>
-    if trial.odds.mix.wins > 0 and trial.odds.mix.draws == 0 and @streak > 0 {
-      <Recurrence wins={trial.odds.mix.wins} losses={trial.odds.mix.losses} streak={@streak}/>
+    if @chance.total.to_int() != 1 and @streak > 0 {
+      <Recurrence mix={trial.odds.mix} rule={trial.odds.rule} streak={@streak}/>
     }
     <dl>
       <Item name="All possible orders" amount={grouped(@chance.total)}/>
@@ -35,13 +39,16 @@ pub view Bill(trial: Trial, threshold: Threshold) {
   </section>
 }
 
-view Recurrence(wins: Size, losses: Size, streak: Int) {
-  live step = last_step(wins, losses, streak)
+view Recurrence(mix: Mix, rule: DrawRule, streak: Int) {
+  live step = last_step(mix, rule, streak)
 
   <div class="recurrence">
     <h4>"Orders with no losing streak of {streak} before their last slice:"</h4>
     <dl>
       <Item name="Those that end in a win" amount={grouped(@step.then_win)}/>
+      if mix.draws > 0 {
+        <Item name="Plus those that end in a draw" amount="+{grouped(@step.then_draw)}"/>
+      }
       <Item name="Plus those that end in a loss" amount="+{grouped(@step.then_loss)}"/>
       <Item
         name="Minus those where that loss makes a streak of {streak}, as they're no luckier"

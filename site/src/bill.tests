@@ -24,6 +24,27 @@ test "the bill adds up" {
   ]
 }
 
+test "the bill lists the draws, and has a line for the orders that end in one" {
+  // Of the ten orders of DDLLL, three have LLL, and of those of DDDLL, one ends in LL.
+  tab = swept("DDDLLL")
+  expect tab.texts(css(".bill dl > div")) == [
+    "Toast, butter up 0",
+    "Toast, on edge 3",
+    "Toast, butter down 3",
+    "Worst streak 3",
+    "Those that end in a win 0",
+    "Plus those that end in a draw +7",
+    "Plus those that end in a loss +10",
+    "Minus those where that loss makes a streak of 3, as they're no luckier −1",
+    "Luckier than yours 16",
+    "All possible orders 20",
+    "Luckier than yours −16",
+    "As bad, or worse 4",
+    "Your odds 20.0%",
+    "Threshold 5% (1 in 20)",
+  ]
+}
+
 test "the stamp follows the threshold" {
   tab = swept("LWLW" + "L".repeat(8) + "W".repeat(8))
   expect tab.texts(css(".bill dd"))[7..] == ["184,756", "−184,030", "726", "0.3%", "5% (1 in 20)"]

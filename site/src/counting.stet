@@ -4,13 +4,15 @@
 // of just wins and losses, and each pattern stands for all the ways of placing the draws in it.
 import big { Integer }
 import ./orderings {
-  all_avoid, avoiding, avoids_until, is_spoiled, meaning_of_terms, orderings, recurrence,
-  some_ordering_exists, without_wins,
+  all_avoid, avoiding, avoids_until, is_spoiled, luckier, meaning_of_terms, orderings, orderings_of,
+  recurrence, some_ordering_exists, without_wins,
 }
 import ./record { DrawRule, Mix }
 
-// Counts the orderings of a mix that never have a streak of this length.
-pub fn count_luckier(mix: Mix, rule: DrawRule, streak: Int) -> Integer {
+// Counts the orderings of these results that never have a streak of this length.
+fn count_luckier(wins: Int, draws: Int, losses: Int, rule: DrawRule, streak: Int) -> Integer {
+  if wins < 0 or draws < 0 or losses < 0 { return Integer.from_int(0) }
+  mix = Mix { wins, draws, losses }
   count_avoiding(mix.enders(rule), mix.adders(rule), streak).mul(count_placings(mix, rule))
 }
 
@@ -82,25 +84,43 @@ fn next_row(above: [Integer], wins: Int, streak: Int) -> List<Integer> {
   row
 }
 
-// The three terms of the recurrence. An ordering that avoids the streak until its last result ends
-// in a win or a loss, and it's spoiled if that loss completes the streak.
-pub data Step { then_win: Integer, then_loss: Integer, spoiled: Integer }
+// The terms of the recurrence. An ordering that avoids the streak until its last result ends in a
+// win, a draw or a loss, and it's spoiled if that result completes the streak.
+pub data Step { then_win: Integer, then_draw: Integer, then_loss: Integer, spoiled: Integer }
 
-pub fn Step.sum(self) -> Integer { @then_win.add(@then_loss).sub(@spoiled) }
+pub fn Step.sum(self) -> Integer { @then_win.add(@then_draw).add(@then_loss).sub(@spoiled) }
 
-pub fn last_step(wins: Size, losses: Size, streak: Int) -> Step {
-  require wins >= 1, 1 <= streak <= losses
-  claim result.sum().value() == avoiding(wins, losses, streak)
-  spec all = orderings(wins, 0, losses)
-  claim result.then_win.value() == all.count(record => avoids_until(:win, record, streak))
-  claim result.then_loss.value() == all.count(record => avoids_until(:loss, record, streak))
-  claim result.spoiled.value() == all.count(record => is_spoiled(record, streak))
+pub fn last_step(mix: Mix, rule: DrawRule, streak: Int) -> Step {
+  require 1 <= streak <= mix.adders(rule)
+  spec all = orderings_of(mix)
+  claim result.sum().value() == luckier(all, rule, streak)
+  claim result.then_win.value() == all.count(record => avoids_until(:win, record, rule, streak))
+  claim result.then_draw.value() == all.count(record => avoids_until(:draw, record, rule, streak))
+  claim result.then_loss.value() == all.count(record => avoids_until(:loss, record, rule, streak))
+  claim result.spoiled.value() == all.count(record => is_spoiled(record, rule, streak))
 
-  proof recurrence(wins, losses, streak)
-  proof meaning_of_terms(wins, losses, streak)
+  proof meaning_of_terms(mix.wins, mix.draws, mix.losses, rule, streak)
+  Mix { wins, draws, losses } = mix
   Step {
-    then_win: count_avoiding(wins - 1, losses, streak),
-    then_loss: count_avoiding(wins, losses - 1, streak),
-    spoiled: count_avoiding(wins - 1, losses - streak, streak),
+    then_win: count_luckier(wins - 1, draws, losses, rule, streak),
+    then_draw: count_luckier(wins, draws - 1, losses, rule, streak),
+    then_loss: count_luckier(wins, draws, losses - 1, rule, streak),
+    spoiled: count_spoiled(mix, rule, streak),
   }
+}
+
+// A spoiled pattern is the streak and nothing else, or else has a win just before the streak.
+fn count_spoiled(mix: Mix, rule: DrawRule, streak: Int) -> Integer {
+  require 1 <= streak <= mix.adders(rule)
+
+  (enders, adders) = (mix.enders(rule), mix.adders(rule))
+  patterns = if enders == 0 {
+    Integer.from_int(Int(adders == streak))
+  } else {
+    count_avoiding(enders - 1, adders - streak, streak)
+  }
+
+  // A skipped draw can't complete a streak, so none can go after the last loss.
+  placed = if rule == :skipped { Mix { ..mix, losses: mix.losses - 1 } } else { mix }
+  patterns.mul(count_placings(placed, rule))
 }

@@ -48,8 +48,23 @@ test "with draws, the counts agree with listing every ordering, under each rule"
   all = orders_of(mix.wins, mix.draws, mix.losses)
   for (rule, draw_as) in [(DrawRule.ends, "W"), (DrawRule.skipped, ""), (DrawRule.adds, "L")] {
     for streak in 0..=mix.draws + mix.losses + 1 {
-      expect count_luckier(mix, rule, streak).to_int()
+      expect count_luckier(mix.wins, mix.draws, mix.losses, rule, streak).to_int()
         == all.count(record => not has_streak(record, draw_as, streak))
+    }
+  }
+}
+
+test "each term of the last step counts what it says" {
+  mix = Mix { wins: each(0..=2), draws: each(0..=2), losses: each(0..=3) }
+  all = orders_of(mix.wins, mix.draws, mix.losses)
+  for (rule, draw_as) in [(DrawRule.ends, "W"), (DrawRule.skipped, ""), (DrawRule.adds, "L")] {
+    for streak in 1..=mix.adders(rule) {
+      step = last_step(mix, rule, streak)
+      so_far = all.filter(record => not has_streak(record[..record.size - 1], draw_as, streak))
+      expect step.then_win.to_int() == so_far.count(record => record.ends_with("W"))
+      expect step.then_draw.to_int() == so_far.count(record => record.ends_with("D"))
+      expect step.then_loss.to_int() == so_far.count(record => record.ends_with("L"))
+      expect step.spoiled.to_int() == so_far.count(record => has_streak(record, draw_as, streak))
     }
   }
 }

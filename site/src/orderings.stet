@@ -126,44 +126,46 @@ pub proof fn recurrence(wins: Int, losses: Int, streak: Int) {
 }
 
 // Whether a record stays under the streak until its last result, which is `last`.
-pub spec fn avoids_until(last: Outcome, record: [Outcome], streak: Int) -> Bool {
-  record.last() == some(last) and longest_streak(record[..record.size - 1], :ends) < streak
+pub spec fn avoids_until(last: Outcome, record: [Outcome], rule: DrawRule, streak: Int) -> Bool {
+  record.last() == some(last) and longest_streak(record[..record.size - 1], rule) < streak
 }
 
-// Whether it's a record's very last result that completes the streak.
-pub spec fn is_spoiled(record: [Outcome], streak: Int) -> Bool {
-  avoids_until(:loss, record, streak) and longest_streak(record, :ends) >= streak
+// Whether it's a record's very last result that completes the streak. That's a loss, or else a
+// draw that adds to a streak.
+pub spec fn is_spoiled(record: [Outcome], rule: DrawRule, streak: Int) -> Bool {
+  (avoids_until(:loss, record, rule, streak) or (rule == :adds and avoids_until(:draw, record, rule, streak)))
+    and longest_streak(record, rule) >= streak
 }
 
-// What each of the recurrence's three terms counts, among the orderings of the whole record.
-pub proof fn meaning_of_terms(wins: Int, losses: Int, streak: Int) {
-  require wins >= 1, losses >= 0, streak >= 1
-  claim orderings(wins, 0, losses).count(record => avoids_until(:win, record, streak))
-    == avoiding(wins - 1, losses, streak)
-  claim orderings(wins, 0, losses).count(record => avoids_until(:loss, record, streak))
-    == avoiding(wins, losses - 1, streak)
-  claim orderings(wins, 0, losses).count(record => is_spoiled(record, streak))
-    == avoiding(wins - 1, losses - streak, streak)
+// What each of the recurrence's terms counts, among the orderings of the whole record.
+pub proof fn meaning_of_terms(wins: Int, draws: Int, losses: Int, rule: DrawRule, streak: Int) {
+  require wins >= 0, draws >= 0, losses >= 0, wins + draws + losses >= 1, streak >= 1
 
-  terms_after(orderings(wins - 1, 0, losses), :win, streak)
-  terms_after(orderings(wins, 0, losses - 1), :loss, streak)
-  recurrence(wins, losses, streak)
+  spec all = orderings(wins, draws, losses)
+  spec then_win = luckier(orderings(wins - 1, draws, losses), rule, streak)
+  spec then_draw = luckier(orderings(wins, draws - 1, losses), rule, streak)
+  spec then_loss = luckier(orderings(wins, draws, losses - 1), rule, streak)
+  claim all.count(record => avoids_until(:win, record, rule, streak)) == then_win
+  claim all.count(record => avoids_until(:draw, record, rule, streak)) == then_draw
+  claim all.count(record => avoids_until(:loss, record, rule, streak)) == then_loss
+  claim all.count(record => is_spoiled(record, rule, streak)) + luckier(all, rule, streak) == then_win + then_draw + then_loss
+
+  terms_after(orderings(wins - 1, draws, losses), :win, rule, streak)
+  terms_after(orderings(wins, draws - 1, losses), :draw, rule, streak)
+  terms_after(orderings(wins, draws, losses - 1), :loss, rule, streak)
 }
 
-proof fn terms_after(records: [[Outcome]], last: Outcome, streak: Int) {
+proof fn terms_after(records: [[Outcome]], last: Outcome, rule: DrawRule, streak: Int) {
   require streak >= 1
 
   spec longer = followed_by(records, last)
-  spec so_far = records.count(record => longest_streak(record, :ends) < streak)
-  claim longer.count(record => avoids_until(:win, record, streak))
-    == if last == :win { so_far } else { 0 }
-  claim longer.count(record => avoids_until(:loss, record, streak))
-    == if last == :loss { so_far } else { 0 }
-  claim longer.count(record => is_spoiled(record, streak))
-      + longer.count(record => longest_streak(record, :ends) < streak)
-    == so_far
+  spec so_far = luckier(records, rule, streak)
+  claim longer.count(record => avoids_until(:win, record, rule, streak)) == if last == :win { so_far } else { 0 }
+  claim longer.count(record => avoids_until(:draw, record, rule, streak)) == if last == :draw { so_far } else { 0 }
+  claim longer.count(record => avoids_until(:loss, record, rule, streak)) == if last == :loss { so_far } else { 0 }
+  claim longer.count(record => is_spoiled(record, rule, streak)) + luckier(longer, rule, streak) == so_far
 
-  if not records.is_empty() { terms_after(records[..records.size - 1], last, streak) }
+  if not records.is_empty() { terms_after(records[..records.size - 1], last, rule, streak) }
 }
 
 // With no wins, the only ordering is one unbroken losing streak.
