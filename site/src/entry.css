@@ -9,6 +9,7 @@ textarea { min-height: 4.5rem; max-height: 12rem; font: 1.15rem/1.5 var(--font-f
 samp { font: 1.1em var(--font-figures) }
 mark { padding: 0 0.15em; border-radius: 0.2em; background: var(--butter); color: var(--ink); font-weight: bold }
 .add-win { background: var(--butter); border-color: #d9a514; color: var(--ink) }
+.add-draw { background: #a5570c; border-color: #6e3507; color: var(--paper) }
 .add-loss { background: #5a3218; border-color: #3b2010; color: var(--paper) }
 button.primary { justify-self: stretch; min-height: 3.25rem; font-size: 1.15rem }
 .examples, .earlier { --gap: 0.3rem 0.8rem; font-size: 0.9rem }

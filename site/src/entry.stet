@@ -12,6 +12,7 @@ table Example | label: Str          | record: Str {
   night       | "A rough night"     | "WLWWLWLLLLLWWLWLLWWL"
   ranked      | "A month of ranked" | "WWLWLLWWWLWLWWLLLLLLLWLWWWLWLLWWLWWWWLLWLWLLLWWLWLWWLLWWWLWL"
   hexed       | "Surely a hex"      | "WWLWWWLWWLWWLLLLLLLLLLWWWLWWLWWW"
+  football    | "A football season" | "WWDWLWWDWLWWLDLLDDLDLDWWLWDWWLWWDWLWWW"
 }
 
 // What the text in the field comes to. While there's a mistake in it, the record is empty.
@@ -25,12 +26,11 @@ fn read_draft(text: Str) -> Draft {
 // What's wrong, and what to write instead.
 fn advice(fault: Fault) -> Text {
   match fault {
-    :unreadable =>
-      "Can't read the marked part. Use W for a win and L for a loss, and leave out draws."
-    :stray_dash => "A dash is out of place. Leave out draws, and write a line with no dashes, or with just one between each two results."
-    :missing_dash => "Two results have no dash between them, though others on their line do. Put one between each two results, or take them all out."
-    :empty_cell => "There's an empty cell. Write its result in it, or take it out if it was a draw."
-    :mixed_words => "The words good and bad count as results, so they can't be mixed with other ways of writing one. Use only good and bad, or leave them out."
+    :unreadable => "Can't read the marked part. Write W for a win, D for a draw and L for a loss."
+    :stray_dash => "A dash is out of place. Write D for a draw, and give a line either no dashes, or just one between each two results."
+    :missing_dash => "Two results have no dash between them, though others on their line do. Write D for a draw, and put one dash between each two results, or none at all."
+    :empty_cell => "There's an empty cell. Put its result in it, and write D for a draw."
+    :mixed_words => "The words good and bad count as results, so they can't be mixed with other ways of writing one. Write W for a win, D for a draw and L for a loss."
     :too_many(count) => "That's {count.with_commas()} results, and a table only holds {max_results}. Stop before the marked one."
   }
 }
@@ -60,11 +60,11 @@ pub view Entry(
       <hgroup>
         <h2>"So you think you're cursed."</h2>
         <p>
-          "Wins land butter side up, and losses butter side down. Find out how your worst streak compares with every other order that the same results could have fallen in."
+          "Wins land butter side up, losses butter side down, and draws on their edge. Find out how your worst streak compares with every other order that the same results could have fallen in."
         </p>
       </hgroup>
       <label>
-        "Your wins and losses, in order"
+        "Your wins, draws and losses, in order"
         <textarea
           id="record"
           value={@notepad.text}
@@ -82,12 +82,15 @@ pub view Entry(
         if @draft.mistake is some(mistake) {
           <Refusal mistake={mistake}/>
         } else {
-          "Type W and L, or words like “won” and “lost”, for up to {max_results} results."
+          "Type W, D and L, or words like “won”, “drew” and “lost”, for up to {max_results} results."
         }
       </p>
       <div class="row">
         <button type="button" class="add-win" disabled={not @can_add} on.click={add(:win)}>
           "+ Win"
+        </button>
+        <button type="button" class="add-draw" disabled={not @can_add} on.click={add(:draw)}>
+          "+ Draw"
         </button>
         <button type="button" class="add-loss" disabled={not @can_add} on.click={add(:loss)}>
           "+ Loss"
@@ -122,7 +125,7 @@ pub view Entry(
       </div>
       <EarlierTexts notepad={edit @notepad}/>
     </form>
-    <Toaster wins={mix_of(@draft.record).wins} losses={mix_of(@draft.record).losses}/>
+    <Toaster mix={mix_of(@draft.record)}/>
   </div>
 }
 

@@ -12,6 +12,25 @@ test "each typed result lands on its own plate, the right way up" {
   expect not tab.is_disabled("Drop the toast")
 }
 
+test "draws are counted by the toaster, and the page writes them as D" {
+  tab = open_tab("/")
+  expect tab.texts(css(".rack text")) == ["0 draws"]
+  tab.type(css("#record"), "Victory, drew, DEFEAT")
+  expect tab.texts(css(".toaster text")) == ["1 win", "1 draw", "1 loss"]
+  tab.click("+ Draw")
+  expect tab.value(css("#record")) == "WDLD" and tab.texts(css(".rack text")) == ["2 draws"]
+  expect tab.count(css(".rack [href='#on-edge']")) == 2
+  tab.click("A football season")
+  expect tab.value(css("#record")) == "WWDWLWWDWLWWLDLLDDLDLDWWLWDWWLWWDWLWWW"
+  expect tab.texts(css(".toaster text")) == ["19 wins", "9 draws", "10 losses"]
+}
+
+test "whatever may be a draw is refused with the advice to write D" {
+  tab = open_tab("/")
+  tab.paste(css("#record"), each("L L - L L", "L,,L", "good, draw, bad", "W-L-LL-W", "W = L"))
+  expect tab.is_disabled("Drop the toast") and tab.has_text(css("#advice"), " D for a draw")
+}
+
 test "the buttons add and remove whole results, even after words" {
   tab = open_tab("/")
   tab.type(css("#record"), "won lost")
@@ -27,10 +46,10 @@ test "a mistake is named, and the buttons can't overwrite the text around it" {
   tab = open_tab("/")
   tab.type(css("#record"), "WW void L")
   expect tab.texts(css("#advice")) == [
-    "Can't read the marked part. Use W for a win and L for a loss, and leave out draws. See character 4: “WW void L”",
+    "Can't read the marked part. Write W for a win, D for a draw and L for a loss. See character 4: “WW void L”",
   ]
   expect tab.texts(css("#advice mark")) == ["void"]
-  for button in ["Drop the toast", "+ Win", "+ Loss", "Remove the last result"] {
+  for button in ["Drop the toast", "+ Win", "+ Draw", "+ Loss", "Remove the last result"] {
     expect tab.is_disabled(button)
   }
 }
@@ -62,7 +81,7 @@ test "a draw that's written as a dash is refused" {
   tab.paste(css("#record"), "W W W L L L - L L L W W W")
   expect tab.is_disabled("Drop the toast") and tab.texts(css("#advice mark")) == ["-"]
   expect tab.texts(css("#advice")) == [
-    "A dash is out of place. Leave out draws, and write a line with no dashes, or with just one between each two results. See character 13: “ L L - L L L”",
+    "A dash is out of place. Write D for a draw, and give a line either no dashes, or just one between each two results. See character 13: “ L L - L L L”",
   ]
 }
 
@@ -72,7 +91,7 @@ test "a draw that's left as an empty cell is refused" {
   tab.paste(css("#record"), text)
   expect tab.is_disabled("Drop the toast") and tab.texts(css("#advice mark")) == [marked]
   expect tab.texts(css("#advice")) == [
-    "There's an empty cell. Write its result in it, or take it out if it was a draw. See character 4: “{quote}”",
+    "There's an empty cell. Put its result in it, and write D for a draw. See character 4: “{quote}”",
   ]
 }
 
@@ -81,14 +100,16 @@ test "a bad loss is refused, and isn't counted twice" {
   tab.paste(css("#record"), "win, win, win, bad loss, bad loss, bad loss, win, win, win")
   expect tab.is_disabled("Drop the toast") and tab.texts(css("#advice mark")) == ["bad"]
   expect tab.texts(css("#advice")) == [
-    "The words good and bad count as results, so they can't be mixed with other ways of writing one. Use only good and bad, or leave them out. See character 16: “in, bad loss”",
+    "The words good and bad count as results, so they can't be mixed with other ways of writing one. Write W for a win, D for a draw and L for a loss. See character 16: “in, bad loss”",
   ]
 }
 
 test "a full record takes no more, and one that's too long is refused" {
   tab = open_tab("/")
   tab.type(css("#record"), "W".repeat(200))
-  expect tab.is_disabled("+ Win") and not tab.is_disabled("Drop the toast")
+  expect tab.is_disabled("+ Win")
+    and tab.is_disabled("+ Draw")
+    and not tab.is_disabled("Drop the toast")
   tab.type(css("#record"), "W".repeat(201))
   expect tab.texts(css("#advice")) == [
     "That's 201 results, and a table only holds 200. Stop before the marked one. See character 201: “WWWWWWWWWWWW”",

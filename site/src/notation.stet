@@ -35,8 +35,8 @@ spec fn are_letters(chars: [Char]) -> Bool {
   every char in chars { char is 'W' | 'D' | 'L' }
 }
 
-// Takes runs of letters such as "WLLW" and words such as "won, lost". It refuses anything else,
-// since skipping a draw or guessing at "L3" would silently change the streaks.
+// Takes runs of letters such as "WDLL" and words such as "won, lost". It refuses anything else,
+// since skipping a dash or guessing at "L3" would silently change the streaks.
 pub fn read_record(text: Str) -> List<Outcome> fails Mistake {
   claim if succeeds { result.size <= max_results }
   claim if succeeds { result == results_in(text.char_list()) }
@@ -146,8 +146,9 @@ fn read_word(chars: [Char], word: Span) -> List<Written> fails Mistake {
 
 fn word_outcome(word: Str) -> Outcome? {
   match word {
-    "win" | "won" | "good" => :win
-    "loss" | "lose" | "lost" | "bad" => :loss
+    "win" | "won" | "victory" | "good" => :win
+    "draw" | "drew" | "tie" | "tied" => :draw
+    "loss" | "lose" | "lost" | "defeat" | "bad" => :loss
     else => none
   }
 }
@@ -159,7 +160,7 @@ table letter_outcome(letter: Char) -> Outcome? {
   else       => none
 }
 
-// A word such as "draw" is wrong as a whole. In a run of results, only the first strays are.
+// A word such as "void" is wrong as a whole. In a run of results, only the first strays are.
 fn unreadable_part(chars: [Char], word: Span, first_stray: Size) -> Span {
   letters = chars[word.from..word.to]
   results = letters.count(letter => letter_outcome(letter) is not none)

@@ -13,6 +13,15 @@ expect read_record("wDl") == [:win, :draw, :loss]
 expect read_record("WlL w") == [:win, :loss, :loss, :win]
 expect write_record(read_record("Won, lost; LOSS\nwin/W\tL | lose.")) == "WLLWWLL"
 
+test "a draw is a letter or a word, in either case" {
+  for text in ["wDl", "Victory, drew, DEFEAT", "won - tied - lost", "W Draw L", "w/TIE/l"] {
+    expect reading(text) == "WDL"
+  }
+
+  // These have a D in them, but aren't draws.
+  expect reading("good, bad") == "WL" and reading("defeat") == "L"
+}
+
 test "a dash separates results, and isn't a loss" {
   expect write_record(read_record("W-L–W")) == "WLW"
 }
@@ -51,6 +60,7 @@ test "blank lines, unlike marks, and one mark at either end of a line only separ
 test "good and bad are read only if every result is written that way" {
   expect reading("good, bad, BAD") == "WLL"
   expect reading("win, bad loss") == "mixed_words in, [bad] loss"
+  expect reading("good, draw, bad") == "mixed_words od, [draw], ba"
   expect reading("good L") == "mixed_words good [L]"
   expect reading("Won, lost; LOSS\nwin/good\tbad | lose.") == "mixed_words win/[good]\tbad"
   expect reading("bad\nlost") == "mixed_words [lost]"
@@ -65,6 +75,7 @@ test "counts and stray words are refused by name" {
 test "a record can have 200 results, and no more" {
   expect read_record("W ".repeat(200)).size == 200
   expect read_record("W".repeat(201)) fails Mistake { fault: :too_many(201), .. }
+  expect read_record("W".repeat(200) + "D") fails Mistake { fault: :too_many(201), .. }
 }
 
 test "a record reads back as it was written" (outcomes: List<Outcome>) {
@@ -96,6 +107,9 @@ table Piece       | typed: Str | letter: Str | shape: Str {
   win             | " Win "    | "W"         | "R"
   good            | " good "   | "W"         | "R"
   bad             | " BAD "    | "L"         | "R"
+  d               | "D"        | "D"         | "R"
+  drew            | " drew "   | "D"         | "R"
+  defeat          | " Defeat " | "L"         | "R"
   en_dash         | "–"        | ""          | "-"
   em_dash         | "—"        | ""          | "-"
   semicolon       | ";"        | ""          | ";"

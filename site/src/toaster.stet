@@ -1,22 +1,26 @@
-// The toaster, which throws each result onto one of two plates as it's typed.
-import ./record { Outcome }
+// The toaster, which throws each result onto a plate, or into a rack, as it's typed.
+import ./record { Mix, Outcome }
 import ./toast { Slice }
 
 const tallest_pile = 190.0
+const widest_row = 150.0
 
-pub view Toaster(wins: Int, losses: Int) {
+pub view Toaster(mix: Mix) {
+  live wins = Int(mix.wins)
+  live losses = Int(mix.losses)
+
   // The mouth curves up for a winning record, and down for a losing one.
-  live smile = if wins + losses == 0 {
+  live smile = if @wins + @losses == 0 {
     10.0
   } else {
-    (60.0 * F64(wins - losses) / F64(wins + losses)).clamp(-20.0, 20.0)
+    (60.0 * F64(@wins - @losses) / F64(@wins + @losses)).clamp(-20.0, 20.0)
   }
 
   <svg
     class="toaster"
     viewBox="-260 -290 520 380"
     role="img"
-    aria-label="A toaster, with {wins} butter side up and {losses} butter side down"
+    aria-label="A toaster, with {@wins} butter side up, {mix.draws} on edge and {@losses} butter side down"
   >
     <circle class="glow" cy="-70" r="185"/>
     <rect class="counter" x="-260" y="-22" width="520" height="112"/>
@@ -31,8 +35,9 @@ pub view Toaster(wins: Int, losses: Int) {
     <circle class="dark" cx="-27" cy="-78" r="7"/>
     <circle class="dark" cx="27" cy="-78" r="7"/>
     <path class="mouth" d="M-18-48q18 {@smile} 36 0"/>
-    <Plate x={-176} outcome={:win} count={wins} caption={wins.with_noun("win", "wins")}/>
-    <Plate x={176} outcome={:loss} count={losses} caption={losses.with_noun("loss", "losses")}/>
+    <Plate x={-176} outcome={:win} count={@wins} caption={@wins.with_noun("win", "wins")}/>
+    <Rack draws={mix.draws}/>
+    <Plate x={176} outcome={:loss} count={@losses} caption={@losses.with_noun("loss", "losses")}/>
   </svg>
 }
 
@@ -54,5 +59,23 @@ view Plate(x: Int, outcome: Outcome, count: Int, caption: Str) {
       </g>
     }
     <text y="72">{caption}</text>
+  </g>
+}
+
+// The draws stand side by side in front of the toaster.
+view Rack(draws: Int) {
+  live pitch = min(20.0, widest_row / F64(max(draws, 1)))
+
+  <g class="rack">
+    <rect class="china rim" x="-88" y="22" width="176" height="12" rx="6"/>
+    for slot in 0..draws {
+      x = (F64(slot) - F64(draws - 1) / 2.0) * @pitch
+      <g transform="translate({x} 0)">
+        <g class="thrown" style.--from-x="{-x}px" style.--from-y="-140px">
+          <g transform="scale(1.6 2.7)"><Slice outcome={:draw}/></g>
+        </g>
+      </g>
+    }
+    <text y="72">{draws.with_noun("draw", "draws")}</text>
   </g>
 }
