@@ -11,6 +11,7 @@ import ./notation { read_record }
 import ./notepad { Notepad }
 import ./odds { Threshold }
 import ./prompt { Prompt }
+import ./record { DrawRule, has_draws }
 import ./room { Room }
 import ./sharing { CopyLink }
 import ./toast
@@ -24,6 +25,7 @@ live saved = storage.slot("entry", Saved {}, area: :tab)
 
 var notepad = Notepad(@saved.value.text, @saved.value.earlier)
 var threshold = @saved.value.threshold
+var draw_rule = DrawRule.ends
 
 // There's no trial while the record is being typed.
 var trial: Trial? = none
@@ -46,7 +48,7 @@ task open_shared_record {
 
   // If the link is damaged, the entry screen says what's wrong with it.
   record = read_record(@notepad.text) catch _ { [] }
-  @trial = if record.is_empty() { none } else { Trial(record, new_seed()) }
+  @trial = if record.is_empty() { none } else { Trial(record, @draw_rule, new_seed()) }
 
   // Left in the address bar, the record would give the answer away.
   router.replace("/")
@@ -77,6 +79,14 @@ fn choose_threshold(choice: Threshold) {
   claim @threshold == choice and @trial?.lineup == old @trial?.lineup
 
   @threshold = choice
+}
+
+fn choose_draw_rule(choice: DrawRule) {
+  claim @draw_rule == choice and @trial?.lineup == old @trial?.lineup
+  claim if @trial is some(trial) and has_draws(trial.lineup.record) { trial.odds.rule == choice }
+
+  @draw_rule = choice
+  if edit @trial is some(trial) { trial.choose_rule(choice) }
 }
 
 fn shuffle_again() {
@@ -112,14 +122,17 @@ view Page() {
           trial={trial}
           threshold={@threshold}
           on.choose_threshold={choose_threshold(value)}
+          on.choose_draw_rule={choose_draw_rule(value)}
         />
       }
     } else {
       <Entry
         notepad={edit @notepad}
         threshold={@threshold}
+        draw_rule={@draw_rule}
         on.choose_threshold={choose_threshold(value)}
-        on.drop_toast={@trial = Trial(value, new_seed())}
+        on.choose_draw_rule={choose_draw_rule(value)}
+        on.drop_toast={@trial = Trial(value, @draw_rule, new_seed())}
       />
     }
     <toasts.ToastList/>

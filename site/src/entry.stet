@@ -4,9 +4,9 @@ import ./notation { Fault, Mistake, max_results, read_record, write_record }
 import ./notepad { Notepad }
 import ./odds { Threshold }
 import ./quote { text_of }
-import ./record { Outcome, mix_of }
+import ./record { DrawRule, Outcome, has_draws, mix_of }
 import ./toaster { Toaster }
-import ./verdict { ThresholdChoice }
+import ./verdict { DrawChoice, ThresholdChoice }
 
 table Example | label: Str          | record: Str {
   night       | "A rough night"     | "WLWWLWLLLLLWWLWLLWWL"
@@ -38,7 +38,9 @@ fn advice(fault: Fault) -> Text {
 pub view Entry(
   edit notepad: Notepad,
   threshold: Threshold,
+  draw_rule: DrawRule,
   on.choose_threshold: Threshold,
+  on.choose_draw_rule: DrawRule,
   on.drop_toast: List<Outcome>,
 ) {
   live draft = read_draft(@notepad.text)
@@ -114,6 +116,9 @@ pub view Entry(
         </button>
       </div>
       <ThresholdChoice threshold={threshold} on.choose={on.choose_threshold(value)}/>
+      if has_draws(@draft.record) {
+        <DrawChoice rule={draw_rule} on.choose={on.choose_draw_rule(value)}/>
+      }
       <button class="primary" disabled={@is_empty}>"Drop the toast"</button>
       <div class="row examples">
         <span class="muted">"Or borrow a record:"</span>

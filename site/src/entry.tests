@@ -25,6 +25,16 @@ test "draws are counted by the toaster, and the page writes them as D" {
   expect tab.texts(css(".toaster text")) == ["19 wins", "9 draws", "10 losses"]
 }
 
+test "the choice is offered just while the record has draws" {
+  tab = open_tab("/")
+  tab.type(css("#record"), "WL")
+  expect tab.count(css(".draw-rule")) == 0
+  tab.click("+ Draw")
+  expect tab.texts(css(".draw-rule option")) == ["ends a streak", "is skipped", "adds to a streak"]
+  expect tab.has_text(css(".draw-rule"), "A draw…")
+    and tab.value(css(".draw-rule select")) == "ends"
+}
+
 test "whatever may be a draw is refused with the advice to write D" {
   tab = open_tab("/")
   tab.paste(css("#record"), each("L L - L L", "L,,L", "good, draw, bad", "W-L-LL-W", "W = L"))

@@ -3,12 +3,18 @@ import ./bill { Bill }
 import ./figures { mix_text }
 import ./odds { Odds, Threshold }
 import ./odds_table { OddsTable }
+import ./record { DrawRule, has_draws }
 import ./trial { Trial }
-import ./verdict { ThresholdChoice }
+import ./verdict { DrawChoice, ThresholdChoice }
 
-pub view Findings(trial: Trial, threshold: Threshold, on.choose_threshold: Threshold) {
+pub view Findings(
+  trial: Trial,
+  threshold: Threshold,
+  on.choose_threshold: Threshold,
+  on.choose_draw_rule: DrawRule,
+) {
   <p class="tally" role="status">
-    "So far, " <strong>"{trial.tally.as_bad} of {trial.tally.copies}"</strong>
+    "So far, " <strong>"{trial.tally.as_bad(trial.odds.rule)} of {trial.tally.copies}"</strong>
     " shuffles did at least as badly as you. Shuffle again, and that share may wander, but the exact odds won't."
   </p>
   <div class="findings">
@@ -17,6 +23,9 @@ pub view Findings(trial: Trial, threshold: Threshold, on.choose_threshold: Thres
       <section>
         <h3>"What would it take?"</h3>
         <ThresholdChoice threshold={threshold} on.choose={on.choose_threshold(value)}/>
+        if has_draws(trial.lineup.record) {
+          <DrawChoice rule={trial.odds.rule} on.choose={on.choose_draw_rule(value)}/>
+        }
         <p role="status">{tipping_point(trial.odds, threshold)}</p>
         <OddsTable trial={trial} threshold={threshold}/>
       </section>

@@ -1,5 +1,5 @@
-import test_tabs { css }
-import ./playing { all_toast, swept }
+import test_tabs { BrowserTab, css }
+import ./playing { all_toast, choices, choose, swept, worst_positions }
 
 with test_tabs
 
@@ -19,4 +19,50 @@ test "the tally counts every copy so far, and never the player's own table" {
     expect tab.texts(css(".tally strong")) == ["{as_bad} of {copies}"]
     tab.click("Shuffle again")
   }
+}
+
+test "the tally is recounted under each choice, over every copy so far" {
+  set_time_limit(120s)
+  record = "WLDLLWDWLDWW"
+  tab = swept(record)
+  var dealt = all_toast(tab)
+
+  // Each deal is made under a different choice, and has the player's own table once.
+  for done, dealt_under in choices {
+    choose(tab, dealt_under)
+    tab.click("Shuffle again")
+    dealt.append(all_toast(tab))
+    deals = done + 2
+    for choice in choices {
+      choose(tab, choice)
+      own = worst_positions(record, choice).size
+      as_bad = dealt.count(letters => worst_positions(letters, choice).size >= own) - deals
+      expect tab.texts(css(".tally strong")) == ["{as_bad} of {11 * deals}"]
+    }
+  }
+}
+
+// Where each table is in the room, however far the page has scrolled.
+fn spots_in(tab: BrowserTab) -> List<(F64, F64)> {
+  room = tab.bounding_box(css(".room"))
+  tab.bounding_boxes(css(".place")).map(box => ((box.x - room.x).round(), (box.y - room.y).round()))
+}
+
+test "changing the choice moves the tables but not their toast, and changing it back restores all" {
+  set_time_limit(120s)
+  tab = swept("DDDLLL")
+  for _ in 0..2 { tab.click("Shuffle again") }
+  (tables, screen, spots) = (all_toast(tab), tab.screen(), spots_in(tab))
+  expect tab.has_text(css(".tally strong"), " of 33")
+    and tab.texts(css(".tick b")) == ["1", "2", "3"]
+  choose(tab, "adds to a streak")
+  expect tab.texts(css(".tally strong")) == ["33 of 33"] and all_toast(tab) == tables
+  expect tab.texts(css(".tick")) == ["6 100%"]
+  column = tab.bounding_box(css(".bars li"))
+  for box in tab.bounding_boxes(css(".place")) {
+    expect column.x < box.x and box.x + box.width < column.x + column.width
+  }
+
+  choose(tab, "ends a streak")
+  expect tab.screen() == screen and spots_in(tab) == spots
 }

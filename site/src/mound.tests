@@ -1,5 +1,5 @@
 import ./odds { drawless_odds }
-import ./record { Outcome }
+import ./record { DrawRule, Outcome }
 
 fn spans(wins: Size, losses: Size, own_streak: Int) -> Text {
   columns_for(drawless_odds(wins, losses), own_streak, none)
@@ -39,11 +39,12 @@ test "a few columns cover every possible streak, and start at the player's and t
 
 test "each table is in its streak's column, on the floor or on another" (
   outcomes: List<Outcome>,
+  rule: DrawRule,
   seed: Int,
   threshold: Threshold,
 ) {
   record = outcomes[..min(outcomes.size, 30)]
-  trial = Trial(record, seed)
+  trial = Trial(record, rule, seed)
   mound = Mound(trial, threshold)
   for seat, spot in mound.spots {
     column = mound.columns[spot.column]
@@ -55,10 +56,11 @@ test "each table is in its streak's column, on the floor or on another" (
 
 test "the mound has room for every stack and bar, and no table is on top of the player's" (
   outcomes: List<Outcome>,
+  rule: DrawRule,
   seed: Int,
   threshold: Threshold,
 ) {
-  trial = Trial(outcomes[..min(outcomes.size, 30)], seed)
+  trial = Trial(outcomes[..min(outcomes.size, 30)], rule, seed)
   mound = Mound(trial, threshold)
   own = mound.spots[trial.lineup.own_seat]
   expect mound.spots.all(spot => F64(spot.level + 1) <= mound.height())

@@ -133,7 +133,8 @@ pub spec fn avoids_until(last: Outcome, record: [Outcome], rule: DrawRule, strea
 // Whether it's a record's very last result that completes the streak. That's a loss, or else a
 // draw that adds to a streak.
 pub spec fn is_spoiled(record: [Outcome], rule: DrawRule, streak: Int) -> Bool {
-  (avoids_until(:loss, record, rule, streak) or (rule == :adds and avoids_until(:draw, record, rule, streak)))
+  (avoids_until(:loss, record, rule, streak)
+      or (rule == :adds and avoids_until(:draw, record, rule, streak)))
     and longest_streak(record, rule) >= streak
 }
 
@@ -148,7 +149,8 @@ pub proof fn meaning_of_terms(wins: Int, draws: Int, losses: Int, rule: DrawRule
   claim all.count(record => avoids_until(:win, record, rule, streak)) == then_win
   claim all.count(record => avoids_until(:draw, record, rule, streak)) == then_draw
   claim all.count(record => avoids_until(:loss, record, rule, streak)) == then_loss
-  claim all.count(record => is_spoiled(record, rule, streak)) + luckier(all, rule, streak) == then_win + then_draw + then_loss
+  claim all.count(record => is_spoiled(record, rule, streak)) + luckier(all, rule, streak)
+    == then_win + then_draw + then_loss
 
   terms_after(orderings(wins - 1, draws, losses), :win, rule, streak)
   terms_after(orderings(wins, draws - 1, losses), :draw, rule, streak)
@@ -160,10 +162,14 @@ proof fn terms_after(records: [[Outcome]], last: Outcome, rule: DrawRule, streak
 
   spec longer = followed_by(records, last)
   spec so_far = luckier(records, rule, streak)
-  claim longer.count(record => avoids_until(:win, record, rule, streak)) == if last == :win { so_far } else { 0 }
-  claim longer.count(record => avoids_until(:draw, record, rule, streak)) == if last == :draw { so_far } else { 0 }
-  claim longer.count(record => avoids_until(:loss, record, rule, streak)) == if last == :loss { so_far } else { 0 }
-  claim longer.count(record => is_spoiled(record, rule, streak)) + luckier(longer, rule, streak) == so_far
+  claim longer.count(record => avoids_until(:win, record, rule, streak))
+    == if last == :win { so_far } else { 0 }
+  claim longer.count(record => avoids_until(:draw, record, rule, streak))
+    == if last == :draw { so_far } else { 0 }
+  claim longer.count(record => avoids_until(:loss, record, rule, streak))
+    == if last == :loss { so_far } else { 0 }
+  claim longer.count(record => is_spoiled(record, rule, streak)) + luckier(longer, rule, streak)
+    == so_far
 
   if not records.is_empty() { terms_after(records[..records.size - 1], last, rule, streak) }
 }

@@ -44,6 +44,26 @@ pub fn longest_run(letters: Str) -> Int {
   letters.split('W').list().map(run => run.size).max() else 0
 }
 
+// Gives the positions of the slices in a record's worst streak, under a choice for draws.
+pub fn worst_positions(letters: Str, choice: Str) -> List<Int> {
+  var worst = List<Int>(), run = List<Int>()
+  for at, letter in letters.char_list() {
+    if letter == 'L' or (letter == 'D' and choice == "adds to a streak") {
+      run.push(at)
+    } else if letter == 'W' or choice == "ends a streak" {
+      run.clear()
+    }
+
+    if run.size > worst.size { worst = run }
+  }
+
+  worst
+}
+
+pub const choices: List<Text> = ["ends a streak", "is skipped", "adds to a streak"]
+
+pub fn choose(tab: BrowserTab, choice: Str) { tab.type(css(".draw-rule select"), choice) }
+
 pub fn swept(record: Str) -> BrowserTab {
   tab = drop_toast(record)
   tab.click("I can't tell")

@@ -1,5 +1,5 @@
 import test_tabs { BoundingBox, css, open_tab }
-import ./playing { all_toast, drop_toast, longest_run, place }
+import ./playing { all_toast, choices, choose, drop_toast, longest_run, place, worst_positions }
 
 with test_tabs
 
@@ -94,6 +94,23 @@ test "a wrong guess shows both tables, and every table's streak" {
 
   as_bad = tables.count(letters => letters != typed and letters.contains("LLL"))
   expect tab.has_text(css(".prompt p"), "Yours is 3 long, and {as_bad} of the 11 shuffles")
+}
+
+test "each table's earliest worst streak is marked, by the choice that was made" {
+  set_time_limit(120s)
+  choice = each(choices)
+  tab = open_tab("/")
+  tab.type(css("#record"), "DLDLLDWDLLDLDW")
+  choose(tab, choice)
+  for button in ["Drop the toast", "I can't tell"] { tab.click(button) }
+  for seat, letters in all_toast(tab) {
+    worst = worst_positions(letters, choice)
+    expect tab.has_text(css(place(seat)), " · {worst.size} ")
+    expect tab.count(css("{place(seat)} .streak")) == worst.size
+    for at in worst {
+      expect tab.count(css("{place(seat)} g:nth-child({at + 1}) > .streak")) == 1
+    }
+  }
 }
 
 test "picking a copy that's identical to the record isn't called wrong" {

@@ -2,7 +2,7 @@
 import ./lineup { Lineup, Seat, table_count }
 import ./odds { Chance, Odds, Threshold, streak_is_possible }
 import ./orderings { orderings_of, reaching }
-import ./record { DrawRule, Outcome, longest_streak, mix_of }
+import ./record { DrawRule, Outcome, has_draws, longest_streak, mix_of }
 
 // A player who gives up has picked no table.
 pub type Stage = guessing | revealed(picked: Seat?) | swept
@@ -13,13 +13,28 @@ pub table Verdict | label: Str {
   cant_tell       | "Can't tell"
 }
 
-// How many shuffled copies the player has seen, and how many of them did at least as badly.
-pub data Tally { copies: Int = 0, as_bad: Int = 0 }
+// How many shuffled copies the player has seen, and how many of them did at least as badly. That's
+// counted under every rule as they're dealt, since the player may choose another later.
+pub data Tally { copies: Int = 0, if_ends: Int = 0, if_skipped: Int = 0, if_adds: Int = 0 }
 
-fn Tally.adding(self, lineup: Lineup, rule: DrawRule) -> Tally {
-  Tally { copies: @copies + table_count - 1, as_bad: @as_bad + lineup.copies_as_bad(rule) }
+pub fn Tally.as_bad(self, rule: DrawRule) -> Int {
+  match rule {
+    :ends => @if_ends
+    :skipped => @if_skipped
+    :adds => @if_adds
+  }
 }
 
+fn Tally.adding(self, lineup: Lineup) -> Tally {
+  Tally {
+    copies: @copies + table_count - 1,
+    if_ends: @if_ends + lineup.copies_as_bad(:ends),
+    if_skipped: @if_skipped + lineup.copies_as_bad(:skipped),
+    if_adds: @if_adds + lineup.copies_as_bad(:adds),
+  }
+}
+
+// Every streak in a trial is measured by the rule that its odds have.
 pub type Trial {
   pub readonly seed: Int,
   pub readonly lineup: Lineup,
@@ -28,20 +43,34 @@ pub type Trial {
   pub readonly tally: Tally,
 }
   claim @odds.mix == mix_of(@lineup.record)
-  // Nothing changes the record or its odds, and only shuffling again changes the tables.
-  claim every method {
-    @lineup.record == old @lineup.record and identical(@odds, old @odds)
+  // A record without draws is treated the same, whatever was last chosen.
+  claim has_draws(@lineup.record) or @odds.rule == :ends
+  // Nothing changes the record, only a new rule changes its odds, and only shuffling again changes
+  // the tables or the tally.
+  claim every method { @lineup.record == old @lineup.record }
+  claim every method except [choose_rule] { identical(@odds, old @odds) }
+  claim every method except [shuffle_again] {
+    identical(self, Trial { ..old self, stage: @stage, odds: @odds })
   }
-  claim every method except [shuffle_again] { identical(self, Trial { ..old self, stage: @stage }) }
 
-pub fn Trial.new(record: [Outcome], seed: Int) -> Trial {
+pub fn Trial.new(record: [Outcome], choice: DrawRule, seed: Int) -> Trial {
   claim result.lineup.record == record and result.stage == :guessing
+  claim if has_draws(record) { result.odds.rule == choice }
   claim result.tally.copies == 11
-    and result.tally.as_bad == result.lineup.copies_as_bad(result.odds.rule)
+  claim every rule: DrawRule {
+    result.tally.as_bad(rule) == result.lineup.copies_as_bad(rule)
+  }
 
   lineup = Lineup(record, seed)
-  odds = Odds(mix_of(record), :ends)
-  Trial { seed, lineup, odds, tally: Tally {}.adding(lineup, odds.rule) }
+  odds = Odds(mix_of(record), if has_draws(record) { choice } else { :ends })
+  Trial { seed, lineup, odds, tally: Tally {}.adding(lineup) }
+}
+
+pub fn Trial.choose_rule(edit self, choice: DrawRule) {
+  claim if has_draws(@lineup.record) { @odds.rule == choice }
+  claim @stage == old @stage
+
+  if has_draws(@lineup.record) { @odds = Odds(@odds.mix, choice) }
 }
 
 pub fn Trial.guess(edit self, picked: Seat?) {
@@ -61,11 +90,13 @@ pub fn Trial.sweep(edit self) {
 pub fn Trial.shuffle_again(edit self, seed: Int) {
   claim @stage == if old @stage == :swept { Stage.swept } else { Stage.guessing }
   claim @tally.copies == old @tally.copies + 11
-  claim @tally.as_bad == old @tally.as_bad + @lineup.copies_as_bad(@odds.rule)
+  claim every rule: DrawRule {
+    @tally.as_bad(rule) == (old @tally).as_bad(rule) + @lineup.copies_as_bad(rule)
+  }
 
   @seed = seed
   @lineup = Lineup(@lineup.record, seed)
-  @tally = @tally.adding(@lineup, @odds.rule)
+  @tally = @tally.adding(@lineup)
   if @stage != :swept { @stage = :guessing }
 }
 

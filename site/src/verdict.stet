@@ -1,6 +1,7 @@
-// The verdict's words, and the threshold that decides them.
+// The verdict's words, and the choices that decide them.
 import ./figures { in_words, threshold_text }
 import ./odds { Threshold }
+import ./record { DrawRule }
 import ./trial { Trial }
 
 pub fn headline(trial: Trial, threshold: Threshold) -> Text {
@@ -37,6 +38,17 @@ pub view ThresholdChoice(threshold: Threshold, on.choose: Threshold) {
     <select value={threshold} on.change={on.choose(value)}>
       for choice in Threshold.all {
         <option value={choice.name}>{threshold_text(choice)}</option>
+      }
+    </select>
+  </label>
+}
+
+pub view DrawChoice(rule: DrawRule, on.choose: DrawRule) {
+  <label class="draw-rule">
+    "A draw…"
+    <select value={rule} on.change={on.choose(value)}>
+      for choice in DrawRule.all {
+        <option value={choice.name}>{choice.label}</option>
       }
     </select>
   </label>
