@@ -2,8 +2,9 @@
 import ./figures { percent }
 import ./mound { Column, Mound }
 import ./odds { Chance }
+import ./record { DrawRule }
 
-pub view Bars(mound: Mound, own_chance: Chance) {
+pub view Bars(mound: Mound, own_chance: Chance, rule: DrawRule) {
   <div class="bars">
     <p class="bracket" style.--span="{mound.columns.size - mound.own_column}">
       <span><strong>{percent(own_chance)}</strong> " are as bad as yours, or worse"</span>
@@ -13,7 +14,7 @@ pub view Bars(mound: Mound, own_chance: Chance) {
         <span>"Unusual from {mound.columns[first].shortest}"</span>
       </p>
     }
-    <ol aria-label="The odds of each longest losing streak">
+    <ol aria-label="The odds of each longest {rule.streak_name}">
       for index, column in mound.columns key index {
         label = streaks_in(column)
         <li class.as-bad={index >= mound.own_column} style.--height={mound.bar_height(column)}>
@@ -25,7 +26,7 @@ pub view Bars(mound: Mound, own_chance: Chance) {
         </li>
       }
     </ol>
-    <p class="axis">"Longest losing streak. The bars count every possible order."</p>
+    <p class="axis">"Longest {rule.streak_name}. The bars count every possible order."</p>
   </div>
 }
 

@@ -1,5 +1,5 @@
 import test_tabs { css }
-import ./playing { swept, swept_at_once }
+import ./playing { choose, swept, swept_at_once }
 
 with test_tabs
 
@@ -42,6 +42,26 @@ test "the bill lists the draws, and has a line for the orders that end in one" {
     "As bad, or worse 4",
     "Your odds 20.0%",
     "Threshold 5% (1 in 20)",
+  ]
+}
+
+test "the recurrence's lines follow the choice" {
+  // Of the twelve orders, WLDL, WDLL and DWLL are spoiled if draws are skipped, and WLLD, WLDL and
+  // WDLL if they add. The three that end in a win are already as bad.
+  (choice, heading, then_draw, spoiler, streak, luckier) = each(
+    ("is skipped", "losing", 1, "loss", 2, 4),
+    ("adds to a streak", "winless", 3, "draw or loss", 3, 6),
+  )
+  tab = swept("LDLW")
+  choose(tab, choice)
+  expect tab.texts(css(".bill h4"))
+    == ["Orders with no {heading} streak of {streak} before their last slice:"]
+  expect tab.texts(css(".recurrence dl > div")) == [
+    "Those that end in a win 0",
+    "Plus those that end in a draw +{then_draw}",
+    "Plus those that end in a loss +6",
+    "Minus those where that {spoiler} makes a streak of {streak}, as they're no luckier −3",
+    "Luckier than yours {luckier}",
   ]
 }
 

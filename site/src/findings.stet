@@ -35,17 +35,31 @@ pub view Findings(
           "The shuffles are only there to look at. The odds come from counting every order exactly, by building up from shorter records one slice at a time, and the bill shows the last step. Percentages are rounded down."
         </p>
         <p>
-          "This tests whether your losses bunch together, and not whether you lose too often. An unusual streak needn't be a hex: tiredness and tough opponents bunch losses too. And if you typed in this stretch because it was your worst, it will look rarer than it is."
+          "{what_is_tested(trial.odds.rule)} An unusual streak needn't be a hex: tiredness and tough opponents bunch losses too. And if you typed in this stretch because it was your worst, it will look rarer than it is."
         </p>
+        if has_draws(trial.lineup.record) {
+          <p>
+            "Decide what a draw does before you look. Trying each choice until one says unusual makes the odds look rarer than they are."
+          </p>
+        }
       </section>
     </div>
   </div>
 }
 
+fn what_is_tested(rule: DrawRule) -> Str {
+  if rule == :adds {
+    "This tests whether your games without a win bunch together, and not whether you win too seldom."
+  } else {
+    "This tests whether your losses bunch together, and not whether you lose too often."
+  }
+}
+
 fn tipping_point(odds: Odds, threshold: Threshold) -> Text {
   toast = mix_text(odds.mix)
+  kind = if odds.rule == :adds { odds.rule.streak_name } else { "streak" }
   match odds.shortest_unusual(threshold) {
-    some(streak) => "With {toast}, it takes a streak of {streak} or more."
-    none => "With {toast}, no streak is that rare."
+    some(streak) => "With {toast}, it takes a {kind} of {streak} or more."
+    none => "With {toast}, no {kind} is that rare."
   }
 }

@@ -11,6 +11,12 @@ test "the page says what streak would have been unusual, if any" {
   expect tab.is_visible("With 5 wins and 5 losses, no streak is that rare.")
 }
 
+test "the small print warns against trying each choice, if there is one" {
+  (record, is_warned) = each(("LDLW", true), ("LLW", false))
+  expect swept(record).has_text(css(".notes"), "Trying each choice until one says unusual")
+    == is_warned
+}
+
 test "the tally counts every copy so far, and never the player's own table" {
   tab = swept("WWWWLWLLLWLWWLLW")
   var as_bad = 0

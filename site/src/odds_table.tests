@@ -1,5 +1,5 @@
 import test_tabs { css }
-import ./playing { swept }
+import ./playing { choose, swept }
 
 with test_tabs
 
@@ -21,4 +21,12 @@ test "the table lists the possible streaks near the player's, and judges each" {
 test "the table goes three streaks each way" {
   tab = swept("LLLLL" + "WL".repeat(6))
   expect tab.texts(css("tbody tr > :first-child")) == [2, 3, 4, 5, 6, 7, 8].map(n => "{n} or more")
+}
+
+test "the table follows the choice for draws" {
+  tab = swept("WWWLLLDLLLWWW")
+  expect tab.texts(css(".own-line")) == ["3 or more", "6,524", "54.3%", "Ordinary"]
+  choose(tab, "adds to a streak")
+  expect tab.texts(css("tbody tr"))[2..]
+    == ["6 or more 343 2.8% Unusual", "7 or more 49 0.4% Unusual"]
 }

@@ -16,7 +16,7 @@ pub view Prompt(trial: Trial, threshold: Threshold, on.give_up, on.sweep, on.shu
       }
       :revealed(picked) => {
         <Words title={reply_to(trial.lineup, picked)}>
-          "Each table's longest losing streak is marked in red. {comparison(trial)}"
+          "{verdict.treatment_of_draws(trial)}Each table's longest {trial.odds.rule.streak_name} is marked in red. {comparison(trial)}"
         </Words>
         <div class="row">
           <button on.click={on.shuffle()}>"Guess again"</button>
@@ -25,7 +25,7 @@ pub view Prompt(trial: Trial, threshold: Threshold, on.give_up, on.sweep, on.shu
       }
       :swept => {
         <Words title={verdict.headline(trial, threshold)}>
-          {verdict.reasoning(trial, threshold)}
+          "{verdict.treatment_of_draws(trial)}{verdict.reasoning(trial, threshold)}"
         </Words>
         <div class="row"><button on.click={on.shuffle()}>"Shuffle again"</button></div>
       }

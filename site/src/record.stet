@@ -7,10 +7,10 @@ pub table Outcome | letter: Str {
 }
 
 // What a draw does to a streak. A win always ends one, and a loss always adds to one.
-pub table DrawRule | label: Str {
-  ends             | "ends a streak"
-  skipped          | "is skipped"
-  adds             | "adds to a streak"
+pub table DrawRule | label: Str         | streak_name: Str {
+  ends             | "ends a streak"    | "losing streak"
+  skipped          | "is skipped"       | "losing streak"
+  adds             | "adds to a streak" | "winless streak"
 }
 
 pub fn ends_streak(outcome: Outcome, rule: DrawRule) -> Bool {

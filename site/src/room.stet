@@ -25,7 +25,9 @@ pub view Room(trial: Trial, threshold: Threshold, on.pick: Seat) {
       style.--stacks={@mound?.columns.size}
       style.--levels={@mound?.height()}
     >
-      if @mound is some(mound) { <Bars mound={mound} own_chance={trial.chance()}/> }
+      if @mound is some(mound) {
+        <Bars mound={mound} own_chance={trial.chance()} rule={trial.odds.rule}/>
+      }
       for seat in 0..table_count {
         <Place
           trial={trial}
@@ -44,8 +46,9 @@ view Place(trial: Trial, seat: Seat, spot: Spot?, on.pick) {
   live is_own = @is_revealed and seat == trial.lineup.own_seat
   live is_picked = trial.stage == :revealed(seat)
   live name = if @is_own { "Yours" } else if @is_picked { "Your pick" } else { "Table {seat + 1}" }
+  live unit = if trial.odds.rule == :adds { "without a win" } else { "in a row" }
   live title = if @is_revealed {
-    "{@name} · {trial.lineup.streaks(trial.odds.rule)[seat]} in a row"
+    "{@name} · {trial.lineup.streaks(trial.odds.rule)[seat]} {@unit}"
   } else {
     @name
   }
