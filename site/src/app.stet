@@ -7,6 +7,7 @@ import widgets/toasts
 import ./entry { Entry }
 import ./findings { Findings }
 import ./lineup { Lineup, Seat }
+import ./link { read_link }
 import ./notation { read_record }
 import ./notepad { Notepad }
 import ./odds { Threshold }
@@ -17,7 +18,13 @@ import ./sharing { CopyLink }
 import ./toast
 import ./trial { Stage, Trial }
 
-data Saved { text: Text = "", earlier: List<Text> = [], threshold: Threshold = :usual }
+data Saved {
+  text: Text = "",
+  earlier: List<Text> = [],
+  threshold: Threshold = :usual,
+  draw_rule: DrawRule = :ends,
+}
+
 Saved is Json
 
 // Each tab has its own, so a friend's link in a new tab doesn't replace what the player typed.
@@ -25,7 +32,7 @@ live saved = storage.slot("entry", Saved {}, area: :tab)
 
 var notepad = Notepad(@saved.value.text, @saved.value.earlier)
 var threshold = @saved.value.threshold
-var draw_rule = DrawRule.ends
+var draw_rule = @saved.value.draw_rule
 
 // There's no trial while the record is being typed.
 var trial: Trial? = none
@@ -35,19 +42,26 @@ var trial: Trial? = none
 claim never uses Lineup.new except [Page, open_shared_record]
 
 task save {
-  restart on @notepad, @threshold
+  restart on @notepad, @threshold, @draw_rule
 
-  @saved.set(Saved { text: @notepad.text, earlier: @notepad.earlier, threshold: @threshold })
+  @saved.set(Saved {
+    text: @notepad.text,
+    earlier: @notepad.earlier,
+    threshold: @threshold,
+    draw_rule: @draw_rule,
+  })
 }
 
 task open_shared_record {
   restart on router.fragment()
 
   if router.fragment().is_empty() { return }
-  @notepad.replace(router.fragment())
+  link = read_link(router.fragment())
+  @notepad.replace(link.record_text)
 
   // If the link is damaged, the entry screen says what's wrong with it.
   record = read_record(@notepad.text) catch _ { [] }
+  if has_draws(record) { @draw_rule = link.rule }
   @trial = if record.is_empty() { none } else { Trial(record, @draw_rule, new_seed()) }
 
   // Left in the address bar, the record would give the answer away.
@@ -102,7 +116,7 @@ view Page() {
       <svg viewBox="-12 -12 24 24" aria-hidden="true"><toast.Slice outcome={:win}/></svg>
       <h1>"The Unlucky Toast Test"</h1>
       if @trial is some(trial) {
-        <CopyLink record={trial.lineup.record}/>
+        <CopyLink record={trial.lineup.record} rule={trial.odds.rule}/>
         <button class="ghost" aria-label="Edit record" on.click={edit_record()}>
           <Icon name={icons.pencil}/><span class="wide-only">"Edit record"</span>
         </button>

@@ -1,5 +1,5 @@
 import test_tabs { css, open_blank_tab, open_tab }
-import ./playing { all_toast, drop_toast, place }
+import ./playing { all_toast, choose, drop_toast, place }
 
 with test_tabs
 
@@ -8,7 +8,8 @@ test "every stage fits a phone" {
   tab = open_tab("/")
   tab.set_reduced_motion(true)
   tab.resize(360, 740)
-  for button in ["A month of ranked", "Drop the toast", "I can't tell", "Sweep into a mound"] {
+  example = each("A month of ranked", "A football season")
+  for button in [example, "Drop the toast", "I can't tell", "Sweep into a mound"] {
     tab.click(button)
     expect not tab.overflows_horizontally(css("html"))
   }
@@ -46,6 +47,30 @@ test "a half-typed record and the threshold outlast a reload" {
   expect tab.value(css(".threshold select")) == "strict"
 }
 
+test "the choice for draws outlasts a reload, and an entry that was saved without one has the default" {
+  tab = open_blank_tab()
+  tab.store(:tab, "entry", `{"text":"WDL","earlier":["won"],"threshold":"strict"}`)
+  tab.visit("/")
+  expect tab.value(css(".draw-rule select")) == "ends" and tab.texts(css(".excerpt")) == ["won"]
+  choose(tab, "is skipped")
+  tab.reload()
+  expect tab.value(css(".draw-rule select")) == "skipped"
+}
+
+test "a record without draws has the same page and link, whatever was last chosen" {
+  set_time_limit(120s)
+  var pages = Set<List<Text>>()
+  for rule in DrawRule.all {
+    tab = open_tab("/#D&draws={rule.name}")
+    tab.visit("/#WLLLWLW")
+    for button in ["I can't tell", "Sweep into a mound", "Copy link"] { tab.click(button) }
+    expect (tab.copied() else "").ends_with("/#WLLLWLW")
+    pages.add(tab.texts(css(".prompt, .bars, .own .place-card, .findings")))
+  }
+
+  expect pages.size == 1
+}
+
 test "an entry that was saved with no earlier texts still opens" {
   tab = open_blank_tab()
   tab.store(:tab, "entry", `{"text":"WLL","threshold":"strict"}`)
@@ -78,5 +103,5 @@ test "guessing, sweeping and changing the threshold leave the toast as it fell" 
 
 test "a run of random clicks doesn't break the page" {
   set_time_limit(120s)
-  open_tab("/#WLLWLLLW").run_random_steps(60)
+  open_tab(each("/#WLLWLLLW", "/#WLDLWDLLW&draws=adds")).run_random_steps(60)
 }

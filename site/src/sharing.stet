@@ -2,19 +2,19 @@
 import browser
 import icons { Icon }
 import widgets/toasts
-import ./notation { write_record }
-import ./record { Outcome }
+import ./link { write_link }
+import ./record { DrawRule, Outcome }
 
-pub view CopyLink(record: [Outcome]) {
-  <button class="ghost" aria-label="Copy link" on.click={copy_link(write_record(record))}>
+pub view CopyLink(record: [Outcome], rule: DrawRule) {
+  <button class="ghost" aria-label="Copy link" on.click={copy_link(write_link(record, rule))}>
     <Icon name={icons.link}/><span class="wide-only">"Copy link"</span>
   </button>
 }
 
-action copy_link(letters: Text) {
+action copy_link(fragment: Text) {
   skip if running
 
-  link = "{window.origin}/#{letters}"
+  link = "{window.origin}/#{fragment}"
   if await Clipboard.write(link) {
     toasts.show("Copied. See if a friend can spot your table.")
   } else {

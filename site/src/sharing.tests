@@ -1,5 +1,5 @@
 import test_tabs { css, open_tab }
-import ./playing { all_toast, drop_toast }
+import ./playing { all_toast, choose, drop_toast, swept }
 
 with test_tabs
 
@@ -32,4 +32,49 @@ test "a damaged link opens in the field, with its mistake named" {
   tab = open_tab("/#WLX")
   expect tab.value(css("#record")) == "WLX" and tab.has_text(css("#advice"), "Can't read")
   expect tab.texts(css("#advice samp")) == ["WLX"] and tab.texts(css("#advice mark")) == ["X"]
+}
+
+test "a link carries the choice, which the new tab keeps, but doesn't use without draws" {
+  set_time_limit(120s)
+  football = "WWDWLWWDWLWWLDLLDDLDLDWWLWDWWLWWDWLWWW"
+  tab = swept(football)
+  choose(tab, "adds to a streak")
+  tab.click("Copy link")
+  expect (tab.copied() else "").ends_with("/#{football}&draws=adds")
+
+  friend = open_tab("/#{football}&draws=adds", browser: "friend")
+  expect friend.is_visible("Which table is yours?") and friend.address() == "/"
+  for button in ["I can't tell", "Sweep into a mound"] { friend.click(button) }
+  expect friend.texts(css("h2")) == ["Crumbs. Going 10 without a win is unusual."]
+  friend.click("Edit record")
+  friend.reload()
+  expect friend.value(css("#record")) == football
+    and friend.value(css(".draw-rule select")) == "adds"
+
+  for button in ["A month of ranked", "Drop the toast", "I can't tell", "Sweep into a mound"] {
+    friend.click(button)
+    expect friend.count(css(".draw-rule")) == 0
+  }
+
+  expect friend.texts(css("h2")) == ["No sign of a curse. Losing 7 in a row is ordinary."]
+  expect friend.texts(css(".bracket strong")) == ["12.7%"]
+}
+
+test "a link with draws sets the choice, to the default if it has none, and others leave it alone" {
+  (link, record, rule) = each(
+    ("WLLW", "WLLW", "adds"),
+    ("WLLW&draws=skipped", "WLLW", "adds"),
+    ("LDLW", "LDLW", "ends"),
+    ("LDLW&draws=skipped", "LDLW", "skipped"),
+  )
+  tab = open_tab("/#WDL&draws=adds")
+  tab.visit("/#{link}")
+  expect all_toast(tab).has(record)
+  for button in ["Edit record", "+ Draw"] { tab.click(button) }
+  expect tab.value(css(".draw-rule select")) == rule
+}
+
+test "a link with an unknown choice is refused, and isn't opened with another" {
+  tab = open_tab("/#LDLW&draws=ad")
+  expect tab.value(css("#record")) == "LDLW&draws=ad" and tab.texts(css("#advice mark")) == ["&"]
 }

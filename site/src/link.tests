@@ -1,0 +1,12 @@
+expect write_link([:win, :draw], :skipped) == "WD&draws=skipped"
+expect write_link([:win, :loss], :adds) == "WL"
+expect read_link("LDLW") == Link { record_text: "LDLW", rule: :ends }
+
+test "a link reads back as its record, and as its rule if it has draws" (
+  record: List<Outcome>,
+  rule: DrawRule,
+) {
+  link = read_link(write_link(record, rule))
+  expect link.record_text == write_record(record)
+  expect link.rule == if record.has(:draw) { rule } else { :ends }
+}
