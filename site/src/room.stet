@@ -46,7 +46,7 @@ view Place(trial: Trial, seat: Seat, spot: Spot?, on.pick) {
   live is_own = @is_revealed and seat == trial.lineup.own_seat
   live is_picked = trial.stage == :revealed(seat)
   live name = if @is_own { "Yours" } else if @is_picked { "Your pick" } else { "Table {seat + 1}" }
-  live unit = if trial.odds.rule == :adds { "without a win" } else { "in a row" }
+  live unit = if trial.odds.rule == :adds { "winless" } else { "in a row" }
   live title = if @is_revealed {
     "{@name} · {trial.lineup.streaks(trial.odds.rule)[seat]} {@unit}"
   } else {

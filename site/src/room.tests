@@ -113,6 +113,15 @@ test "each table's earliest worst streak is marked, by the choice that was made"
   }
 }
 
+test "a winless streak's card takes one line on a narrow phone" {
+  set_time_limit(120s)
+  tab = open_tab("/#WWWLLLDLLLWWW&draws=adds")
+  tab.resize(320, 740)
+  tab.click("I can't tell")
+  expect tab.texts(css(".own")) == ["Yours · 7 winless"]
+  expect tab.bounding_boxes(css(".place-card")).all(card => card.height < 20.0)
+}
+
 test "picking a copy that's identical to the record isn't called wrong" {
   tab = drop_toast("LLL")
   tab.click(css(place(0)))
