@@ -7,10 +7,14 @@ import ./orderings {
   all_avoid, avoiding, avoids_until, is_spoiled, luckier, meaning_of_terms, orderings, orderings_of,
   recurrence, some_ordering_exists, without_wins,
 }
+import ./placings { luckier_by_pattern, placings, spoiled_by_pattern }
 import ./record { DrawRule, Mix }
 
 // Counts the orderings of these results that never have a streak of this length.
 fn count_luckier(wins: Int, draws: Int, losses: Int, rule: DrawRule, streak: Int) -> Integer {
+  claim result.value() == luckier(orderings(wins, draws, losses), rule, streak)
+
+  proof luckier_by_pattern(wins, draws, losses, rule, streak)
   if wins < 0 or draws < 0 or losses < 0 { return Integer.from_int(0) }
   mix = Mix { wins, draws, losses }
   count_avoiding(mix.enders(rule), mix.adders(rule), streak).mul(count_placings(mix, rule))
@@ -19,6 +23,8 @@ fn count_luckier(wins: Int, draws: Int, losses: Int, rule: DrawRule, streak: Int
 // Counts the ways of mixing the draws in with the results that a streak can't tell them from, or
 // with all the others if they're skipped.
 pub fn count_placings(mix: Mix, rule: DrawRule) -> Integer {
+  claim result.value() == placings(mix.wins, mix.draws, mix.losses, rule) and result.value() >= 1
+
   others = match rule {
     :ends => mix.wins
     :skipped => mix.wins + mix.losses
@@ -112,7 +118,9 @@ pub fn last_step(mix: Mix, rule: DrawRule, streak: Int) -> Step {
 // A spoiled pattern is the streak and nothing else, or else has a win just before the streak.
 fn count_spoiled(mix: Mix, rule: DrawRule, streak: Int) -> Integer {
   require 1 <= streak <= mix.adders(rule)
+  claim result.value() == orderings_of(mix).count(record => is_spoiled(record, rule, streak))
 
+  proof spoiled_by_pattern(mix.wins, mix.draws, mix.losses, rule, streak)
   (enders, adders) = (mix.enders(rule), mix.adders(rule))
   patterns = if enders == 0 {
     Integer.from_int(Int(adders == streak))

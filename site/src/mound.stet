@@ -1,7 +1,8 @@
 // Sorts the tables into columns by their longest streaks.
 import ./lineup { Seat, table_count }
 import ./odds { Chance, Odds, Threshold, streak_is_possible }
-import ./orderings { none_reach, orderings_of, reaching, within, within_or_beyond }
+import ./orderings { orderings_of, reaching, within, within_or_beyond }
+import ./placings { none_reach }
 import ./record { longest_streak }
 import ./trial { Trial, reorderings, reorderings_as_bad }
 

@@ -19,17 +19,42 @@ pub data Mistake { fault: Fault, quote: Quote }
 // One result, and where it is in the text. The adjectives are "good" and "bad".
 data Written { outcome: Outcome, span: Span, is_adjective: Bool = false }
 
-// Each way of writing a win has just one W or G in it, and each loss has just one L or B. So these
-// are a text's results, however it's split into words.
-spec fn results_in(chars: [Char]) -> [Outcome] { chars.flat_map(result_at) }
+// A text's results, once what can't be seen is left out.
+spec fn results_in(chars: [Char]) -> [Outcome] { results_of_words(visible_in(chars)) }
+
+spec fn visible_in(chars: [Char]) -> [Char] {
+  chars.filter(char => not unicode.is_default_ignorable(char))
+}
+
+spec fn results_of_words(chars: [Char]) -> [Outcome] {
+  gap = chars.find_last_where(is_separator) else return meaning_of(chars)
+  results_of_words(chars[..gap]) + meaning_of(chars[gap + 1..])
+}
+
+// A word is one result if it's the name of one, and otherwise each of its letters is.
+spec fn meaning_of(word: [Char]) -> [Outcome] {
+  match word.map(char => char.lower_ascii()) {
+    ['w', 'i', 'n']
+      | ['w', 'o', 'n']
+      | ['v', 'i', 'c', 't', 'o', 'r', 'y']
+      | ['g', 'o', 'o', 'd'] => [:win]
+    ['d', 'r', 'a', 'w'] | ['d', 'r', 'e', 'w'] | ['t', 'i', 'e'] | ['t', 'i', 'e', 'd'] => [:draw]
+    ['l', 'o', 's', 's'] | ['l', 'o', 's', 'e'] | ['l', 'o', 's', 't'] => [:loss]
+    ['d', 'e', 'f', 'e', 'a', 't'] | ['b', 'a', 'd'] => [:loss]
+    else => word.flat_map(result_at)
+  }
+}
 
 spec fn result_at(char: Char) -> [Outcome] {
   match char {
-    'W' | 'w' | 'G' | 'g' => [:win]
-    'L' | 'l' | 'B' | 'b' => [:loss]
+    'W' | 'w' => [:win]
+    'D' | 'd' => [:draw]
+    'L' | 'l' => [:loss]
     else => []
   }
 }
+
+spec fn is_alphabetic(char: Char) -> Bool { char is 'A'..='Z' | 'a'..='z' }
 
 spec fn are_letters(chars: [Char]) -> Bool {
   every char in chars { char is 'W' | 'D' | 'L' }
@@ -64,7 +89,7 @@ pub fn read_record(text: Str) -> List<Outcome> fails Mistake {
 
 pub fn write_record(record: [Outcome]) -> Text {
   claim result.size == record.size and are_letters(result.char_list())
-  claim results_in(result.char_list()) == record
+  claim result.char_list().flat_map(result_at) == record
 
   var letters = ""
   for outcome in record { letters.add(outcome.letter) }
@@ -77,7 +102,8 @@ fn Mistake.new(fault: Fault, chars: [Char], trouble: Span) -> Mistake {
 
 // Pasted text can have invisible characters, which the player couldn't find to remove.
 fn visible_chars(text: Str) -> List<Char> {
-  claim results_in(result) == results_in(text.char_list())
+  claim result == visible_in(text.char_list())
+  claim result.filter(is_alphabetic) == text.char_list().filter(is_alphabetic)
   claim if are_letters(text.char_list()) { result == text.char_list() }
 
   var chars = List<Char>()
@@ -93,11 +119,16 @@ fn is_dash(char: Char) -> Bool { char is '-' | '–' | '—' }
 fn is_cell_mark(char: Char) -> Bool { char is ',' | ';' | '/' | '|' | '\t' }
 
 fn is_separator(char: Char) -> Bool {
+  claim if is_alphabetic(char) { not result }
+
   char.is_space() or is_dash(char) or is_cell_mark(char) or char == '.'
 }
 
 fn read_results(chars: [Char]) -> List<Written> fails Mistake {
-  claim if succeeds { result.map(written => written.outcome) == results_in(chars) }
+  claim if succeeds {
+    result.map(written => written.outcome) == results_of_words(chars)
+  }
+
   claim if are_letters(chars) {
     succeeds and result.size == chars.size and result.all(it => not it.is_adjective)
   }
@@ -105,8 +136,10 @@ fn read_results(chars: [Char]) -> List<Written> fails Mistake {
   var results = List<Written>()
   var from: Size = 0
   for to in 0..=chars.size {
-    invariant from <= to
-      and results.map(written => written.outcome) == results_in(chars[..min(from, chars.size)])
+    invariant from <= to and every at in from..to { not is_separator(chars[at]) }
+    invariant from == 0 or from > chars.size or is_separator(chars[from - 1])
+    invariant results.map(written => written.outcome)
+      == if from == 0 { [] } else { results_of_words(chars[..from - 1]) }
     invariant to <= chars.size or from == to
 
     if to == chars.size or is_separator(chars[to]) {
@@ -122,7 +155,7 @@ fn read_word(chars: [Char], word: Span) -> List<Written> fails Mistake {
   require word.to <= chars.size
   spec letters = chars[word.from..word.to]
   claim if succeeds {
-    result.map(written => written.outcome) == results_in(letters)
+    result.map(written => written.outcome) == meaning_of(letters)
   }
 
   claim if are_letters(letters) {

@@ -5,6 +5,7 @@ import ./counting { count_avoiding, count_orderings, count_placings }
 import ./orderings {
   avoidable_if_losses_fit, each_avoids_or_reaches, orderings_of, reaching, within,
 }
+import ./placings { all_by_pattern, luckier_by_pattern, some_placing_exists }
 import ./record { DrawRule, Mix, Outcome, adders_fit_in_streaks, longest_streak, mix_of }
 
 pub table Threshold | one_in: Int {
@@ -84,8 +85,10 @@ pub fn Odds.new(mix: Mix, rule: DrawRule) -> Odds {
   (enders, adders) = (mix.enders(rule), mix.adders(rule))
   patterns = count_orderings(enders, adders)
   placings = count_placings(mix, rule)
+  proof all_by_pattern(mix, rule)
   var as_bad = List<Integer>()
   for streak in 0..=adders + 1 {
+    proof luckier_by_pattern(mix.wins, mix.draws, mix.losses, rule, streak)
     proof each_avoids_or_reaches(mix, rule, streak)
     as_bad.push(patterns.sub(count_avoiding(enders, adders, streak)).mul(placings))
   }
@@ -159,9 +162,13 @@ pub fn Odds.shortest_possible(self) -> Int {
 
   (enders, adders) = (@mix.enders(@rule), @mix.adders(@rule))
   shortest = Int(adders).ceil_div(enders + 1)
+  proof some_placing_exists(@mix, @rule)
   proof avoidable_if_losses_fit(enders, adders, shortest)
   proof avoidable_if_losses_fit(enders, adders, shortest + 1)
+  proof luckier_by_pattern(@mix.wins, @mix.draws, @mix.losses, @rule, shortest)
+  proof luckier_by_pattern(@mix.wins, @mix.draws, @mix.losses, @rule, shortest + 1)
   proof each_avoids_or_reaches(@mix, @rule, shortest)
+  proof each_avoids_or_reaches(@mix, @rule, shortest + 1)
   shortest
 }
 

@@ -97,12 +97,6 @@ pub proof fn all_avoid(wins: Int, losses: Int, streak: Int) {
   }
 }
 
-pub proof fn none_reach(mix: Mix, rule: DrawRule) {
-  claim reaching(mix, rule, mix.adders(rule) + 1) == 0
-
-  all_avoid(mix.enders(rule), mix.adders(rule), mix.adders(rule) + 1)
-}
-
 // The wins leave one more gap than there are wins, and each gap has room for `streak - 1` losses.
 pub proof fn avoidable_if_losses_fit(wins: Int, losses: Int, streak: Int) {
   require wins >= 0, losses >= 0
@@ -121,7 +115,7 @@ pub proof fn recurrence(wins: Int, losses: Int, streak: Int) {
       + avoiding(wins, losses - 1, streak)
       - avoiding(wins - 1, losses - streak, streak)
 
-  by_last_outcome(wins, losses, streak, streak)
+  by_last_result(wins, 0, losses, :ends, streak, streak)
   ending_in_exactly(wins, losses - 1, streak, streak - 1)
 }
 
@@ -186,34 +180,52 @@ pub proof fn without_wins(losses: Int, streak: Int) {
 }
 
 // How many of the records avoid the streak, and also end in one that's shorter than `ending`.
-spec fn ending_under(records: [[Outcome]], rule: DrawRule, streak: Int, ending: Int) -> Int {
+pub spec fn ending_under(records: [[Outcome]], rule: DrawRule, streak: Int, ending: Int) -> Int {
   records.count(
     record => longest_streak(record, rule) < streak and final_streak(record, rule) < ending
   )
 }
 
-// One more result makes any ending harmless, or makes it one longer, or is skipped.
-proof fn one_more_outcome(records: [[Outcome]], rule: DrawRule, streak: Int, ending: Int) {
+// A result makes any ending before it harmless, or makes it one longer, or is skipped.
+spec fn ending_before(last: Outcome, rule: DrawRule, streak: Int, ending: Int) -> Int {
+  if ends_streak(last, rule) { streak } else { ending - Int(adds_to_streak(last, rule)) }
+}
+
+proof fn one_more_result(
+  records: [[Outcome]],
+  last: Outcome,
+  rule: DrawRule,
+  streak: Int,
+  ending: Int,
+) {
   require 1 <= ending <= streak
-  claim every last: Outcome {
-    before = if ends_streak(last, rule) { streak } else { ending - Int(adds_to_streak(last, rule)) }
-    ending_under(followed_by(records, last), rule, streak, ending)
-      == ending_under(records, rule, streak, before)
-  }
+  claim ending_under(followed_by(records, last), rule, streak, ending)
+    == ending_under(records, rule, streak, ending_before(last, rule, streak, ending))
 
   if not records.is_empty() {
-    one_more_outcome(records[..records.size - 1], rule, streak, ending)
+    one_more_result(records[..records.size - 1], last, rule, streak, ending)
   }
 }
 
-proof fn by_last_outcome(wins: Int, losses: Int, streak: Int, ending: Int) {
-  require wins >= 1, losses >= 0, 1 <= ending <= streak
-  claim ending_under(orderings(wins, 0, losses), :ends, streak, ending)
-    == avoiding(wins - 1, losses, streak)
-      + ending_under(orderings(wins, 0, losses - 1), :ends, streak, ending - 1)
+pub proof fn by_last_result(
+  wins: Int,
+  draws: Int,
+  losses: Int,
+  rule: DrawRule,
+  streak: Int,
+  ending: Int,
+) {
+  require wins >= 0, draws >= 0, losses >= 0, wins + draws + losses >= 1, 1 <= ending <= streak
 
-  one_more_outcome(orderings(wins - 1, 0, losses), :ends, streak, ending)
-  one_more_outcome(orderings(wins, 0, losses - 1), :ends, streak, ending)
+  spec before_draw = ending_before(:draw, rule, streak, ending)
+  claim ending_under(orderings(wins, draws, losses), rule, streak, ending)
+    == ending_under(orderings(wins - 1, draws, losses), rule, streak, streak)
+      + ending_under(orderings(wins, draws - 1, losses), rule, streak, before_draw)
+      + ending_under(orderings(wins, draws, losses - 1), rule, streak, ending - 1)
+
+  one_more_result(orderings(wins - 1, draws, losses), :win, rule, streak, ending)
+  one_more_result(orderings(wins, draws - 1, losses), :draw, rule, streak, ending)
+  one_more_result(orderings(wins, draws, losses - 1), :loss, rule, streak, ending)
 }
 
 // To end in exactly `ending` losses, an ordering has to have a win just before them.
@@ -224,9 +236,9 @@ proof fn ending_in_exactly(wins: Int, losses: Int, streak: Int, ending: Int) {
       + avoiding(wins - 1, losses - ending, streak)
 
   if losses >= 0 {
-    by_last_outcome(wins, losses, streak, ending + 1)
+    by_last_result(wins, 0, losses, :ends, streak, ending + 1)
     if ending > 0 {
-      by_last_outcome(wins, losses, streak, ending)
+      by_last_result(wins, 0, losses, :ends, streak, ending)
       ending_in_exactly(wins, losses - 1, streak, ending - 1)
     }
   }
@@ -242,7 +254,7 @@ proof fn room_for_losses(wins: Int, losses: Int, streak: Int, ending: Int) {
   if wins == 0 {
     without_wins(losses, streak)
   } else {
-    by_last_outcome(wins, losses, streak, ending)
+    by_last_result(wins, 0, losses, :ends, streak, ending)
     room_for_losses(wins - 1, losses, streak, streak)
     if losses > 0 and ending > 1 { room_for_losses(wins, losses - 1, streak, ending - 1) }
   }

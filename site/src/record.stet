@@ -22,7 +22,7 @@ pub fn adds_to_streak(outcome: Outcome, rule: DrawRule) -> Bool {
 }
 
 // How many there are of each result, in whatever order.
-pub data Mix { wins: Size, draws: Size, losses: Size }
+pub data Mix { wins: Size, draws: Size, losses: Size } where wins + draws + losses <= Size.largest()
 
 // How many of the results end a streak.
 pub fn Mix.enders(self, rule: DrawRule) -> Size {
@@ -96,10 +96,19 @@ pub fn worst_streak(record: [Outcome], rule: DrawRule) -> Streak {
 
   claim result.length == longest_streak(record, rule)
 
+  // No streak that's as long finishes any sooner.
+  claim if result.length > 0 {
+    longest_streak(record[..result.to - 1], rule) < result.length
+  }
+
   var worst = Streak { from: 0, to: 0, length: 0 }
   var run = worst
   for at, outcome in record {
     invariant run.length == final_streak(record[..at], rule)
+    invariant run.from <= run.to <= at and is_unbroken(record, rule, run.from, at)
+    invariant run.from == 0 or ends_streak(record[run.from - 1], rule)
+    invariant run.length == adders_in(record[run.from..at], rule)
+    invariant worst.to <= at and worst.length == adders_in(record[worst.from..worst.to], rule)
 
     if ends_streak(outcome, rule) {
       run = Streak { from: at + 1, to: at + 1, length: 0 }
