@@ -21,3 +21,10 @@ pub fn read_link(fragment: Str) -> Link {
 
   Link { record_text: fragment }
 }
+
+// A link opens with its record's letters, and with the same rule if there are draws.
+pub proof fn link_reads_back(record: [Outcome], rule: DrawRule) {
+  spec link = read_link(write_link(record, rule))
+  claim link.record_text == write_record(record)
+  claim if has_draws(record) { link.rule == rule }
+}
