@@ -140,7 +140,6 @@ fn read_results(chars: [Char]) -> List<Written> fails Mistake {
     invariant from == 0 or from > chars.size or is_separator(chars[from - 1])
     invariant results.map(written => written.outcome)
       == if from == 0 { [] } else { results_of_words(chars[..from - 1]) }
-    invariant to <= chars.size or from == to
 
     if to == chars.size or is_separator(chars[to]) {
       results.append(read_word(chars, Span { from, to }))

@@ -167,8 +167,6 @@ pub fn Odds.shortest_possible(self) -> Int {
   proof avoidable_if_losses_fit(enders, adders, shortest + 1)
   proof luckier_by_pattern(@mix.wins, @mix.draws, @mix.losses, @rule, shortest)
   proof luckier_by_pattern(@mix.wins, @mix.draws, @mix.losses, @rule, shortest + 1)
-  proof each_avoids_or_reaches(@mix, @rule, shortest)
-  proof each_avoids_or_reaches(@mix, @rule, shortest + 1)
   shortest
 }
 

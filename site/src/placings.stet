@@ -55,6 +55,7 @@ pub proof fn all_by_pattern(mix: Mix, rule: DrawRule) {
 pub proof fn some_placing_exists(mix: Mix, rule: DrawRule) {
   claim placings(mix.wins, mix.draws, mix.losses, rule) >= 1
 
+  // There's one case for each rule.
   some_ordering_exists(mix.wins, mix.draws)
   some_ordering_exists(mix.wins + mix.losses, mix.draws)
   some_ordering_exists(mix.losses, mix.draws)

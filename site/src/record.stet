@@ -108,7 +108,6 @@ pub fn worst_streak(record: [Outcome], rule: DrawRule) -> Streak {
     invariant run.from <= run.to <= at and is_unbroken(record, rule, run.from, at)
     invariant run.from == 0 or ends_streak(record[run.from - 1], rule)
     invariant run.length == adders_in(record[run.from..at], rule)
-    invariant worst.to <= at and worst.length == adders_in(record[worst.from..worst.to], rule)
 
     if ends_streak(outcome, rule) {
       run = Streak { from: at + 1, to: at + 1, length: 0 }
