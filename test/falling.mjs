@@ -85,3 +85,24 @@ await withToastDropped("WLLW", async page => {
   assert.deepEqual(start, inRows);
   assert.equal(end.filter((place, seat) => place !== start[seat]).length, 12);
 });
+
+// Runs in the browser. It makes a choice for draws, and counts the slices that then start to fall.
+async function chooseDrawRule(rule) {
+  const select = document.querySelector(".draw-rule select");
+  select.value = rule;
+  for (const type of ["input", "change"]) select.dispatchEvent(new Event(type, { bubbles: true }));
+  await new Promise(requestAnimationFrame);
+  return [...document.querySelectorAll(".falling")].flatMap(slice => slice.getAnimations()).length;
+}
+
+// A new choice moves the tables from where they stood, and their toast doesn't fall again.
+await withToastDropped("DDDLLL", async page => {
+  for (const button of ["I can't tell", "Sweep into a mound"]) await page.click(button);
+  const underEnds = (await page.run(filmTables)).end;
+  assert.equal(await page.run(chooseDrawRule, "adds"), 0);
+  const { start, end } = await page.run(filmTables);
+  assert.deepEqual(start, underEnds);
+  assert.notDeepEqual(end, underEnds);
+  await page.run(chooseDrawRule, "ends");
+  assert.deepEqual((await page.run(filmTables)).end, underEnds);
+});
