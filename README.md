@@ -5,10 +5,11 @@ that the same results could have come in.
 
 1. Type up to 200 wins, draws and losses, as `WDLL` or `won, drew, lost`, or borrow an example.
 2. They fall as toast on one of twelve tables, and the other eleven get shuffled copies. Pick yours.
-3. Sweep the tables into a mound, by longest losing streak. The bars behind it are the true odds, a
+3. Sweep the tables into a mound, by longest streak. The bars behind it are the true odds, a
    mark shows where unusual begins, and the bill shows the counting.
 
-You can change the threshold, shuffle again, or copy a link that lets a friend look for your table.
+You can change the threshold or what a draw does, shuffle again, or copy a link that lets a friend
+look for your table.
 
 It's written in Stet, whose pages are experimental, and has only been tried in Chromium. Running it
 needs Node 22.15 or later.
@@ -41,39 +42,47 @@ choice beside each threshold control:
 ## The rules, and what's proved
 
 These are proved of the functions that the page gets its tables, odds and verdict from, for a record
-of any length. They stop at those functions' answers, since no claim can say what a view draws.
+of any length, under each choice for draws. They stop at those functions' answers, since no claim can
+say what a view draws.
 
 - **A text that isn't refused is read as exactly the results written in it, in order.** A record of
   up to 200 results that the page writes as letters, for the field or a link, is never refused, and
   reads back as itself (`notation.stet`). Which other texts are refused is only tested.
+- **A link reads back as its record's letters,** and as its choice if it has draws (`link.stet`).
+  That the page then opens with them is only tested.
 - **A refusal's quote has twelve characters at most** (`quote.stet`).
-- **Every shuffled copy has exactly your wins and losses.** There are twelve tables, and yours has
-  your record in its own order (`lineup.stet`).
-- **Your worst streak is a real run of losses, and no run is longer** (`record.stet`).
+- **Every shuffled copy has exactly your wins, draws and losses.** There are twelve tables, and yours
+  has your record in its own order (`lineup.stet`).
+- **Your worst streak is a real one, no streak is longer, and none as long comes before it.** It never
+  has a win in it, and it counts a draw only if draws add to a streak (`record.stet`).
 - **The odds are exact whole-number counts, and never depend on the seed.** `orderings.stet` defines a
-  list that has every reordering just once. The recurrence in `counting.stet` gives the same counts
+  list that has every reordering just once. The counting in `counting.stet` gives the same counts
   as going through that list would, and your odds are the number with a streak at least as long as
-  yours, out of them all (`trial.stet`).
+  yours, out of them all (`trial.stet`). That total is the same under every choice.
 - **A streak is called unusual when those odds are below the threshold, and only then.** Odds that
   equal it aren't below it. Rounding them to a tenth of a percent, or to "1 in" a whole number,
   never moves them across a threshold (`odds.stet`).
 - **"The toast can't tell" just when your worst streak is two or more, and no streak is rare enough**
   for the threshold. The stamp and every row of the table of odds then get that verdict (`trial.stet`).
-- **"It takes a streak of 9 or more" is exact.** Every streak from that length up to all your losses
+- **"It takes a streak of 9 or more" is exact.** Every streak from that length up to the longest possible
   is unusual, and no shorter one is. No length is given only when none is unusual (`odds.stet`).
 - **A chance is from 0 to 100%** (`odds.stet`).
 - **The mound's columns have the true odds.** They cover each streak once, from the shortest that's
-  possible to all your losses in a row. Their counts add up to all the orders, and those from your
+  possible to the longest. Their counts add up to all the orders, and those from your
   column on add up to the verdict's count (`mound.stet`). The percentages on screen are each rounded
   down, so they can add up to a little less.
 - **Every streak from the mound's "Unusual from 9" onward is unusual at the threshold, and none before
-  it is.** That streak starts a column, and there's no mark only when no streak is unusual (`mound.stet`).
+  it is.** That streak starts a column, and there's no mark only when no streak is unusual
+  (`mound.stet`).
 - **Each table stands in its own streak's column,** on the floor or on another table, and no two share
   a spot (`mound.stet`).
-- **Each of the bill's three terms counts what its label says,** and they come to the number of
+- **Each of the bill's terms counts what its label says,** and they come to the number of
   orders that avoid the streak (`counting.stet`).
-- **The tally counts the eleven copies of each deal,** and never your own table (`lineup.stet`,
-  `trial.stet`).
+- **The tally counts the eleven copies of each deal, under each choice,** and never your own table
+  (`lineup.stet`, `trial.stet`).
+- **Changing the choice changes the odds, and nothing else.** The tables and the tally's counts stay,
+  so changing it back gives the same figures. A record without draws is always measured in the same
+  way, whatever was chosen (`trial.stet`, `app.stet`).
 - **Guessing, sweeping and choosing a threshold leave the twelve tables as they were,** and shuffling
   again keeps your record and its odds (`trial.stet`, `app.stet`). The claims in `app.stet` rely on
   Stet's experimental model of a page. That each control calls the right function is only tested.
@@ -81,7 +90,14 @@ of any length. They stop at those functions' answers, since no claim can say wha
   Clear, the examples and links go that way, and that the old text is listed and saved, is only tested.
 
 If `A(w, l)` counts the orders of `w` wins and `l` losses that never lose `k` in a row, the
-recurrence is `A(w, l) = A(w − 1, l) + A(w, l − 1) − A(w − 1, l − k)`.
+recurrence is `A(w, l) = A(w − 1, l) + A(w, l − 1) − A(w − 1, l − k)`. With `d` draws, each of those
+orders stands for all the ways of placing the draws in it (`placings.stet`):
+
+| A draw… | Orders with no streak of `k` |
+|-|-|
+| ends a streak | `A(w + d, l) × C(w + d, d)` |
+| is skipped | `A(w, l) × C(w + l + d, d)` |
+| adds to a streak | `A(w, l + d) × C(l + d, d)` |
 
 ## What's only tested
 
@@ -93,15 +109,16 @@ recurrence is `A(w, l) = A(w − 1, l) + A(w, l − 1) − A(w − 1, l − k)`.
 - That the toast falls onto its cloth, and that the tables travel into the mound (`test/falling.mjs`).
 - Which streaks share a column, that yours is the top table of its stack, and that the tables are
   drawn over the right columns, with up to 200 results.
-- All that's drawn and written, including that the threshold on screen is the one that's used. Page
-  tests read back the toast, the bars, the mark, the verdict, the bill and the table of odds.
+- All that's drawn and written, including that the threshold and the choice on screen are the ones
+  that are used. Page tests read back the toast, which slices are red, the tally, the bars,
+  the mark, the verdict, the bill and the table of odds.
 - Links, reloading, fitting a phone, where counts wrap, and that the mound fills its room.
 
 ## What's checked as the page runs
 
 - That a chance can be turned into a bar's height. It's proved to be at most 1, but the library's
   division into a float claims nothing, so `Chance.share` keeps its panic.
-- That the bill's three terms are only asked for a streak that's in range. For the verdict and the
+- That the bill's terms are only asked for a streak that's in range. For the verdict and the
   table of odds, that's proved.
 
 ## Choices where the brief was silent
@@ -122,15 +139,15 @@ recurrence is `A(w, l) = A(w − 1, l) + A(w, l − 1) − A(w − 1, l − k)`.
   that line, and marks the trouble. Invisible characters are ignored, and aren't counted or quoted.
   It says to write D for a draw, and never to leave one out.
 - The limit of 200 results keeps the toast visible. At that size, the page pauses for a second or two
-  before the toast falls.
+  before the toast falls, and for up to a second when the choice for draws changes.
 - Picking a shuffle that happens to match your record isn't called wrong.
 - Rare streaks share a column of the mound, as do widely spread ones. Yours always starts a column.
 - The tallest bar or stack fills the mound's height. Tables in narrow columns get longer legs, so that
   the stacks keep to the bars' scale.
 - Where the columns are too narrow for their figures, every other column's figures go on a second row.
 - A text that Clear, an example or a link replaces is listed under the form, to be brought back.
-- A tab remembers its texts and threshold through a reload. A link doesn't carry the threshold.
-  Nothing is sent anywhere.
+- A tab remembers its texts, threshold and choice through a reload. A link doesn't carry the
+  threshold, and one with an unknown choice is refused like any other mistake. Nothing is sent anywhere.
 - A record goes with its tab, so it isn't left in the browser for the next person.
 - The buttons that add or remove a result rewrite the text as letters. The results stay, but words
   and line breaks go.
@@ -139,11 +156,11 @@ recurrence is `A(w, l) = A(w − 1, l) + A(w, l − 1) − A(w − 1, l − k)`.
 
 ## The code
 
-The page is in `site/src`. The rules are in `record`, `notation`, `quote`, `notepad`, `orderings`,
-`counting`, `odds`, `lineup`, `trial` and `mound`, which have no vars or views. `app` has the state,
-`figures` writes numbers, and each of the others draws one part of the page. The scripts in `test/` drive
-Chromium themselves, since a page test can't read computed styles, and finishes each animation before
-it looks.
+The page is in `site/src`. The rules are in `record`, `notation`, `quote`, `link`, `notepad`,
+`orderings`, `placings`, `counting`, `odds`, `lineup`, `trial` and `mound`, which have no vars or
+views. `app` has the state, `figures` writes numbers, and each of the others draws one part of the
+page. The scripts in `test/` drive Chromium themselves, since a page test can't read computed styles,
+and finishes each animation before it looks.
 
 The page uses Stet's look, icons, toasts and data table. It leaves out tabs, since the stages come in
 a fixed order; tooltips, since every figure is already on show; and shortcuts, since Tab and Enter

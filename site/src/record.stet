@@ -96,6 +96,11 @@ pub fn worst_streak(record: [Outcome], rule: DrawRule) -> Streak {
 
   claim result.length == longest_streak(record, rule)
 
+  // Nobody is blamed for a win, or for a draw that they didn't ask to have counted.
+  spec stretch = record[result.from..result.to]
+  claim not stretch.has(:win) and if rule == :ends { not stretch.has(:draw) }
+  claim if rule != :adds { result.length == stretch.count(outcome => outcome == :loss) }
+
   // No streak that's as long finishes any sooner.
   claim if result.length > 0 {
     longest_streak(record[..result.to - 1], rule) < result.length
