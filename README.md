@@ -19,6 +19,25 @@ needs Node 22.15 or later.
     stet test --scripts    # runs the tests and the scripts in test/, which need Chromium
     stet release           # writes site/dist, to be served at the top of a site
 
+## The threshold
+
+The threshold is 5% unless you choose 10%, 1% or 0.1%, or choose "Another…" and type your own. Its
+field starts with the threshold in use.
+
+- The field takes a percentage from 0.01 to 20, with one or two decimals after a point or a comma, or
+  none. The leading zero, a closing % and spaces around the number are optional. It takes effect on
+  Enter, which doesn't drop the toast, or on leaving the field.
+- Anything else, even `5.` or `0.250`, is refused beside the field, and changes nothing. The toast
+  won't drop while the refusal shows. It shows on both screens, until the field is put right, one of
+  the four usual thresholds is picked, or the page is reloaded.
+- A threshold is written without trailing zeros, as "0.25% (1 in 400)". The bracket is left out unless
+  it's a whole number, as in "3%".
+- Odds never read as being on the wrong side of the threshold. They get a second decimal where one
+  wouldn't settle it, so at 0.25%, odds of 0.27% aren't written as 0.2%. "About 1 in" is rounded up,
+  unless that would cross the threshold. The figures under the mound's columns keep one decimal, since
+  no verdict is given on a column.
+- A tab remembers a typed threshold through a reload, with the field showing. A link doesn't carry it.
+
 ## Draws
 
 A draw is written D, "draw", "drew", "tie" or "tied", and lands on its edge. It's shuffled with the
@@ -123,7 +142,6 @@ orders stands for all the ways of placing the draws in it (`placings.stet`):
 
 ## Choices where the brief was silent
 
-- The threshold is 5% unless you choose 10%, 1% or 0.1%.
 - The verdict gives odds below 1 in 1,000,000,000 as "fewer than 1 in a billion". The bill always has
   the exact counts, and a long count wraps only after a comma.
 - A win is also "win", "won", "victory" or "good", and a loss is "loss", "lose", "lost", "defeat" or
