@@ -5,6 +5,9 @@ import ./toast { Slice }
 const tallest_pile = 190.0
 const widest_row = 150.0
 
+// The toaster stands this far back on the counter, so that the draws in the rack are clear of it.
+const setback = 54.0
+
 pub view Toaster(mix: Mix) {
   live wins = Int(mix.wins)
   live losses = Int(mix.losses)
@@ -22,19 +25,21 @@ pub view Toaster(mix: Mix) {
     role="img"
     aria-label="A toaster, with {@wins} butter side up, {mix.draws} on edge and {@losses} butter side down"
   >
-    <circle class="glow" cy="-70" r="185"/>
-    <rect class="counter" x="-260" y="-22" width="520" height="112"/>
+    <circle class="glow" cy="-100" r="175"/>
+    <rect class="counter" x="-260" y={-22.0 - setback} width="520" height={112.0 + setback}/>
     <rect class="counter-edge" x="-260" y="38" width="520" height="52"/>
-    <ellipse class="shadow" cy="10" rx="100" ry="10"/>
-    <g transform="translate(0 -132) scale(4.6)"><g class="waiting"><Slice outcome={:win}/></g></g>
-    <path class="dark" d="M-68 0h24v12h-24zM44 0h24v12h-24zM84-92h16a6 6 0 0 1 0 12h-16z"/>
-    <path class="body" d="M-86 0V-88Q-86-128-46-128H46Q86-128 86-88V0Z"/>
-    <rect class="chrome" x="-90" y="-14" width="180" height="18" rx="7"/>
-    <rect class="chrome" x="-58" y="-133" width="116" height="9" rx="4.5"/>
-    <path class="shine" d="M-72-58V-86Q-72-110-50-113"/>
-    <circle class="dark" cx="-27" cy="-78" r="7"/>
-    <circle class="dark" cx="27" cy="-78" r="7"/>
-    <path class="mouth" d="M-18-48q18 {@smile} 36 0"/>
+    <g class="appliance" transform="translate(0 {-setback})">
+      <ellipse class="shadow" cy="10" rx="100" ry="10"/>
+      <g transform="translate(0 -132) scale(4.6)"><g class="waiting"><Slice outcome={:win}/></g></g>
+      <path class="dark" d="M-68 0h24v12h-24zM44 0h24v12h-24zM84-92h16a6 6 0 0 1 0 12h-16z"/>
+      <path class="body" d="M-86 0V-88Q-86-128-46-128H46Q86-128 86-88V0Z"/>
+      <rect class="chrome" x="-90" y="-14" width="180" height="18" rx="7"/>
+      <rect class="chrome" x="-58" y="-133" width="116" height="9" rx="4.5"/>
+      <path class="shine" d="M-72-58V-86Q-72-110-50-113"/>
+      <circle class="dark" cx="-27" cy="-78" r="7"/>
+      <circle class="dark" cx="27" cy="-78" r="7"/>
+      <path class="mouth" d="M-18-48q18 {@smile} 36 0"/>
+    </g>
     <Plate x={-176} outcome={:win} count={@wins} caption={@wins.with_noun("win", "wins")}/>
     <Rack draws={mix.draws}/>
     <Plate x={176} outcome={:loss} count={@losses} caption={@losses.with_noun("loss", "losses")}/>
@@ -51,7 +56,7 @@ view Plate(x: Int, outcome: Outcome, count: Int, caption: Str) {
     for level in 0..count {
       height = F64(level) * @thickness
       <g transform="translate({level * 7 % 11 - 5} {-height})">
-        <g class="thrown" style.--from-x="{-x}px" style.--from-y="{height - 140.0}px">
+        <g class="thrown" style.--from-x="{-x}px" style.--from-y="{height - 140.0 - setback}px">
           <g transform="scale(4.4 1.7) rotate({level * 13 % 31 - 15})">
             <Slice outcome={outcome}/>
           </g>
@@ -71,7 +76,7 @@ view Rack(draws: Int) {
     for slot in 0..draws {
       x = (F64(slot) - F64(draws - 1) / 2.0) * @pitch
       <g transform="translate({x} 0)">
-        <g class="thrown" style.--from-x="{-x}px" style.--from-y="-140px">
+        <g class="thrown" style.--from-x="{-x}px" style.--from-y="{-140.0 - setback}px">
           <g transform="scale(1.6 2.7)"><Slice outcome={:draw}/></g>
         </g>
       </g>
