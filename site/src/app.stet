@@ -10,18 +10,18 @@ import ./lineup { Lineup, Seat }
 import ./link { read_link }
 import ./notation { read_record }
 import ./notepad { Notepad }
-import ./odds { Threshold }
 import ./prompt { Prompt }
 import ./record { DrawRule, has_draws }
 import ./room { Room }
 import ./sharing { CopyLink }
+import ./threshold { Preset }
 import ./toast
 import ./trial { Stage, Trial }
 
 data Saved {
   text: Text = "",
   earlier: List<Text> = [],
-  threshold: Threshold = :usual,
+  threshold: Preset = :usual,
   draw_rule: DrawRule = :ends,
 }
 
@@ -31,7 +31,8 @@ Saved is Json
 live saved = storage.slot("entry", Saved {}, area: :tab)
 
 var notepad = Notepad(@saved.value.text, @saved.value.earlier)
-var threshold = @saved.value.threshold
+var preset = @saved.value.threshold
+live threshold = @preset.threshold()
 var draw_rule = @saved.value.draw_rule
 
 // There's no trial while the record is being typed.
@@ -42,12 +43,12 @@ var trial: Trial? = none
 claim never uses Lineup.new except [Page, open_shared_record]
 
 task save {
-  restart on @notepad, @threshold, @draw_rule
+  restart on @notepad, @preset, @draw_rule
 
   @saved.set(Saved {
     text: @notepad.text,
     earlier: @notepad.earlier,
-    threshold: @threshold,
+    threshold: @preset,
     draw_rule: @draw_rule,
   })
 }
@@ -89,10 +90,10 @@ fn sweep() {
   if edit @trial is some(trial) { trial.sweep() }
 }
 
-fn choose_threshold(choice: Threshold) {
-  claim @threshold == choice and @trial?.lineup == old @trial?.lineup
+fn choose_threshold(choice: Preset) {
+  claim @preset == choice and @trial?.lineup == old @trial?.lineup
 
-  @threshold = choice
+  @preset = choice
 }
 
 fn choose_draw_rule(choice: DrawRule) {
@@ -135,6 +136,7 @@ view Page() {
         <Findings
           trial={trial}
           threshold={@threshold}
+          preset={@preset}
           on.choose_threshold={choose_threshold(value)}
           on.choose_draw_rule={choose_draw_rule(value)}
         />
@@ -142,7 +144,7 @@ view Page() {
     } else {
       <Entry
         notepad={edit @notepad}
-        threshold={@threshold}
+        preset={@preset}
         draw_rule={@draw_rule}
         on.choose_threshold={choose_threshold(value)}
         on.choose_draw_rule={choose_draw_rule(value)}

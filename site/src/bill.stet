@@ -1,8 +1,8 @@
 // The bill, which itemizes the last step of the recurrence with the player's own numbers.
 import ./counting { last_step }
 import ./figures { grouped, percent, threshold_text }
-import ./odds { Threshold }
 import ./record { DrawRule, Mix }
+import ./threshold { Threshold }
 import ./trial { Trial }
 import ./wrappable { Wrappable }
 

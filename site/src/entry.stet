@@ -2,9 +2,9 @@
 import icons { Icon }
 import ./notation { Fault, Mistake, max_results, read_record, write_record }
 import ./notepad { Notepad }
-import ./odds { Threshold }
 import ./quote { text_of }
 import ./record { DrawRule, Outcome, has_draws, mix_of }
+import ./threshold { Preset }
 import ./toaster { Toaster }
 import ./verdict { DrawChoice, ThresholdChoice }
 
@@ -37,9 +37,9 @@ fn advice(fault: Fault) -> Text {
 
 pub view Entry(
   edit notepad: Notepad,
-  threshold: Threshold,
+  preset: Preset,
   draw_rule: DrawRule,
-  on.choose_threshold: Threshold,
+  on.choose_threshold: Preset,
   on.choose_draw_rule: DrawRule,
   on.drop_toast: List<Outcome>,
 ) {
@@ -115,7 +115,7 @@ pub view Entry(
           "Clear"
         </button>
       </div>
-      <ThresholdChoice threshold={threshold} on.choose={on.choose_threshold(value)}/>
+      <ThresholdChoice preset={preset} on.choose={on.choose_threshold(value)}/>
       if has_draws(@draft.record) {
         <DrawChoice rule={draw_rule} on.choose={on.choose_draw_rule(value)}/>
       }

@@ -1,7 +1,8 @@
 // Writes counts and chances for people to read.
 import big { Integer }
-import ./odds { Chance, Threshold }
+import ./odds { Chance }
 import ./record { Mix }
+import ./threshold { Threshold, write_threshold }
 
 pub fn mix_text(mix: Mix) -> Text {
   draws = if mix.draws == 0 { "" } else { ", {mix.draws.with_noun("draw", "draws")}" }
@@ -26,9 +27,9 @@ pub fn in_words(chance: Chance) -> Text {
 }
 
 pub fn threshold_text(threshold: Threshold) -> Text {
-  thousandths = 1000 / threshold.one_in
-  tenths = if thousandths % 10 == 0 { "" } else { ".{thousandths % 10}" }
-  "{thousandths / 10}{tenths}% (1 in {threshold.one_in.with_commas()})"
+  percentage = "{write_threshold(threshold)}%"
+  if 10_000 % threshold.hundredths != 0 { return percentage }
+  "{percentage} (1 in {(10_000 / threshold.hundredths).with_commas()})"
 }
 
 // Writes a count in full, with commas between its thousands.

@@ -21,3 +21,18 @@ test "a sentence stops counting at 1 in a billion" {
   expect in_words(drawless_odds(18, 19).at_least(19)) == "about 1 in 930,138,522"
   expect in_words(drawless_odds(19, 19).at_least(19)) == "fewer than 1 in a billion"
 }
+
+test "a threshold has no trailing zeros, and is only 1 in so many if that's a whole number" {
+  (hundredths, text) = each(
+    (1, "0.01% (1 in 10,000)"),
+    (10, "0.1% (1 in 1,000)"),
+    (25, "0.25% (1 in 400)"),
+    (105, "1.05%"),
+    (167, "1.67%"),
+    (250, "2.5% (1 in 40)"),
+    (300, "3%"),
+    (1000, "10% (1 in 10)"),
+    (2000, "20% (1 in 5)"),
+  )
+  expect threshold_text(Threshold { hundredths }) == text
+}

@@ -1,16 +1,18 @@
 // Everything below the mound: the bill, and how to read it.
 import ./bill { Bill }
 import ./figures { mix_text }
-import ./odds { Odds, Threshold }
+import ./odds { Odds }
 import ./odds_table { OddsTable }
 import ./record { DrawRule, has_draws }
+import ./threshold { Preset, Threshold }
 import ./trial { Trial }
 import ./verdict { DrawChoice, ThresholdChoice }
 
 pub view Findings(
   trial: Trial,
   threshold: Threshold,
-  on.choose_threshold: Threshold,
+  preset: Preset,
+  on.choose_threshold: Preset,
   on.choose_draw_rule: DrawRule,
 ) {
   <p class="tally" role="status">
@@ -22,7 +24,7 @@ pub view Findings(
     <div class="notes">
       <section>
         <h3>"What would it take?"</h3>
-        <ThresholdChoice threshold={threshold} on.choose={on.choose_threshold(value)}/>
+        <ThresholdChoice preset={preset} on.choose={on.choose_threshold(value)}/>
         if has_draws(trial.lineup.record) {
           <DrawChoice rule={trial.odds.rule} on.choose={on.choose_draw_rule(value)}/>
         }

@@ -1,9 +1,10 @@
 // Sorts the tables into columns by their longest streaks.
 import ./lineup { Seat, table_count }
-import ./odds { Chance, Odds, Threshold, streak_is_possible }
+import ./odds { Chance, Odds, streak_is_possible }
 import ./orderings { orderings_of, reaching, within, within_or_beyond }
 import ./placings { none_reach }
 import ./record { longest_streak }
+import ./threshold { Threshold, is_rarer }
 import ./trial { Trial, reorderings, reorderings_as_bad }
 
 // The likely streaks share about this many columns, which is as many as a phone has room for.
@@ -75,7 +76,7 @@ pub fn Mound.new(trial: Trial, threshold: Threshold) -> Mound {
   claim every streak in 0..=trial.odds.longest_possible() {
     as_bad = reaching(trial.odds.mix, trial.odds.rule, streak)
     (result.unusual_column is some(at) and streak >= result.columns[at].shortest)
-      == (as_bad * threshold.one_in < reorderings(trial.lineup.record))
+      == is_rarer(as_bad, reorderings(trial.lineup.record), threshold)
   }
 
   // Each table stands in its own streak's column.

@@ -1,5 +1,6 @@
 import ./odds { drawless_odds }
 import ./record { DrawRule, Outcome }
+import ./threshold { Preset }
 
 fn spans(wins: Size, losses: Size, own_streak: Int) -> Text {
   columns_for(drawless_odds(wins, losses), own_streak, none)
@@ -21,7 +22,11 @@ test "widely spread streaks share columns" {
 
 test "a few columns cover every possible streak, and start at the player's and the mark" {
   odds = drawless_odds(each(0, 1, 2, 7, 25), each(0, 1, 2, 9, 40))
-  unusual_from = each(none, odds.shortest_unusual(:usual), odds.shortest_unusual(:severe))
+  unusual_from = each(
+    none,
+    odds.shortest_unusual(Preset.usual.threshold()),
+    odds.shortest_unusual(Preset.severe.threshold()),
+  )
   for own_streak in odds.shortest_possible()..=odds.longest_possible() {
     columns = columns_for(odds, own_streak, unusual_from)
     expect columns.size <= if unusual_from is none { 10 } else { 11 }

@@ -7,13 +7,7 @@ import ./orderings {
 }
 import ./placings { all_by_pattern, luckier_by_pattern, some_placing_exists }
 import ./record { DrawRule, Mix, Outcome, adders_fit_in_streaks, longest_streak, mix_of }
-
-pub table Threshold | one_in: Int {
-  lenient           | 10
-  usual             | 20
-  strict            | 100
-  severe            | 1000
-}
+import ./threshold { Preset, Threshold, is_rarer }
 
 // So many orderings, out of so many.
 pub type Chance { pub readonly count: Integer, pub readonly total: Integer }
@@ -22,9 +16,9 @@ pub type Chance { pub readonly count: Integer, pub readonly total: Integer }
 
 // Odds that equal the threshold aren't below it.
 pub fn Chance.is_below(self, threshold: Threshold) -> Bool {
-  claim result == (@count.value() * threshold.one_in < @total.value())
+  claim result == is_rarer(@count.value(), @total.value(), threshold)
 
-  @count.mul_int(threshold.one_in).compare(@total) < 0
+  @count.mul_int(10_000).compare(@total.mul_int(threshold.hundredths)) < 0
 }
 
 pub fn Chance.is_below_a_billionth(self) -> Bool {
@@ -39,8 +33,8 @@ pub fn Chance.thousandths(self) -> Int {
   claim never panics except ["deep recursion"]
   claim 0 <= result <= 1000
   claim result * @total.value() <= 1000 * @count.value() < (result + 1) * @total.value()
-  claim every threshold: Threshold {
-    (result * threshold.one_in < 1000) == (@count.value() * threshold.one_in < @total.value())
+  claim every preset: Preset {
+    is_rarer(result, 1000, preset.threshold()) == @is_below(preset.threshold())
   }
 
   division = @count.mul_int(1000).div_rem_floor(@total) else panic("there's always an ordering")
@@ -52,8 +46,8 @@ pub fn Chance.one_in(self) -> Integer {
   require not @count.is_zero()
 
   // It reads as rarer than a threshold just when it is, and it's out by less than one.
-  claim every threshold: Threshold {
-    (result.value() > threshold.one_in) == (@count.value() * threshold.one_in < @total.value())
+  claim every preset: Preset {
+    is_rarer(1, result.value(), preset.threshold()) == @is_below(preset.threshold())
   }
 
   claim (result.value() - 1) * @count.value() < @total.value()
@@ -120,7 +114,7 @@ pub fn Odds.is_unusual(self, streak: Int, threshold: Threshold) -> Bool {
   require 0 <= streak <= @longest_possible()
   spec as_bad = reaching(@mix, @rule, streak)
   spec total = orderings_of(@mix).size
-  claim result == (as_bad * threshold.one_in < total)
+  claim result == is_rarer(as_bad, total, threshold)
 
   // Nobody is alarmed by a streak that they couldn't have avoided, or by never having lost.
   claim if as_bad == total or streak == 0 { not result }
@@ -135,7 +129,7 @@ pub fn Odds.shortest_unusual(self, threshold: Threshold) -> Int? {
   // Every streak that long or longer is unusual, and no other is.
   claim every streak in 0..=@longest_possible() {
     (result is some(shortest) and streak >= shortest)
-      == (reaching(@mix, @rule, streak) * threshold.one_in < orderings_of(@mix).size)
+      == is_rarer(reaching(@mix, @rule, streak), orderings_of(@mix).size, threshold)
   }
 
   for streak in 0..=@longest_possible() {

@@ -2,7 +2,7 @@
 import fields
 import extra/data_table
 import ./figures { grouped, percent }
-import ./odds { Threshold }
+import ./threshold { Threshold }
 import ./trial { Trial }
 import ./wrappable { Wrappable }
 

@@ -1,7 +1,7 @@
 // What the page says above the room at each stage, and the buttons that lead on from there.
 import ./figures { mix_text }
 import ./lineup { Lineup, Seat }
-import ./odds { Threshold }
+import ./threshold { Threshold }
 import ./trial { Trial }
 import ./verdict
 

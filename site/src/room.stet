@@ -4,7 +4,7 @@ import ./bars { Bars }
 import ./dining_table { DiningTable }
 import ./lineup { Seat, table_count }
 import ./mound { Mound, Spot }
-import ./odds { Threshold }
+import ./threshold { Threshold }
 import ./trial { Trial }
 
 pub view Room(trial: Trial, threshold: Threshold, on.pick: Seat) {

@@ -1,8 +1,9 @@
 // One record's way through the test, from the guess to the verdict.
 import ./lineup { Lineup, Seat, table_count }
-import ./odds { Chance, Odds, Threshold, streak_is_possible }
+import ./odds { Chance, Odds, streak_is_possible }
 import ./orderings { orderings_of, reaching }
 import ./record { DrawRule, Outcome, has_draws, longest_streak, mix_of }
+import ./threshold { Threshold, is_rarer }
 
 // A player who gives up has picked no table.
 pub type Stage = guessing | revealed(picked: Seat?) | swept
@@ -121,9 +122,11 @@ pub fn Trial.chance(self) -> Chance {
 
 // The verdict on the player's streak.
 pub fn Trial.verdict(self, threshold: Threshold) -> Verdict {
-  claim (result == :unusual)
-    == (reorderings_as_bad(@lineup.record, @odds.rule) * threshold.one_in
-      < reorderings(@lineup.record))
+  claim (result == :unusual) == is_rarer(
+    reorderings_as_bad(@lineup.record, @odds.rule),
+    reorderings(@lineup.record),
+    threshold,
+  )
   claim (result == :cant_tell) == is_beyond_telling(@lineup.record, @odds.rule, threshold)
   claim never panics
 
@@ -135,7 +138,7 @@ pub fn Trial.verdict(self, threshold: Threshold) -> Verdict {
 pub fn Trial.verdict_on(self, streak: Int, threshold: Threshold) -> Verdict {
   require 0 <= streak <= @odds.longest_possible()
   spec as_bad = reaching(@odds.mix, @odds.rule, streak)
-  claim (result == :unusual) == (as_bad * threshold.one_in < reorderings(@lineup.record))
+  claim (result == :unusual) == is_rarer(as_bad, reorderings(@lineup.record), threshold)
   claim (result == :cant_tell) == is_beyond_telling(@lineup.record, @odds.rule, threshold)
 
   if @own_streak() >= 2 and @odds.shortest_unusual(threshold) is none { return :cant_tell }
@@ -145,6 +148,6 @@ pub fn Trial.verdict_on(self, streak: Int, threshold: Threshold) -> Verdict {
 // The player's streak is two or more, but no order of these results would be rare enough.
 spec fn is_beyond_telling(record: [Outcome], rule: DrawRule, threshold: Threshold) -> Bool {
   longest_streak(record, rule) >= 2 and every streak in 0..=mix_of(record).adders(rule) {
-    reaching(mix_of(record), rule, streak) * threshold.one_in >= reorderings(record)
+    not is_rarer(reaching(mix_of(record), rule, streak), reorderings(record), threshold)
   }
 }

@@ -1,7 +1,7 @@
 // The verdict's words, and the choices that decide them.
 import ./figures { in_words, threshold_text }
-import ./odds { Threshold }
 import ./record { DrawRule, has_draws }
+import ./threshold { Preset, Threshold }
 import ./trial { Trial }
 
 pub fn headline(trial: Trial, threshold: Threshold) -> Text {
@@ -46,12 +46,12 @@ pub fn reasoning(trial: Trial, threshold: Threshold) -> Text {
   }
 }
 
-pub view ThresholdChoice(threshold: Threshold, on.choose: Threshold) {
+pub view ThresholdChoice(preset: Preset, on.choose: Preset) {
   <label class="threshold">
     "Unusual means rarer than"
-    <select value={threshold} on.change={on.choose(value)}>
-      for choice in Threshold.all {
-        <option value={choice.name}>{threshold_text(choice)}</option>
+    <select value={preset} on.change={on.choose(value)}>
+      for choice in Preset.all {
+        <option value={choice.name}>{threshold_text(choice.threshold())}</option>
       }
     </select>
   </label>
