@@ -1,13 +1,14 @@
 // The true odds, drawn as bars behind the mound of tables.
-import ./figures { percent }
+import ./figures { column_percent, percent }
 import ./mound { Column, Mound }
 import ./odds { Chance }
 import ./record { DrawRule }
+import ./threshold { Threshold }
 
-pub view Bars(mound: Mound, own_chance: Chance, rule: DrawRule) {
+pub view Bars(mound: Mound, own_chance: Chance, rule: DrawRule, threshold: Threshold) {
   <div class="bars">
     <p class="bracket" style.--span="{mound.columns.size - mound.own_column}">
-      <span><strong>{percent(own_chance)}</strong> " are as bad as yours, or worse"</span>
+      <span><strong>{percent(own_chance, threshold)}</strong> " are as bad as yours, or worse"</span>
     </p>
     if mound.unusual_column is some(first) {
       <p class="unusual-from" style.--span="{mound.columns.size - first}">
@@ -21,7 +22,7 @@ pub view Bars(mound: Mound, own_chance: Chance, rule: DrawRule) {
           <div class="bar"></div>
           <div class="tick">
             <b style.--characters={label.char_count()}>{label}</b> " "
-            <small>{percent(column.chance)}</small>
+            <small>{column_percent(column.chance)}</small>
           </div>
         </li>
       }

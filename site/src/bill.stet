@@ -30,7 +30,7 @@ pub view Bill(trial: Trial, threshold: Threshold) {
       <Item class="sum" name="As bad, or worse" amount={grouped(@chance.count)}/>
     </dl>
     <dl>
-      <Item class="sum" name="Your odds" amount={percent(@chance)}/>
+      <Item class="sum" name="Your odds" amount={percent(@chance, threshold)}/>
       <Item name="Threshold" amount={threshold_text(threshold)}/>
     </dl>
     <p class="stamp" class.unusual={@verdict == :unusual} class.cant-tell={@verdict == :cant_tell}>

@@ -1,6 +1,6 @@
 // Writes counts and chances for people to read.
 import big { Integer }
-import ./odds { Chance }
+import ./odds { Chance, Rounded }
 import ./record { Mix }
 import ./threshold { Threshold, write_threshold }
 
@@ -9,21 +9,35 @@ pub fn mix_text(mix: Mix) -> Text {
   "{mix.wins.with_noun("win", "wins")}{draws} and {mix.losses.with_noun("loss", "losses")}"
 }
 
-pub fn percent(chance: Chance) -> Text {
-  thousandths = chance.thousandths()
+// Odds that get a verdict.
+pub fn percent(chance: Chance, threshold: Threshold) -> Text {
+  percent_text(chance, chance.rounded(threshold))
+}
+
+// The odds of one of the mound's columns, which get no verdict.
+pub fn column_percent(chance: Chance) -> Text { percent_text(chance, chance.to_one_decimal()) }
+
+fn percent_text(chance: Chance, rounded: Rounded) -> Text {
   if chance.count.is_zero() { return "0%" }
-  if thousandths == 0 { return "<0.1%" }
-  if thousandths == 1000 { return "100%" }
-  "{thousandths / 10}.{thousandths % 10}%"
+  if rounded.hundredths == 10_000 { return "100%" }
+
+  (sign, hundredths) = if rounded.hundredths == 0 {
+    ("<", rounded.step)
+  } else {
+    ("", rounded.hundredths)
+  }
+
+  last_digit = if rounded.step == 1 { "{hundredths % 10}" } else { "" }
+  "{sign}{hundredths / 100}.{hundredths / 10 % 10}{last_digit}%"
 }
 
 // A chance in a sentence, where one that's too small for a percentage still deserves a figure.
-pub fn in_words(chance: Chance) -> Text {
+pub fn in_words(chance: Chance, threshold: Threshold) -> Text {
   require not chance.count.is_zero()
 
-  if chance.thousandths() > 0 { return percent(chance) }
+  if chance.thousandths() > 0 { return percent(chance, threshold) }
   if chance.is_below_a_billionth() { return "fewer than 1 in a billion" }
-  "about 1 in {grouped(chance.one_in())}"
+  "about 1 in {grouped(chance.one_in(threshold))}"
 }
 
 pub fn threshold_text(threshold: Threshold) -> Text {

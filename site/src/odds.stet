@@ -27,33 +27,74 @@ pub fn Chance.is_below_a_billionth(self) -> Bool {
   @count.mul_int(1_000_000_000).compare(@total) < 0
 }
 
-// The chance in tenths of a percent, for showing. It's rounded down, so that it's always on the
-// same side of a threshold as the exact chance is.
-pub fn Chance.thousandths(self) -> Int {
-  claim never panics except ["deep recursion"]
-  claim 0 <= result <= 1000
-  claim result * @total.value() <= 1000 * @count.value() < (result + 1) * @total.value()
-  claim every preset: Preset {
-    is_rarer(result, 1000, preset.threshold()) == @is_below(preset.threshold())
-  }
+// The chance in tenths of a percent, rounded down.
+pub fn Chance.thousandths(self) -> Int { @parts_in(1000) }
 
-  division = @count.mul_int(1000).div_rem_floor(@total) else panic("there's always an ordering")
+fn Chance.parts_in(self, whole: Size) -> Int {
+  claim never panics except ["deep recursion"]
+  claim 0 <= result <= whole
+  claim result * @total.value() <= whole * @count.value() < (result + 1) * @total.value()
+
+  division = @count.mul_int(whole).div_rem_floor(@total) else panic("there's always an ordering")
   division.quotient.to_int() else panic("a chance is at most 1")
 }
 
-// The chance as "1 in" this many, for showing. That's rounded up, which rounds the chance down.
-pub fn Chance.one_in(self) -> Integer {
-  require not @count.is_zero()
+// A percentage that's been rounded down, in hundredths. The step is 10 for one decimal, and 1 for
+// two.
+pub data Rounded { hundredths: Int, step: Int }
 
-  // It reads as rarer than a threshold just when it is, and it's out by less than one.
-  claim every preset: Preset {
-    is_rarer(1, result.value(), preset.threshold()) == @is_below(preset.threshold())
+pub fn Chance.to_one_decimal(self) -> Rounded {
+  Rounded { hundredths: 10 * @thousandths(), step: 10 }
+}
+
+// The chance for showing beside a threshold. It gets a second decimal if the first leaves it open
+// which side it's on.
+pub fn Chance.rounded(self, threshold: Threshold) -> Rounded {
+  claim never panics except ["deep recursion"]
+  claim 0 <= result.hundredths <= 10_000
+  claim result.step is 1 | 10 and result.hundredths % result.step == 0
+  claim result.hundredths * @total.value() <= 10_000 * @count.value()
+  claim 10_000 * @count.value() < (result.hundredths + result.step) * @total.value()
+
+  // Whatever digits were dropped, the figure is on the same side of the threshold as the chance.
+  claim if is_rarer(@count.value(), @total.value(), threshold) {
+    result.hundredths + result.step <= threshold.hundredths
+  } else {
+    result.hundredths >= threshold.hundredths
   }
 
+  claim every preset: Preset {
+    if threshold == preset.threshold() { result.step == 10 }
+  }
+
+  coarse = @to_one_decimal()
+  if coarse.hundredths < threshold.hundredths < coarse.hundredths + coarse.step {
+    Rounded { hundredths: @parts_in(10_000), step: 1 }
+  } else {
+    coarse
+  }
+}
+
+// The chance as "1 in" this many, for showing. That's rounded up, which rounds the chance down,
+// unless it would then pass the threshold.
+pub fn Chance.one_in(self, threshold: Threshold) -> Integer {
+  require not @count.is_zero()
+
+  // It reads as rarer than the threshold just when it is, and it's out by less than one.
+  claim is_rarer(1, result.value(), threshold)
+    == is_rarer(@count.value(), @total.value(), threshold)
   claim (result.value() - 1) * @count.value() < @total.value()
   claim (result.value() + 1) * @count.value() > @total.value()
 
-  @total.div_rounded(@count, :ceiling) else panic("the count isn't zero")
+  // A usual threshold is 1 in a whole number, which rounding up never passes.
+  claim every preset: Preset {
+    if threshold == preset.threshold() { result.value() * @count.value() >= @total.value() }
+  }
+
+  one = Integer.from_int(1)
+  rounded_up = @total.div_rounded(@count, :ceiling) else panic("the count isn't zero")
+  reads_as_below = Chance { count: one, total: rounded_up }.is_below(threshold)
+  if reads_as_below and not @is_below(threshold) { rounded_up.sub(one) } else { rounded_up }
 }
 
 // The chance as a number from 0 to 1, which is only for drawing.

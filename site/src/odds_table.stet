@@ -51,7 +51,7 @@ fn lines_for(trial: Trial, threshold: Threshold) -> List<Line> {
     lines.push(Line {
       streak: "{streak} or more",
       orders: grouped(chance.count),
-      odds: percent(chance),
+      odds: percent(chance, threshold),
       verdict: trial.verdict_on(streak, threshold).label,
       is_own: streak == own_streak,
     })

@@ -34,7 +34,7 @@ pub fn reasoning(trial: Trial, threshold: Threshold) -> Text {
   evidence = if chance.total.to_int() == 1 {
     "Your results can only fall in one order, so the odds of it are 100%."
   } else {
-    "Of all the orders that your results could have fallen in, {in_words(chance)} have a {trial.odds.rule.streak_name} at least as long."
+    "Of all the orders that your results could have fallen in, {in_words(chance, threshold)} have a {trial.odds.rule.streak_name} at least as long."
   }
 
   limit = "the threshold of {threshold_text(threshold)}"
