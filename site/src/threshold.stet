@@ -1,4 +1,5 @@
 // The threshold that odds have to fall below to be unusual.
+import unicode
 
 // From 0.01% to 20%, in hundredths of a percent, so that nothing about it is ever rounded.
 pub type Hundredths = Int where 1 <= it <= 2000
@@ -32,4 +33,23 @@ pub fn write_threshold(threshold: Threshold) -> Text {
   (whole, decimals) = (threshold.hundredths / 100, threshold.hundredths % 100)
   if decimals == 0 { return "{whole}" }
   if decimals % 10 == 0 { "{whole}.{decimals / 10}" } else { "{whole}.{decimals.zero_pad(2)}" }
+}
+
+// Reads a percentage such as "0.25", ",5" or " 3 % ". One that's out of range or has a third
+// decimal is refused, since rounding it would use a threshold that wasn't typed.
+pub fn read_threshold(text: Str) -> Threshold? {
+  number = number_in(text)
+  (whole, fraction) = number.cut(if number.has(',') { ',' } else { '.' })
+  percent = if whole.is_empty() { 0 } else { try whole.parse_digits(10) }
+  decimals = fraction else "0"
+  if percent > 20 or decimals.size > 2 { return none }
+
+  scale = if decimals.size == 1 { 10 } else { 1 }
+  Threshold { hundredths: try Hundredths.of(100 * percent + scale * try decimals.parse_digits(10)) }
+}
+
+// What's left without a closing % and the spaces around the number.
+fn number_in(text: Str) -> Str {
+  trimmed = unicode.trim(text)
+  unicode.trim(trimmed.strip_suffix("%") else trimmed)
 }
