@@ -10,11 +10,12 @@ import ./lineup { Lineup, Seat }
 import ./link { read_link }
 import ./notation { read_record }
 import ./notepad { Notepad }
+import ./picker { Picker }
 import ./prompt { Prompt }
 import ./record { DrawRule, has_draws }
 import ./room { Room }
 import ./sharing { CopyLink }
-import ./threshold { Preset }
+import ./threshold { Preset, read_threshold }
 import ./toast
 import ./trial { Stage, Trial }
 
@@ -31,8 +32,8 @@ Saved is Json
 live saved = storage.slot("entry", Saved {}, area: :tab)
 
 var notepad = Notepad(@saved.value.text, @saved.value.earlier)
-var preset = @saved.value.threshold
-live threshold = @preset.threshold()
+var picker = Picker(@saved.value.threshold)
+live threshold = @picker.threshold
 var draw_rule = @saved.value.draw_rule
 
 // There's no trial while the record is being typed.
@@ -43,12 +44,12 @@ var trial: Trial? = none
 claim never uses Lineup.new except [Page, open_shared_record]
 
 task save {
-  restart on @notepad, @preset, @draw_rule
+  restart on @notepad, @picker, @draw_rule
 
   @saved.set(Saved {
     text: @notepad.text,
     earlier: @notepad.earlier,
-    threshold: @preset,
+    threshold: @picker.preset else :usual,
     draw_rule: @draw_rule,
   })
 }
@@ -90,10 +91,17 @@ fn sweep() {
   if edit @trial is some(trial) { trial.sweep() }
 }
 
-fn choose_threshold(choice: Preset) {
-  claim @preset == choice and @trial?.lineup == old @trial?.lineup
+fn pick_threshold(choice: Preset?) {
+  claim @picker.preset == choice and identical(@trial, old @trial)
 
-  @preset = choice
+  @picker.pick(choice)
+}
+
+fn enter_threshold(text: Str) {
+  claim @picker.threshold == (read_threshold(text) else old @picker.threshold)
+  claim identical(@trial, old @trial)
+
+  @picker.enter(text)
 }
 
 fn choose_draw_rule(choice: DrawRule) {
@@ -136,17 +144,17 @@ view Page() {
         <Findings
           trial={trial}
           threshold={@threshold}
-          preset={@preset}
-          on.choose_threshold={choose_threshold(value)}
+          picker={@picker}
+          on.pick_threshold={pick_threshold(value)} on.enter_threshold={enter_threshold(value)}
           on.choose_draw_rule={choose_draw_rule(value)}
         />
       }
     } else {
       <Entry
         notepad={edit @notepad}
-        preset={@preset}
+        picker={@picker}
         draw_rule={@draw_rule}
-        on.choose_threshold={choose_threshold(value)}
+        on.pick_threshold={pick_threshold(value)} on.enter_threshold={enter_threshold(value)}
         on.choose_draw_rule={choose_draw_rule(value)}
         on.drop_toast={@trial = Trial(value, @draw_rule, new_seed())}
       />

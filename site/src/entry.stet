@@ -2,11 +2,13 @@
 import icons { Icon }
 import ./notation { Fault, Mistake, max_results, read_record, write_record }
 import ./notepad { Notepad }
+import ./picker { Picker }
 import ./quote { text_of }
 import ./record { DrawRule, Outcome, has_draws, mix_of }
 import ./threshold { Preset }
+import ./threshold_choice { ThresholdChoice }
 import ./toaster { Toaster }
-import ./verdict { DrawChoice, ThresholdChoice }
+import ./verdict { DrawChoice }
 
 table Example | label: Str          | record: Str {
   night       | "A rough night"     | "WLWWLWLLLLLWWLWLLWWL"
@@ -37,14 +39,16 @@ fn advice(fault: Fault) -> Text {
 
 pub view Entry(
   edit notepad: Notepad,
-  preset: Preset,
+  picker: Picker,
   draw_rule: DrawRule,
-  on.choose_threshold: Preset,
+  on.pick_threshold: Preset?,
+  on.enter_threshold: Text,
   on.choose_draw_rule: DrawRule,
   on.drop_toast: List<Outcome>,
 ) {
   live draft = read_draft(@notepad.text)
   live is_empty = @draft.record.is_empty()
+  live can_drop = not @is_empty and not picker.is_refused()
   live can_add = @draft.mistake is none and @draft.record.size < max_results
 
   fn add(outcome: Outcome) { @notepad.amend(write_record(@draft.record) + outcome.letter) }
@@ -54,7 +58,7 @@ pub view Entry(
   }
 
   fn submit() {
-    if not @is_empty { on.drop_toast(@draft.record) }
+    if @can_drop { on.drop_toast(@draft.record) }
   }
 
   <div class="entry">
@@ -115,11 +119,11 @@ pub view Entry(
           "Clear"
         </button>
       </div>
-      <ThresholdChoice preset={preset} on.choose={on.choose_threshold(value)}/>
+      <ThresholdChoice picker={picker} on.pick={on.pick_threshold(value)} on.enter={on.enter_threshold(value)}/>
       if has_draws(@draft.record) {
         <DrawChoice rule={draw_rule} on.choose={on.choose_draw_rule(value)}/>
       }
-      <button class="primary" disabled={@is_empty}>"Drop the toast"</button>
+      <button class="primary" disabled={not @can_drop}>"Drop the toast"</button>
       <div class="row examples">
         <span class="muted">"Or borrow a record:"</span>
         for example in Example.all {

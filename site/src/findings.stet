@@ -3,16 +3,19 @@ import ./bill { Bill }
 import ./figures { mix_text }
 import ./odds { Odds }
 import ./odds_table { OddsTable }
+import ./picker { Picker }
 import ./record { DrawRule, has_draws }
 import ./threshold { Preset, Threshold }
+import ./threshold_choice { ThresholdChoice }
 import ./trial { Trial }
-import ./verdict { DrawChoice, ThresholdChoice }
+import ./verdict { DrawChoice }
 
 pub view Findings(
   trial: Trial,
   threshold: Threshold,
-  preset: Preset,
-  on.choose_threshold: Preset,
+  picker: Picker,
+  on.pick_threshold: Preset?,
+  on.enter_threshold: Text,
   on.choose_draw_rule: DrawRule,
 ) {
   <p class="tally" role="status">
@@ -24,7 +27,7 @@ pub view Findings(
     <div class="notes">
       <section>
         <h3>"What would it take?"</h3>
-        <ThresholdChoice preset={preset} on.choose={on.choose_threshold(value)}/>
+        <ThresholdChoice picker={picker} on.pick={on.pick_threshold(value)} on.enter={on.enter_threshold(value)}/>
         if has_draws(trial.lineup.record) {
           <DrawChoice rule={trial.odds.rule} on.choose={on.choose_draw_rule(value)}/>
         }

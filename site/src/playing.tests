@@ -64,6 +64,14 @@ pub const choices: List<Text> = ["ends a streak", "is skipped", "adds to a strea
 
 pub fn choose(tab: BrowserTab, choice: Str) { tab.type(css(".draw-rule select"), choice) }
 
+pub fn pick_threshold(tab: BrowserTab, option: Str) { tab.type(css(".threshold select"), option) }
+
+pub fn enter_threshold(tab: BrowserTab, text: Str) {
+  pick_threshold(tab, "Another…")
+  tab.type("Your threshold", text)
+  tab.press("enter")
+}
+
 pub fn swept(record: Str) -> BrowserTab {
   tab = drop_toast(record)
   tab.click("I can't tell")

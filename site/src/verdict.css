@@ -1,2 +1,2 @@
-.threshold, .draw-rule { display: flex; flex-wrap: wrap; align-items: center; gap: 0.25rem 0.6rem }
+.draw-rule { display: flex; flex-wrap: wrap; align-items: center; gap: 0.25rem 0.6rem }
 select { width: auto }

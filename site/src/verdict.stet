@@ -1,7 +1,7 @@
-// The verdict's words, and the choices that decide them.
+// The verdict's words, and the choice for draws.
 import ./figures { in_words, threshold_text }
 import ./record { DrawRule, has_draws }
-import ./threshold { Preset, Threshold }
+import ./threshold { Threshold }
 import ./trial { Trial }
 
 pub fn headline(trial: Trial, threshold: Threshold) -> Text {
@@ -44,17 +44,6 @@ pub fn reasoning(trial: Trial, threshold: Threshold) -> Text {
     :cant_tell =>
       "{evidence} That isn't below {limit}. No order of these results would be rare enough."
   }
-}
-
-pub view ThresholdChoice(preset: Preset, on.choose: Preset) {
-  <label class="threshold">
-    "Unusual means rarer than"
-    <select value={preset} on.change={on.choose(value)}>
-      for choice in Preset.all {
-        <option value={choice.name}>{threshold_text(choice.threshold())}</option>
-      }
-    </select>
-  </label>
 }
 
 pub view DrawChoice(rule: DrawRule, on.choose: DrawRule) {

@@ -1,0 +1,50 @@
+// The control for the threshold, which is on the first screen and under the mound.
+import ./figures { threshold_text }
+import ./picker { Picker }
+import ./threshold { Preset }
+
+pub view ThresholdChoice(picker: Picker, on.pick: Preset?, on.enter: Text) {
+  <label class="threshold">
+    "Unusual means rarer than"
+    <select value={picker.preset?.name else "another"} on.change={on.pick(Preset.from_name(value))}>
+      for choice in Preset.all {
+        <option value={choice.name}>{threshold_text(choice.threshold())}</option>
+      }
+      <option value="another">"Another…"</option>
+    </select>
+  </label>
+  if picker.preset is none { <Field picker={picker} on.enter={on.enter(value)}/> }
+}
+
+view Field(picker: Picker, on.enter: Text) {
+  live in_use = threshold_text(picker.threshold)
+
+  <div class="own-threshold">
+    <div class="row">
+      <label for="own-threshold">"Your threshold"</label>
+      <input
+        id="own-threshold"
+        value={picker.text}
+        inputmode="decimal"
+        autocomplete="off"
+        aria-describedby="threshold-advice"
+        aria-invalid={picker.is_refused()}
+        on.blur={on.enter(value)}
+        on.keydown={
+          // on.keydown.enter would miss Shift+Enter, which also submits a form.
+          if event.key != "Enter" { return }
+          event.prevent_default()
+          on.enter(value)
+        }
+      />
+      <span aria-hidden="true">"%"</span>
+    </div>
+    <p id="threshold-advice" role="status" class.danger={picker.is_refused()}>
+      if picker.is_refused() {
+        "That isn't a percentage from 0.01 to 20 with up to two decimals, so {@in_use} is still in use."
+      } else {
+        "{@in_use} is in use."
+      }
+    </p>
+  </div>
+}
