@@ -15,7 +15,7 @@ import ./prompt { Prompt }
 import ./record { DrawRule, has_draws }
 import ./room { Room }
 import ./sharing { CopyLink }
-import ./threshold { Preset, read_threshold }
+import ./threshold { Preset, Threshold, read_threshold }
 import ./toast
 import ./trial { Stage, Trial }
 
@@ -23,6 +23,8 @@ data Saved {
   text: Text = "",
   earlier: List<Text> = [],
   threshold: Preset = :usual,
+  // If there's one of these, it's in use, and `threshold` isn't.
+  typed_threshold: Threshold? = none,
   draw_rule: DrawRule = :ends,
 }
 
@@ -32,7 +34,7 @@ Saved is Json
 live saved = storage.slot("entry", Saved {}, area: :tab)
 
 var notepad = Notepad(@saved.value.text, @saved.value.earlier)
-var picker = Picker(@saved.value.threshold)
+var picker = Picker(@saved.value.threshold, typed: @saved.value.typed_threshold)
 live threshold = @picker.threshold
 var draw_rule = @saved.value.draw_rule
 
@@ -50,6 +52,7 @@ task save {
     text: @notepad.text,
     earlier: @notepad.earlier,
     threshold: @picker.preset else :usual,
+    typed_threshold: if @picker.preset is none { @threshold } else { none },
     draw_rule: @draw_rule,
   })
 }
@@ -145,7 +148,8 @@ view Page() {
           trial={trial}
           threshold={@threshold}
           picker={@picker}
-          on.pick_threshold={pick_threshold(value)} on.enter_threshold={enter_threshold(value)}
+          on.pick_threshold={pick_threshold(value)}
+          on.enter_threshold={enter_threshold(value)}
           on.choose_draw_rule={choose_draw_rule(value)}
         />
       }
@@ -154,7 +158,8 @@ view Page() {
         notepad={edit @notepad}
         picker={@picker}
         draw_rule={@draw_rule}
-        on.pick_threshold={pick_threshold(value)} on.enter_threshold={enter_threshold(value)}
+        on.pick_threshold={pick_threshold(value)}
+        on.enter_threshold={enter_threshold(value)}
         on.choose_draw_rule={choose_draw_rule(value)}
         on.drop_toast={@trial = Trial(value, @draw_rule, new_seed())}
       />

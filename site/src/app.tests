@@ -47,6 +47,31 @@ test "a half-typed record and the threshold outlast a reload" {
   expect tab.value(css(".threshold select")) == "strict"
 }
 
+test "a typed threshold outlasts a reload with its field showing, and a refused one doesn't" {
+  (text, shown) = each(("0.25", "0.25"), (",25 %", "0.25"), ("1", "1"), ("30", "3"))
+  tab = open_tab("/")
+  playing.enter_threshold(tab, "3")
+  playing.enter_threshold(tab, text)
+  tab.reload()
+  expect tab.value(css(".threshold select")) == "another" and tab.value("Your threshold") == shown
+  tab.type(css("#record"), "WLL")
+  for button in ["Drop the toast", "I can't tell", "Sweep into a mound"] { tab.click(button) }
+  expect tab.has_text(css(".prompt p"), "the threshold of {shown}%")
+
+  playing.pick_threshold(tab, "10% (1 in 10)")
+  tab.reload()
+  expect tab.value(css(".threshold select")) == "lenient" and not tab.is_visible("Your threshold")
+}
+
+test "an entry that was saved before thresholds could be typed opens at its own" {
+  tab = open_blank_tab()
+  tab.store(:tab, "entry", `{"text":"WDL","earlier":[],"threshold":"strict","draw_rule":"adds"}`)
+  tab.visit("/")
+  expect tab.value(css(".threshold select")) == "strict" and not tab.is_visible("Your threshold")
+  for button in ["Drop the toast", "I can't tell", "Sweep into a mound"] { tab.click(button) }
+  expect tab.has_text(css(".prompt p"), "the threshold of 1% (1 in 100)")
+}
+
 test "the choice for draws outlasts a reload, and an entry that was saved without one has the default" {
   tab = open_blank_tab()
   tab.store(:tab, "entry", `{"text":"WDL","earlier":["won"],"threshold":"strict"}`)

@@ -11,10 +11,12 @@ pub type Picker {
   claim if @preset is some(preset) { @threshold == preset.threshold() and not @is_refused() }
   claim @is_refused() or read_threshold(@text) == @threshold
 
-pub fn Picker.new(preset: Preset) -> Picker {
-  claim result.preset == preset
+pub fn Picker.new(preset: Preset, typed: Threshold? = none) -> Picker {
+  claim if typed is none { result.preset == preset } else { result.preset is none and result.threshold == typed }
+  claim not result.is_refused()
 
-  Picker { threshold: preset.threshold(), preset, text: write_threshold(preset.threshold()) }
+  threshold = typed else preset.threshold()
+  Picker { threshold, preset: if typed is none { preset } else { none }, text: write_threshold(threshold) }
 }
 
 pub fn Picker.is_refused(self) -> Bool { read_threshold(@text) is none }

@@ -1,5 +1,5 @@
 import test_tabs { css, open_tab }
-import ./playing { all_toast, choose, drop_toast, swept }
+import ./playing { all_toast, choose, drop_toast, enter_threshold, swept }
 
 with test_tabs
 
@@ -10,6 +10,16 @@ test "a copied link takes a friend straight to the guess, and leaves the address
   friend = open_tab("/#WLLLWWL", browser: "friend")
   expect friend.is_visible("Which table is yours?") and all_toast(friend).has("WLLLWWL")
   expect friend.address() == "/"
+}
+
+test "a link doesn't carry a typed threshold" {
+  tab = swept("WLLW")
+  enter_threshold(tab, "0.25")
+  tab.click("Copy link")
+  expect (tab.copied() else "").ends_with("/#WLLW")
+  new_tab = open_tab("/#WLLW")
+  for button in ["I can't tell", "Sweep into a mound"] { new_tab.click(button) }
+  expect new_tab.has_text(css(".prompt p"), "the threshold of 5% (1 in 20).")
 }
 
 test "a link holds all of the longest record" {

@@ -1,10 +1,12 @@
 // The threshold that odds have to fall below to be unusual.
+import json { Json }
 import unicode
 
 // From 0.01% to 20%, in hundredths of a percent, so that nothing about it is ever rounded.
 pub type Hundredths = Int where 1 <= it <= 2000
 
 pub data Threshold { hundredths: Hundredths }
+Threshold is Json
 
 // The four usual thresholds.
 pub table Preset | hundredths: Hundredths {
