@@ -27,7 +27,11 @@ pub view Findings(
     <div class="notes">
       <section>
         <h3>"What would it take?"</h3>
-        <ThresholdChoice picker={picker} on.pick={on.pick_threshold(value)} on.enter={on.enter_threshold(value)}/>
+        <ThresholdChoice
+          picker={picker}
+          on.pick={on.pick_threshold(value)}
+          on.enter={on.enter_threshold(value)}
+        />
         if has_draws(trial.lineup.record) {
           <DrawChoice rule={trial.odds.rule} on.choose={on.choose_draw_rule(value)}/>
         }
@@ -40,7 +44,7 @@ pub view Findings(
           "The shuffles are only there to look at. The odds come from counting every order exactly, by building up from shorter records one slice at a time, and the bill shows the last step. Percentages are rounded down."
         </p>
         <p>
-          "{what_is_tested(trial.odds.rule)} An unusual streak needn't be a hex: tiredness and tough opponents bunch losses too. And if you typed in this stretch because it was your worst, it will look rarer than it is."
+          "{what_is_tested(trial.odds.rule)} An unusual streak needn't be a hex: tiredness and tough opponents bunch losses too. And if you typed in this stretch because it was your worst, it will look rarer than it is. If it was the worst of several nights, divide the threshold by their number."
         </p>
         if has_draws(trial.lineup.record) {
           <p>

@@ -17,6 +17,13 @@ test "the small print warns against trying each choice, if there is one" {
     == is_warned
 }
 
+test "the small print gives the cure for a worst night" {
+  expect swept("LLW").has_text(
+    css(".notes"),
+    "rarer than it is. If it was the worst of several nights, divide the threshold by their number.",
+  )
+}
+
 test "the tally counts every copy so far, and never the player's own table" {
   tab = swept("WWWWLWLLLWLWWLLW")
   var as_bad = 0
