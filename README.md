@@ -78,9 +78,17 @@ say what a view draws.
   list that has every reordering just once. The counting in `counting.stet` gives the same counts
   as going through that list would, and your odds are the number with a streak at least as long as
   yours, out of them all (`trial.stet`). That total is the same under every choice.
-- **A streak is called unusual when those odds are below the threshold, and only then.** Odds that
-  equal it aren't below it. Rounding them to a tenth of a percent, or to "1 in" a whole number,
-  never moves them across a threshold (`odds.stet`).
+- **A typed threshold is read as exactly the number that's written, and is refused just when that isn't
+  one from 0.01 to 20 with up to two decimals.** What the page writes in the field reads back as itself
+  (`threshold.stet`). Taking off the spaces and the % first is only tested.
+- **The threshold in use is the one that was picked or typed.** A refused text leaves it as it was, and
+  so does choosing "Another…". Picking a usual one ends any refusal (`picker.stet`, `app.stet`). That
+  the toast won't drop during a refusal is only tested.
+- **The four usual thresholds are exactly 1 in 10, 20, 100 and 1,000** (`threshold.stet`). At those,
+  picked or typed, odds are rounded down to one decimal, and "1 in" is rounded up (`odds.stet`).
+- **A streak is called unusual when its odds are below the threshold, and only then.** Odds that
+  equal it aren't below it. Rounding them to a percentage, or to "1 in" a whole number, never moves
+  them across the threshold in use, whichever that is (`odds.stet`).
 - **"The toast can't tell" just when your worst streak is two or more, and no streak is rare enough**
   for the threshold. The stamp and every row of the table of odds then get that verdict (`trial.stet`).
 - **"It takes a streak of 9 or more" is exact.** Every streak from that length up to the longest possible
@@ -103,8 +111,9 @@ say what a view draws.
   so changing it back gives the same figures. A record without draws is always measured in the same
   way, whatever was chosen (`trial.stet`, `app.stet`).
 - **Guessing, sweeping and choosing a threshold leave the twelve tables as they were,** and shuffling
-  again keeps your record and its odds (`trial.stet`, `app.stet`). The claims in `app.stet` rely on
-  Stet's experimental model of a page. That each control calls the right function is only tested.
+  again keeps your record and its odds. Picking or typing a threshold also leaves the tally and the
+  exact counts (`trial.stet`, `app.stet`). The claims in `app.stet` rely on Stet's experimental model
+  of a page. That each control calls the right function is only tested.
 - **Replacing your text never loses it,** until you ask for it to be forgotten (`notepad.stet`). That
   Clear, the examples and links go that way, and that the old text is listed and saved, is only tested.
 
@@ -120,7 +129,7 @@ orders stands for all the ways of placing the draws in it (`placings.stet`):
 
 ## What's only tested
 
-- Which texts are refused, what a refusal marks, and that reading never panics. The reader is compared
+- Which records are refused, what a refusal marks, and that reading never panics. The reader is compared
   with a plain model of the rules for dashes, empty cells and mixed words.
 - That the shuffles, and the choice of your table, are fair.
 - That nothing but the order of its toast sets your table apart before the guess. For one record,
@@ -131,7 +140,8 @@ orders stands for all the ways of placing the draws in it (`placings.stet`):
 - All that's drawn and written, including that the threshold and the choice on screen are the ones
   that are used. Page tests read back the toast, which slices are red, the tally, the bars,
   the mark, the verdict, the bill and the table of odds.
-- Links, reloading, fitting a phone, where counts wrap, and that the mound fills its room.
+- Links, reloading, fitting a phone, where counts wrap, that the mound fills its room, and that the
+  rack is clear of the toaster.
 
 ## What's checked as the page runs
 
@@ -175,11 +185,12 @@ orders stands for all the ways of placing the draws in it (`placings.stet`):
 ## The code
 
 The page is in `site/src`. The rules are in `record`, `notation`, `quote`, `link`, `notepad`,
-`orderings`, `placings`, `counting`, `odds`, `lineup`, `trial` and `mound`, which have no vars or
-views. `app` has the state, `figures` writes numbers, and each of the others draws one part of the
-page. The scripts in `test/` drive Chromium themselves, since a page test can't read computed styles,
-and finishes each animation before it looks.
+`threshold`, `picker`, `orderings`, `placings`, `counting`, `odds`, `lineup`, `trial` and `mound`,
+which have no vars or views. `app` has the state, `figures` writes numbers, and each of the others
+draws one part of the page. The scripts in `test/` drive Chromium themselves, since a page test can't
+read computed styles, and finishes each animation before it looks.
 
 The page uses Stet's look, icons, toasts and data table. It leaves out tabs, since the stages come in
 a fixed order; tooltips, since every figure is already on show; and shortcuts, since Tab and Enter
 reach every control. Zoomable isn't used because the tables are seen at full size before the sweep.
+The threshold is a plain list and a field, and not a combobox, since the field only shows on "Another…".

@@ -8,7 +8,9 @@ import ./threshold { Threshold }
 pub view Bars(mound: Mound, own_chance: Chance, rule: DrawRule, threshold: Threshold) {
   <div class="bars">
     <p class="bracket" style.--span="{mound.columns.size - mound.own_column}">
-      <span><strong>{percent(own_chance, threshold)}</strong> " are as bad as yours, or worse"</span>
+      <span>
+        <strong>{percent(own_chance, threshold)}</strong> " are as bad as yours, or worse"
+      </span>
     </p>
     if mound.unusual_column is some(first) {
       <p class="unusual-from" style.--span="{mound.columns.size - first}">

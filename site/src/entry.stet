@@ -119,7 +119,11 @@ pub view Entry(
           "Clear"
         </button>
       </div>
-      <ThresholdChoice picker={picker} on.pick={on.pick_threshold(value)} on.enter={on.enter_threshold(value)}/>
+      <ThresholdChoice
+        picker={picker}
+        on.pick={on.pick_threshold(value)}
+        on.enter={on.enter_threshold(value)}
+      />
       if has_draws(@draft.record) {
         <DrawChoice rule={draw_rule} on.choose={on.choose_draw_rule(value)}/>
       }

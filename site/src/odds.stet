@@ -28,7 +28,13 @@ pub fn Chance.is_below_a_billionth(self) -> Bool {
 }
 
 // The chance in tenths of a percent, rounded down.
-pub fn Chance.thousandths(self) -> Int { @parts_in(1000) }
+pub fn Chance.thousandths(self) -> Int {
+  claim never panics except ["deep recursion"]
+  claim 0 <= result <= 1000
+  claim result * @total.value() <= 1000 * @count.value() < (result + 1) * @total.value()
+
+  @parts_in(1000)
+}
 
 fn Chance.parts_in(self, whole: Size) -> Int {
   claim never panics except ["deep recursion"]
@@ -93,8 +99,19 @@ pub fn Chance.one_in(self, threshold: Threshold) -> Integer {
 
   one = Integer.from_int(1)
   rounded_up = @total.div_rounded(@count, :ceiling) else panic("the count isn't zero")
+  proof rounding_up_is_close(@count.value(), @total.value(), rounded_up.value(), threshold)
   reads_as_below = Chance { count: one, total: rounded_up }.is_below(threshold)
   if reads_as_below and not @is_below(threshold) { rounded_up.sub(one) } else { rounded_up }
+}
+
+// Rounding up keeps a chance that's below a threshold there. If it takes any other below, then the
+// division wasn't exact, and rounding down doesn't.
+proof fn rounding_up_is_close(count: Int, total: Int, up: Int, threshold: Threshold) {
+  require count >= 1, (up - 1) * count < total <= up * count
+  claim if is_rarer(count, total, threshold) { is_rarer(1, up, threshold) }
+  claim if is_rarer(1, up, threshold) and not is_rarer(count, total, threshold) {
+    total < up * count and not is_rarer(1, up - 1, threshold)
+  }
 }
 
 // The chance as a number from 0 to 1, which is only for drawing.

@@ -1,5 +1,5 @@
 // What the threshold control holds: one of the usual thresholds, or the player's own.
-import ./threshold { Preset, Threshold, read_threshold, write_threshold }
+import ./threshold { Preset, Threshold, read_threshold, threshold_reads_back, write_threshold }
 
 // `preset` is none on "Another…", which shows the field. `text` is what was last entered there.
 pub type Picker {
@@ -12,11 +12,21 @@ pub type Picker {
   claim @is_refused() or read_threshold(@text) == @threshold
 
 pub fn Picker.new(preset: Preset, typed: Threshold? = none) -> Picker {
-  claim if typed is none { result.preset == preset } else { result.preset is none and result.threshold == typed }
+  claim if typed is none {
+    result.preset == preset
+  } else {
+    result.preset is none and result.threshold == typed
+  }
+
   claim not result.is_refused()
 
   threshold = typed else preset.threshold()
-  Picker { threshold, preset: if typed is none { preset } else { none }, text: write_threshold(threshold) }
+  proof threshold_reads_back(threshold)
+  Picker {
+    threshold,
+    preset: if typed is none { preset } else { none },
+    text: write_threshold(threshold),
+  }
 }
 
 pub fn Picker.is_refused(self) -> Bool { read_threshold(@text) is none }

@@ -26,7 +26,12 @@ pub view Room(trial: Trial, threshold: Threshold, on.pick: Seat) {
       style.--levels={@mound?.height()}
     >
       if @mound is some(mound) {
-        <Bars mound={mound} own_chance={trial.chance()} rule={trial.odds.rule} threshold={threshold}/>
+        <Bars
+          mound={mound}
+          own_chance={trial.chance()}
+          rule={trial.odds.rule}
+          threshold={threshold}
+        />
       }
       for seat in 0..table_count {
         <Place

@@ -37,9 +37,33 @@ pub fn write_threshold(threshold: Threshold) -> Text {
   if decimals % 10 == 0 { "{whole}.{decimals / 10}" } else { "{whole}.{decimals.zero_pad(2)}" }
 }
 
+// A number is digits, which may end with a point or a comma and one or two more.
+spec fn spells(number: [u8], hundredths: Int) -> Bool {
+  size = number.size
+  if size >= 2 and number[size - 2] is '.' | ',' {
+    has_value(number[..size - 2], number[size - 1..] + ['0'], hundredths)
+  } else if size >= 3 and number[size - 3] is '.' | ',' {
+    has_value(number[..size - 3], number[size - 2..], hundredths)
+  } else {
+    has_value(number, [], hundredths)
+  }
+}
+
+spec fn has_value(whole: [u8], decimals: [u8], hundredths: Int) -> Bool {
+  whole.all(byte => byte.is_digit())
+    and decimals.all(byte => byte.is_digit())
+    and 100 * value_of_digits(whole, 10) + value_of_digits(decimals, 10) == hundredths
+}
+
 // Reads a percentage such as "0.25", ",5" or " 3 % ". One that's out of range or has a third
 // decimal is refused, since rounding it would use a threshold that wasn't typed.
 pub fn read_threshold(text: Str) -> Threshold? {
+  claim every threshold: Threshold {
+    (result == threshold) == spells(number_in(text), threshold.hundredths)
+  }
+
+  claim never panics
+
   number = number_in(text)
   (whole, fraction) = number.cut(if number.has(',') { ',' } else { '.' })
   percent = if whole.is_empty() { 0 } else { try whole.parse_digits(10) }
@@ -54,4 +78,9 @@ pub fn read_threshold(text: Str) -> Threshold? {
 fn number_in(text: Str) -> Str {
   trimmed = unicode.trim(text)
   unicode.trim(trimmed.strip_suffix("%") else trimmed)
+}
+
+// What the page writes in the field is never refused, and reads back as itself.
+pub proof fn threshold_reads_back(threshold: Threshold) {
+  claim read_threshold(write_threshold(threshold)) == threshold
 }
