@@ -27,9 +27,10 @@ field starts with the threshold in use.
 - The field takes a percentage from 0.01 to 20, with one or two decimals after a point or a comma, or
   none. The leading zero, a closing % and spaces around the number are optional. It takes effect on
   Enter, which doesn't drop the toast, or on leaving the field.
-- Anything else, even `5.` or `0.250`, is refused beside the field, and changes nothing. The toast
-  won't drop while the refusal shows. It shows on both screens, until the field is put right, one of
-  the four usual thresholds is picked, or the page is reloaded.
+- Anything else, even `5.` or `0.250`, is refused beside the field, and changes nothing. The refusal
+  shows on both screens, until the field is put right, one of the four usual thresholds is picked, or
+  the page is reloaded. Meanwhile the first screen won't drop the toast, but "Shuffle again" and links
+  still work, at the threshold in use.
 - A threshold is written without trailing zeros, as "0.25% (1 in 400)". The bracket is left out unless
   it's a whole number, as in "3%".
 - Odds never read as being on the wrong side of the threshold. They get a second decimal where one
