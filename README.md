@@ -61,62 +61,78 @@ choice beside each threshold control:
 
 ## The rules, and what's proved
 
-These are proved of the functions that the page gets its tables, odds and verdict from, for a record
-of any length, under each choice for draws. They stop at those functions' answers, since no claim can
-say what a view draws.
+These are proved of the functions behind the page, for a record of any length, under each choice for
+draws. That each control calls the right function, and that the page shows and saves its answer, is
+only tested. The claims in `app.stet` rely on Stet's experimental model of a page.
 
-- **A text that isn't refused is read as exactly the results written in it, in order.** A record of
-  up to 200 results that the page writes as letters, for the field or a link, is never refused, and
-  reads back as itself (`notation.stet`). Which other texts are refused is only tested.
-- **A link reads back as its record's letters,** and as its choice if it has draws (`link.stet`).
-  That the page then opens with them is only tested.
-- **A refusal's quote has twelve characters at most** (`quote.stet`).
+### Your record
+
+- **A text that isn't refused is read as exactly the results written in it, in order.** Up to 200 of
+  the letters W, D and L are never refused, so a record that the page writes reads back as itself
+  (`notation.stet`). Which other texts are refused is only tested.
+- **A link reads back as its record,** with its choice for draws if it has any draws (`link.stet`).
+- **A refusal quotes twelve characters of your text at most** (`quote.stet`).
+- **A text that Clear, an example or a link replaces is kept,** until you ask for it to be forgotten
+  (`notepad.stet`). No copy is kept when you type or paste over it, or use the buttons that add or
+  remove a result.
+
+### The tables and the odds
+
 - **Every shuffled copy has exactly your wins, draws and losses.** There are twelve tables, and yours
   has your record in its own order (`lineup.stet`).
 - **Your worst streak is a real one, no streak is longer, and none as long comes before it.** It never
   has a win in it, and it counts a draw only if draws add to a streak (`record.stet`).
-- **The odds are exact whole-number counts, and never depend on the seed.** `orderings.stet` defines a
-  list that has every reordering just once. The counting in `counting.stet` gives the same counts
-  as going through that list would, and your odds are the number with a streak at least as long as
-  yours, out of them all (`trial.stet`). That total is the same under every choice.
-- **A typed threshold is read as exactly the number that's written, and is refused just when that isn't
-  one from 0.01 to 20 with up to two decimals.** What the page writes in the field reads back as itself
-  (`threshold.stet`). Taking off the spaces and the % first is only tested.
+- **The odds are exact whole-number counts, and never depend on the shuffles.** They're the number of
+  orders with a streak at least as long as yours, out of all the orders, just as if each order had
+  been listed once and checked (`orderings.stet`, `counting.stet`, `trial.stet`). The number of orders
+  is the same under every choice for draws.
+- **A chance is from 0 to 100%** (`odds.stet`).
+- **Each term in the bill's last step counts the orders that it describes,** and together they come
+  to the number that are luckier than yours (`counting.stet`).
+- **The tally counts the eleven copies of each deal,** and never your own table (`lineup.stet`,
+  `trial.stet`).
+
+### The threshold and the verdict
+
+- **A typed threshold is read as exactly the number that's written.** It's refused if it isn't a number
+  from 0.01 to 20 with up to two decimals, and only then. What the page writes in the field reads
+  back as itself (`threshold.stet`). Taking off the spaces and the % first is only tested.
 - **The threshold in use is the one that was picked or typed.** A refused text leaves it as it was, and
   so does choosing "Another…". Picking a usual one ends any refusal (`picker.stet`, `app.stet`). That
   the toast won't drop during a refusal is only tested.
 - **The four usual thresholds are exactly 1 in 10, 20, 100 and 1,000** (`threshold.stet`). At those,
   picked or typed, odds are rounded down to one decimal, and "1 in" is rounded up (`odds.stet`).
 - **A streak is called unusual when its odds are below the threshold, and only then.** Odds that
-  equal it aren't below it. Rounding them to a percentage, or to "1 in" a whole number, never moves
-  them across the threshold in use, whichever that is (`odds.stet`).
-- **"The toast can't tell" just when your worst streak is two or more, and no streak is rare enough**
-  for the threshold. The stamp and every row of the table of odds then get that verdict (`trial.stet`).
+  equal it aren't below it (`odds.stet`, `trial.stet`).
+- **Rounding never moves the odds that get a verdict across the threshold,** as a percentage or as
+  "about 1 in" (`odds.stet`). The figures under the mound's columns aren't covered, and can cross a
+  typed one. At 2.35%, a column of 2.38% says 2.3%.
+- **The verdict is "The toast can't tell" when your worst streak is two or more and no streak would be
+  unusual,** and only then. The stamp and every row of the table of odds say so too (`trial.stet`).
 - **"It takes a streak of 9 or more" is exact.** Every streak from that length up to the longest possible
-  is unusual, and no shorter one is. No length is given only when none is unusual (`odds.stet`).
-- **A chance is from 0 to 100%** (`odds.stet`).
-- **The mound's columns have the true odds.** They cover each streak once, from the shortest that's
-  possible to the longest. Their counts add up to all the orders, and those from your
-  column on add up to the verdict's count (`mound.stet`). The percentages on screen are each rounded
-  down, so they can add up to a little less.
-- **Every streak from the mound's "Unusual from 9" onward is unusual at the threshold, and none before
-  it is.** That streak starts a column, and there's no mark only when no streak is unusual
-  (`mound.stet`).
+  is unusual, and no shorter one is. The page gives a length whenever there is one (`odds.stet`).
+
+### The mound
+
+- **The columns have the true odds.** They cover each streak once, from the shortest that's possible
+  to the longest. Their counts add up to all the orders, and those from your column on add up to the
+  verdict's count (`mound.stet`). The percentages on screen are each rounded down, so they can add up
+  to a little less.
+- **The mark "Unusual from 9" is exact too.** That streak starts a column, and the mark is there
+  whenever some streak is unusual (`mound.stet`).
 - **Each table stands in its own streak's column,** on the floor or on another table, and no two share
   a spot (`mound.stet`).
-- **Each of the bill's terms counts what its label says,** and they come to the number of
-  orders that avoid the streak (`counting.stet`).
-- **The tally counts the eleven copies of each deal, under each choice,** and never your own table
-  (`lineup.stet`, `trial.stet`).
-- **Changing the choice changes the odds, and nothing else.** The tables and the tally's counts stay,
-  so changing it back gives the same figures. A record without draws is always measured in the same
-  way, whatever was chosen (`trial.stet`, `app.stet`).
-- **Guessing, sweeping and choosing a threshold leave the twelve tables as they were,** and shuffling
-  again keeps your record and its odds. Picking or typing a threshold also leaves the tally and the
-  exact counts (`trial.stet`, `app.stet`). The claims in `app.stet` rely on Stet's experimental model
-  of a page. That each control calls the right function is only tested.
-- **Replacing your text never loses it,** until you ask for it to be forgotten (`notepad.stet`). That
-  Clear, the examples and links go that way, and that the old text is listed and saved, is only tested.
+
+### What stays the same
+
+- **Changing what a draw does leaves the toast as it fell.** The streaks, the odds and the tally follow
+  the new choice, and changing it back gives the same figures as before. The choice makes no
+  difference to a record without draws (`trial.stet`, `app.stet`).
+- **Changing the threshold leaves the toast, the tally and the exact counts as they were** (`app.stet`).
+- **Guessing and sweeping leave the twelve tables as they were,** and shuffling again keeps your record
+  and its odds (`trial.stet`, `app.stet`).
+
+### The recurrence
 
 If `A(w, l)` counts the orders of `w` wins and `l` losses that never lose `k` in a row, the
 recurrence is `A(w, l) = A(w − 1, l) + A(w, l − 1) − A(w − 1, l − k)`. With `d` draws, each of those
