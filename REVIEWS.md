@@ -48,3 +48,70 @@ All of it was on the built site, in Chromium.
   a link opened during typing, Back and Forward, and bringing back a replaced text after a reload.
 - Double clicks and double taps on the buttons that lead from one stage to the next, from 320 to
   1,920 pixels. The field, its refusal, the rack and the mound's figures at 320 pixels.
+
+## 2027-01-08, a second look, at 3ce2833
+
+Three bugs, of which the first gives a wrong verdict. The counting held up, and nothing panicked.
+The code hasn't changed since the review above, so its lost tap is still open.
+
+### The bugs
+
+**1. A pasted column's heading is counted as games, and can turn the verdict.**
+
+- Input: paste a spreadsheet's column with the heading `W/L`, and then these twenty results, one to
+  a line: `LLLLLWWLWLWWWLWWLWWW`. Sweep at 5%.
+- The right answer: a refusal that marks the heading, as `Result` gets, or else the verdict on the
+  twenty games. That's "No sign of a curse. Losing 5 in a row is ordinary.", at 9.7%. The player
+  never lost six running.
+- What it did: "Crumbs. Losing 6 in a row is unusual.", at 3.6%, with no warning. It read 22 results,
+  and the heading's L joined the first streak. `Win/Loss`, `W-L` and `W/D/L` are counted too.
+  `W/L` could be meant as two games, but alone above a column it's a usual heading, and README.md
+  doesn't name this gap.
+
+**2. Going Back to an earlier visit wipes the tab's saved texts.**
+
+- Input: open the page, go to another site in the same tab, and open the page again by its address.
+  Type `won, lost, lost, won`, press Clear, and type `WLLLWLW`. Press Back twice, to the first visit,
+  and reload.
+- The right answer: `WLLLWLW` in the field, and the other text under "bring back". README.md says
+  that a tab remembers its texts through a reload, and that a cleared text is kept until you ask for
+  it to be forgotten. With Chromium's back/forward cache turned off, Back does show the later text.
+- What it did: the field was empty, with nothing to bring back. In another run, the saved threshold
+  and choice for draws went back to the first visit's too. Forward can still recover the later visit,
+  but after opening a friend's link from the first one, both texts were gone for good.
+
+**3. In high-contrast mode, the mound has no bars.**
+
+- Input: with forced colors on, light or dark, sweep "A football season". I used Chromium's emulation.
+- The right answer: bars behind the tables, since they're the picture of the true odds.
+- What it did: the bars, the ground and the line where unusual begins are invisible, above a caption
+  that still says "The bars count every possible order." The tables and all the figures show.
+
+### For the owner to decide
+
+- **A full stop that stands for a draw is skipped.** `L,L,.,L,L,W,W,W,W,W,W` is unusual, at 3.3%, and
+  with D for the stop it's ordinary, at 78.7%. A dash, a `?` or nothing in that cell is refused. The
+  tests treat a stop as a separator, but README.md never mentions it.
+- **So is an empty cell at the end of a line,** as README.md says. `L,L,` and a second line
+  `L,L,W,W,W,W,W,W` get the same 3.3%.
+- **A link that's cut short opens without warning.** "A football season" with `&draws=adds` is
+  unusual, at 0.3%. Without that ending it's ordinary, at 95.7%, and its first 24 letters open as a
+  record of their own.
+- **A damaged link forgets its choice for draws.** Put an X among that link's letters, open it, and
+  put the text right. The choice is then "ends a streak", and the verdict is ordinary.
+
+### What I tried
+
+All of it was on the built site, in Chromium.
+
+- Every mix of 1 to 7 results, under each choice for draws, which makes 287 deals. Each term of the
+  bill's last step agreed with a listing of all the orders. The toast, the red slices, the cards,
+  the tables' spoken labels and the reply to a guess were right too, including for 64 exact twins.
+- Double clicks and taps on Clear, three of the examples and "bring back", from 320 to 1,920 pixels.
+  "Forget these" can slide under the pointer, but no text was lost.
+- Storage that's blocked or damaged, a tab saved in an older form, and no clipboard.
+- Playing by keyboard, undo, typing in the middle of a text, and Enter during an input method's
+  composition. Correcting a refused threshold, and pressing "Drop the toast" without Enter.
+- 16 odd links, with escapes, closing punctuation, a query or a text fragment.
+- Dark mode, and mounds of 1, 150 and 200 results on a phone. At 200, dropping the toast took about
+  7 seconds on a processor slowed four times, and twelve more shuffles at full speed didn't slow down.
