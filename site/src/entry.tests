@@ -114,6 +114,23 @@ test "a bad loss is refused, and isn't counted twice" {
   ]
 }
 
+test "a column's heading is refused, and isn't counted as games" {
+  column = "LLLLLWWLWLWWWLWWLWWW".char_list().map(letter => "{letter}").join("\n")
+  tab = open_tab("/")
+  tab.paste(css("#record"), "W/L\n{column}")
+  expect tab.is_disabled("Drop the toast") and tab.texts(css("#advice mark")) == ["W/L"]
+  expect tab.texts(css("#advice")) == [
+    "The first line looks like a heading. Delete it, or put its results one to a line if they're games. See character 1: “W/L”",
+  ]
+
+  tab.click("Clear")
+  tab.paste(css("#record"), column)
+  for button in ["Drop the toast", "I can't tell", "Sweep into a mound"] { tab.click(button) }
+  expect tab.texts(css("h2")) == ["No sign of a curse. Losing 5 in a row is ordinary."]
+  expect tab.texts(css(".bracket strong")) == ["9.7%"]
+  expect tab.has_text(css(".bill"), "16,380") and tab.has_text(css(".bill"), "167,960")
+}
+
 test "a full record takes no more, and one that's too long is refused" {
   tab = open_tab("/")
   tab.type(css("#record"), "W".repeat(200))

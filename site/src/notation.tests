@@ -78,6 +78,32 @@ test "a record can have 200 results, and no more" {
   expect read_record("W".repeat(200) + "D") fails Mistake { fault: :too_many(201), .. }
 }
 
+test "a heading above a column is refused, and marked" {
+  heading = each("W/L", "Win/Loss", "W-L", "WL", "L/W", "W/D/L", "Win/Draw/Loss")
+  column = "LLLLLWWLWLWWWLWWLWWW".char_list().map(letter => "{letter}").join("\n")
+  for text in ["{heading}\n{column}", "\n{heading}\n{column}", "{heading}\n\n{column}"] {
+    expect reading(text) == "heading [{heading.first_chars(12)}]"
+    expect reading(text.replace("\n", "\r\n")).trim() == "heading [{heading.first_chars(12)}]"
+  }
+}
+
+test "a heading needs two lines below it, and comes before any fault but an unreadable word" {
+  expect reading("W/L\nL") == "WLL" and reading("W/L\nL\nL") == "heading [W/L]"
+  expect reading("W/L" + "\nL".repeat(200)) == "heading [W/L]"
+  expect reading("Good/Bad\nW\nL") == "heading [Good/Bad]"
+  expect reading("Result\nL\nL") == "unreadable [Result]"
+  expect reading("W/L\nL\nK") == "unreadable [K]" and reading("W/L\nL\nL\nK") == "unreadable [K]"
+}
+
+test "a first line that isn't like a heading is read as games" {
+  for (text, record) in [
+    ("won, lost\nlost", "WLL"), ("WWL\nL\nW", "WWLLW"), ("W L\nL L\nW", "WLLLW"),
+    ("Win\nL\nL", "WLL"), ("W/L L L", "WLLL"), ("L,L,.,L,L", "LLLL"),
+  ] {
+    expect reading(text) == record
+  }
+}
+
 test "a record reads back as it was written" (outcomes: List<Outcome>) {
   record = outcomes[..min(outcomes.size, max_results)]
   expect read_record(write_record(record)) == record
