@@ -159,12 +159,24 @@ fn is_sound_line(shape: Str) -> Bool {
   not shape.has('-') or inner == "R" + "-R".repeat(shape.count("-"))
 }
 
+// The rule for a heading, as README.md gives it. Each line is given as its results' letters.
+fn has_heading(all_lines: [Text]) -> Bool {
+  lines = all_lines.filter(line => not line.is_empty())
+  first = lines.first() else return false
+  first.size is 2 | 3
+    and Set.of(first.char_list()).size == first.size
+    and lines.size >= 3
+    and lines[1..].all(line => line.size == 1)
+}
+
 fn expect_true_reading(pieces: [Piece]) {
   text = pieces.map(piece => piece.typed).join("")
   shapes = pieces.map(piece => piece.shape).join("")
   adjectives = pieces.count(piece => piece is :good | :bad)
-  is_sound =
-    shapes.lines().all(is_sound_line) and (adjectives == 0 or adjectives == shapes.count("R"))
+  letters = pieces.map(piece => if piece.shape == "\n" { "\n" } else { piece.letter }).join("")
+  is_sound = shapes.lines().all(is_sound_line)
+    and (adjectives == 0 or adjectives == shapes.count("R"))
+    and not has_heading(letters.lines().map(line => "{line}"))
   expected = if is_sound { pieces.map(piece => piece.letter).join("") } else { "refused" }
   found = write_record(read_record(text)) catch _ { "refused" }
   expect (text, found) == (text, expected)
@@ -183,5 +195,64 @@ test "so is every short text" {
     expect_true_reading(
       List.filled_by(length, at => Piece.all[number / Int(kinds).pow(at) % kinds])
     )
+  }
+}
+
+// Random pieces seldom make a column, so these texts are built a line at a time.
+table Spelling | win: Str | draw: Str | loss: Str | between: Str {
+  run          | "W"      | "D"       | "L"       | ""
+  slashes      | "w"      | "d"       | "l"       | "/"
+  words        | "Win"    | "Draw"    | "Loss"    | " - "
+  cells        | "won"    | "tied"    | "defeat"  | "\t"
+}
+
+table LineEnd | typed: Str {
+  unix        | "\n"
+  windows     | "\r\n"
+  old_mac     | "\r"
+  blank_line  | "\n \n"
+  only_marks  | ",\n.|\u{200b}\n "
+}
+
+fn spelled(line: [Outcome], spelling: Spelling) -> Text {
+  words = line.map(outcome => match outcome {
+    :win => spelling.win
+    :draw => spelling.draw
+    :loss => spelling.loss
+  })
+
+  words.join(spelling.between)
+}
+
+fn expect_games_or_heading(lines: [List<Outcome>], spelling: Spelling, line_end: LineEnd) {
+  text = lines.map(line => spelled(line, spelling)).join(line_end.typed)
+  letters = lines.map(line => write_record(line))
+  expected = if has_heading(letters) { "heading" } else { letters.join("") }
+  expect (text, reading(text).cut(' ').0) == (text, expected[..])
+}
+
+type Line = List<Outcome> where it.size <= 4
+type Column = List<Outcome> where it.size <= 30
+
+test "whatever is above a column is read as games, unless it's like a heading" (
+  top: Line,
+  column: Column,
+  spelling: Spelling,
+  line_end: LineEnd,
+) {
+  lines: List<List<Outcome>> = [[], top] + column.map(outcome => [outcome])
+  expect_games_or_heading(lines, spelling, line_end)
+}
+
+test "so is every short first line, above every few lines of up to two results" {
+  set_time_limit(120s)
+  belows: List<List<Outcome>> = [[], [:loss], [:win, :loss]]
+  size = each(0..=4)
+  for number in 0..3.pow(size) {
+    top = List.filled_by(size, at => Outcome.all[number / 3.pow(at) % 3])
+    for shape in 0..81 {
+      below = List.filled_by(4, at => belows[shape / 3.pow(at) % 3])
+      expect_games_or_heading([top] + below, :slashes, :unix)
+    }
   }
 }
