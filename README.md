@@ -19,6 +19,17 @@ needs Node 22.15 or later.
     stet test --scripts    # runs the tests and the scripts in test/, which need Chromium
     stet release           # writes site/dist, to be served at the top of a site
 
+## A column's heading
+
+A text is refused as having a heading when its first line has two or three results, no two alike, two
+or more lines follow, and each of those has exactly one. Lines without results are ignored. So `W/L` or
+`Win/Draw/Loss` above a column is refused. The refusal marks that line, and says to delete it, or to
+put its results one to a line if they're games. It comes before every other refusal but that of an
+unreadable word.
+
+**Any other heading that reads as results is counted,** such as `Win` above a column, or `W/L` on the
+same line as the games.
+
 ## The threshold
 
 The threshold is 5% unless you choose 10%, 1% or 0.1%, or choose "Another…" and type your own. Its
@@ -147,7 +158,7 @@ orders stands for all the ways of placing the draws in it (`placings.stet`):
 ## What's only tested
 
 - Which records are refused, what a refusal marks, and that reading never panics. The reader is compared
-  with a plain model of the rules for dashes, empty cells and mixed words.
+  with a plain model of the rules for headings, dashes, empty cells and mixed words.
 - That the shuffles, and the choice of your table, are fair.
 - That nothing but the order of its toast sets your table apart before the guess. For one record,
   `test/disguise.mjs` compares all the page's markup, styles and animations with you in each seat.
@@ -178,7 +189,8 @@ orders stands for all the ways of placing the draws in it (`placings.stet`):
 - An empty cell is refused. That's the same mark twice on one line (comma, semicolon, slash, bar or
   tab), with nothing visible between.
 - **Some draws can't be seen.** Blank lines, even ones of tabs, and one such mark at either end of a line
-  only separate, so a draw that's left as one of those is skipped. And `L - L` is two losses in a row.
+  only separate, so a draw that's left as one of those is skipped. A full stop only separates too, so a
+  draw that's written as one is skipped. And `L - L` is two losses in a row.
 - A text that mixes "good" or "bad" with any other way of writing a result is refused.
 - A refusal says what's wrong, what to write instead, and where. It quotes up to twelve characters of
   that line, and marks the trouble. Invisible characters are ignored, and aren't counted or quoted.

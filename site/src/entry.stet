@@ -29,6 +29,7 @@ fn read_draft(text: Str) -> Draft {
 fn advice(fault: Fault) -> Text {
   match fault {
     :unreadable => "Can't read the marked part. Write W for a win, D for a draw and L for a loss."
+    :heading => "The first line looks like a heading. Delete it, or put its results one to a line if they're games."
     :stray_dash => "A dash is out of place. Write D for a draw, and give a line either no dashes, or just one between each two results."
     :missing_dash => "Two results have no dash between them, though others on their line do. Write D for a draw, and put one dash between each two results, or none at all."
     :empty_cell => "There's an empty cell. Put its result in it, and write D for a draw."

@@ -8,6 +8,7 @@ pub const max_results = 200
 
 pub type Fault =
   | unreadable
+  | heading
   | stray_dash
   | missing_dash
   | empty_cell
@@ -69,6 +70,7 @@ pub fn read_record(text: Str) -> List<Outcome> fails Mistake {
 
   chars = visible_chars(text)
   results = read_results(chars)
+  if heading_in(chars, results) is some(line) { fail Mistake(:heading, chars, line) }
 
   // "bad loss" may be one result or two.
   if results.first_where(it => it.is_adjective != results[0].is_adjective) is some(other) {
@@ -203,6 +205,38 @@ fn unreadable_part(chars: [Char], word: Span, first_stray: Size) -> Span {
   Span { from: first_stray, to }
 }
 
+// Above a column of single results, a line such as "W/L" is likelier to be its heading than games.
+fn heading_in(chars: [Char], results: [Written]) -> Span? {
+  claim if are_letters(chars) { result is none }
+
+  rows = rows_in(chars, results)
+  if rows.size < 3 or rows[1..].any(row => row.outcomes.size != 1) { return none }
+
+  // With no two alike, it can't have more than three results.
+  Row { line, outcomes } = rows[0]
+  if outcomes.size < 2 or Set.of(outcomes).size < outcomes.size { return none }
+  stretch_of(chars, line, char => not char.is_space())
+}
+
+// A line that has results in it.
+data Row { line: Span, outcomes: List<Outcome> }
+
+fn rows_in(chars: [Char], results: [Written]) -> List<Row> {
+  var rows = List<Row>()
+  var next: Size = 0
+  for line in lines_in(chars) {
+    var outcomes = List<Outcome>()
+    while next < results.size and results[next].span.to <= line.to {
+      outcomes.push(results[next].outcome)
+      next += 1
+    }
+
+    if not outcomes.is_empty() { rows.push(Row { line, outcomes }) }
+  }
+
+  rows
+}
+
 // The same mark twice, with nothing visible between, is an empty cell, which may be a draw.
 fn check_cells(chars: [Char], line: Span) fails Mistake {
   if chars[line.from..line.to].all(char => char.is_space()) { return }
@@ -242,10 +276,12 @@ fn check_dashes(chars: [Char], line: Span, results: [Written]) fails Mistake {
   if unjoined.first() is some(pair) { fail Mistake(:missing_dash, chars, pair) }
 }
 
-// From the first dash in a span to the last.
-fn dashes_in(chars: [Char], span: Span) -> Span? {
+fn dashes_in(chars: [Char], span: Span) -> Span? { stretch_of(chars, span, is_dash) }
+
+// From the first character in a span that matches, to the last.
+fn stretch_of(chars: [Char], span: Span, matches: fn(Char) -> Bool) -> Span? {
   part = chars[span.from..span.to]
-  (first, last) = (try part.find_where(is_dash), try part.find_last_where(is_dash))
+  (first, last) = (try part.find_where(matches), try part.find_last_where(matches))
   Span { from: span.from + first, to: span.from + last + 1 }
 }
 
