@@ -1,28 +1,25 @@
-// Opens the built site in Chromium, for what a page test can't see: computed styles, and
-// animations that haven't finished.
+// Opens the built site in Chromium, for what a page test can't see: computed styles, animations
+// that haven't finished, and pages that the browser keeps for Back and Forward.
 import { spawn } from "node:child_process";
-import { once } from "node:events";
+import { EventEmitter, once } from "node:events";
 import { mkdtemp, readFile, rm } from "node:fs/promises";
 import { createServer } from "node:http";
 import { tmpdir } from "node:os";
 import { extname, join } from "node:path";
 
 const timeLimitMs = 180_000;
+const keyCodes = { Enter: 13, ArrowUp: 38, ArrowDown: 40 };
 const contentTypes = { ".html": "text/html", ".js": "text/javascript", ".css": "text/css" };
 
-// Drops a record's toast, and then calls `steps` with a page. Its `run` calls a function in the
-// browser and gives the result, and its `click` presses the button that has some text.
-export async function withToastDropped(record, steps) {
+// Opens the first screen in a new browser, and calls `steps` with the page that `openPage` gives.
+export async function withPage(steps, extraFlags = []) {
   const server = await serve(process.env.SITE);
   const profile = await mkdtemp(join(tmpdir(), "toast-"));
-  const chromium = launch(profile);
+  const chromium = launch(profile, extraFlags);
   const exited = once(chromium, "exit");
-  const send = connect(chromium);
+  const devTools = connect(chromium);
   try {
-    const page = await openPage(send, `http://127.0.0.1:${server.address().port}/`);
-    await page.run(type, record);
-    await page.click("Drop the toast");
-    await steps(page);
+    await steps(await openPage(devTools, server.address().port));
   } finally {
     server.close();
     chromium.kill();
@@ -30,6 +27,12 @@ export async function withToastDropped(record, steps) {
     await rm(profile, { recursive: true, maxRetries: 10 });
   }
 }
+
+export const withToastDropped = (record, steps) => withPage(async page => {
+  await page.type("#record", record);
+  await page.click("Drop the toast");
+  await steps(page);
+});
 
 async function serve(site) {
   const server = createServer(async (request, response) => {
@@ -42,8 +45,8 @@ async function serve(site) {
   return server;
 }
 
-function launch(profile) {
-  const flags = ["--headless", "--remote-debugging-pipe", `--user-data-dir=${profile}`];
+function launch(profile, extraFlags) {
+  const flags = ["--headless", "--remote-debugging-pipe", `--user-data-dir=${profile}`, ...extraFlags];
 
   // Its sandbox doesn't start in most containers, and it only ever opens this site.
   flags.push("--no-sandbox", "--disable-background-networking", "--window-size=1280,1000");
@@ -53,48 +56,99 @@ function launch(profile) {
   });
 }
 
-// Returns a function that sends a DevTools command. Each message is JSON that ends in a zero byte.
+// Gives a function that sends a DevTools command, and the events. Each message is JSON that ends in
+// a zero byte.
 function connect(chromium) {
   const [commands, replies] = chromium.stdio.slice(3);
   const calls = [];
+  const events = new EventEmitter();
   let unread = "";
   replies.setEncoding("utf8").on("data", chunk => {
     const messages = (unread + chunk).split("\0");
     unread = messages.pop();
-    for (const { id, result, error } of messages.map(message => JSON.parse(message))) {
-      if (error) calls[id].reject(new Error(error.message));
-      else calls[id]?.resolve(result);
+    for (const { id, method, result, error } of messages.map(message => JSON.parse(message))) {
+      if (method) events.emit(method);
+      else if (error) calls[id].reject(new Error(error.message));
+      else calls[id].resolve(result);
     }
   });
   chromium.on("exit", () => calls.forEach(call => call.reject(new Error("Chromium has stopped"))));
-  return (method, params, sessionId) => new Promise((resolve, reject) => {
+  const send = (method, params, sessionId) => new Promise((resolve, reject) => {
     commands.write(JSON.stringify({ id: calls.length, method, params, sessionId }) + "\0");
     calls.push({ resolve, reject });
   });
+  return { send, events };
 }
 
-async function openPage(send, url) {
+// The page's `run` calls a function in the browser and gives the result, `click` presses the button
+// that has some text, and `command` sends a DevTools command.
+async function openPage({ send, events }, port) {
   const { targetId } = await send("Target.createTarget", { url: "about:blank" });
   const { sessionId } = await send("Target.attachToTarget", { targetId, flatten: true });
   const command = (method, params) => send(method, params, sessionId);
 
-  async function run(inBrowser, argument) {
-    const expression = `${shown}; (${inBrowser})(${JSON.stringify(argument)})`;
+  async function run(inBrowser, ...values) {
+    const expression = `${shown}; (${inBrowser})(...${JSON.stringify(values)})`;
     const options = { expression, awaitPromise: true, returnByValue: true };
     const { result, exceptionDetails } = await command("Runtime.evaluate", options);
     if (exceptionDetails) throw new Error(exceptionDetails.exception.description);
     return result.value;
   }
 
+  async function navigate(method, params) {
+    const arrived = once(events, "Page.frameNavigated", { signal: AbortSignal.timeout(timeLimitMs) });
+    await command(method, params);
+    await arrived;
+    await run(loaded);
+  }
+
+  // Goes Back, or Forward if `steps` is positive, through one page at a time.
+  async function go(steps) {
+    for (let step = 0; step < Math.abs(steps); step += 1) {
+      const { entries, currentIndex } = await command("Page.getNavigationHistory");
+      const entryId = entries[currentIndex + Math.sign(steps)].id;
+      await navigate("Page.navigateToHistoryEntry", { entryId });
+    }
+  }
+
+  async function press(key) {
+    const windowsVirtualKeyCode = keyCodes[key];
+    for (const type of ["keyDown", "keyUp"]) {
+      await command("Input.dispatchKeyEvent", { type, key, windowsVirtualKeyCode });
+    }
+
+    await run(() => new Promise(requestAnimationFrame));
+  }
+
+  // This uses the keyboard, since the browser only remembers a choice that a person made.
+  async function choose(selector, value) {
+    const steps = await run(focusList, selector, value);
+    for (let step = 0; step < Math.abs(steps); step += 1) await press(steps > 0 ? "ArrowDown" : "ArrowUp");
+  }
+
   const setMotion = value =>
     command("Emulation.setEmulatedMedia", { features: [{ name: "prefers-reduced-motion", value }] });
 
+  const address = `http://127.0.0.1:${port}/`;
   await setMotion("no-preference");
-  await command("Page.navigate", { url });
+  await command("Page.enable");
+  await navigate("Page.navigate", { url: address });
 
   // With their clock stopped, animations wait to be looked at, however slow the machine is.
   await command("Animation.setPlaybackRate", { playbackRate: 0 });
-  return { run, click: text => run(click, text), reduceMotion: () => setMotion("reduce") };
+  return {
+    address,
+    command,
+    run,
+    go,
+    press,
+    choose,
+    visit: url => navigate("Page.navigate", { url }),
+    reload: () => navigate("Page.reload"),
+    click: text => run(click, text),
+    type: (selector, text) => run(type, selector, text),
+    reduceMotion: () => setMotion("reduce"),
+  };
 }
 
 // The rest run in the browser.
@@ -104,9 +158,25 @@ async function shown(find) {
   return find();
 }
 
-async function type(record) {
-  (await shown(() => document.querySelector("#record"))).focus();
-  document.execCommand("insertText", false, record);
+async function type(selector, text) {
+  const field = await shown(() => document.querySelector(selector));
+  field.focus();
+  field.select();
+  document.execCommand("insertText", false, text);
+  await new Promise(requestAnimationFrame);
+}
+
+// Gives how far down the list an option is from the one that's chosen.
+async function focusList(selector, value) {
+  const list = await shown(() => document.querySelector(selector));
+  list.focus();
+  return [...list.options].findIndex(option => option.value === value) - list.selectedIndex;
+}
+
+// The browser refills a form just after the page has loaded, so this waits a little longer.
+async function loaded() {
+  await shown(() => document.readyState === "complete");
+  for (let frame = 0; frame < 3; frame += 1) await new Promise(requestAnimationFrame);
 }
 
 async function click(text) {
