@@ -78,3 +78,66 @@ await withPage(async page => {
     await expectScreen(page, { ...blank, text: football, drawRule: "adds" }, `after going ${steps}`);
   }
 });
+
+// Every way to change what the tab keeps. Each makes its change on the page, and in a plain model.
+const changes = {
+  async type(page, kept, round) {
+    kept.text = "D" + "WL".repeat(round);
+    await page.type("#record", kept.text);
+  },
+  async clear(page, kept, round) {
+    kept.earlier.unshift(kept.text);
+    await page.click("Clear");
+    await changes.type(page, kept, round);
+  },
+  async forget(page, kept, round) {
+    if (kept.earlier.length === 0) return changes.clear(page, kept, round);
+    kept.earlier = [];
+    await page.click("Forget these");
+  },
+  async pickThreshold(page, kept) {
+    kept.threshold = kept.threshold === "strict" ? "lenient" : "strict";
+    await page.choose(".threshold select", kept.threshold);
+  },
+  async typeThreshold(page, kept, round) {
+    kept.threshold = `${(300 + round) / 100}% is in use.`;
+    await enterThreshold(page, kept.threshold.split("%")[0]);
+  },
+  async chooseDrawRule(page, kept) {
+    kept.drawRule = kept.drawRule === "adds" ? "skipped" : "adds";
+    await page.choose(".draw-rule select", kept.drawRule);
+  },
+};
+
+// Wanders among three visits, and changes something in each that it comes to. It often leaves one
+// on its mound, where nothing but the first screen will do once another has made a change.
+async function wander(page) {
+  let seed = 26;
+  const below = count => (seed = (seed * 48271) % 2147483647) % count;
+
+  const kept = { ...structuredClone(blank), drawRule: "ends" };
+  await changes.type(page, kept, 0);
+  for (const _ of [1, 2]) await visitAgain(page);
+
+  let visit = 2;
+  const story = [];
+  const names = Object.keys(changes);
+  for (let round = 1; round <= 3 * names.length; round += 1) {
+    const name = names[round % names.length];
+    await changes[name](page, kept, round);
+    if (below(3) === 0) await sweep(page);
+
+    const next = (visit + 1 + below(2)) % 3;
+    story.push(`${name} in visit ${visit}, go to visit ${next}`);
+    await page.go(2 * (next - visit));
+    await expectScreen(page, kept, story);
+    visit = next;
+  }
+
+  await page.reload();
+  await expectScreen(page, kept, "after a reload");
+}
+
+// A visit that the browser hasn't kept is loaded again, and has its old form offered back to it.
+await withPage(wander);
+await withPage(wander, ["--disable-features=BackForwardCache"]);
