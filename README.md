@@ -70,6 +70,18 @@ choice beside each threshold control:
   makes it the tab's choice. A link with draws and no choice sets the default.
 - A record without draws has no choice, and neither it nor its link uses or changes the last one.
 
+## Back and Forward
+
+One tab can hold several visits to the page. If another of them has changed the tab's texts, threshold
+or choice for draws, returning by Back or Forward shows the first screen, with the latest of them all.
+Otherwise a visit that the browser has kept is as it was left.
+
+Chromium can give a kept visit an old copy of the tab's storage, so each change has it discard the tab's
+other visits (`visits.stet`). That leaves one gap. While it also keeps some other page of the same
+domain, which was opened just before or after a visit, that visit can come back with the old copy.
+Forward still has the latest, until something is changed in the old one. Closing the gap would mean saving
+records outside the tab.
+
 ## The rules, and what's proved
 
 These are proved of the functions behind the page, for a record of any length, under each choice for
@@ -168,6 +180,7 @@ orders stands for all the ways of placing the draws in it (`placings.stet`):
 - All that's drawn and written, including that the threshold and the choice on screen are the ones
   that are used. Page tests read back the toast, which slices are red, the tally, the bars,
   the mark, the verdict, the bill and the table of odds.
+- That Back and Forward bring the tab's latest texts, threshold and choice (`test/returning.mjs`).
 - Links, reloading, fitting a phone, where counts wrap, that the mound fills its room, and that the
   rack is clear of the toaster.
 
@@ -215,9 +228,10 @@ orders stands for all the ways of placing the draws in it (`placings.stet`):
 
 The page is in `site/src`. The rules are in `record`, `notation`, `quote`, `link`, `notepad`,
 `threshold`, `picker`, `orderings`, `placings`, `counting`, `odds`, `lineup`, `trial` and `mound`,
-which have no vars or views. `app` has the state, `figures` writes numbers, and each of the others
-draws one part of the page. The scripts in `test/` drive Chromium themselves, since a page test can't
-read computed styles, and finishes each animation before it looks.
+which have no vars or views. `app` has the state, `visits` keeps a tab's visits from going stale,
+`figures` writes numbers, and each of the others draws one part of the page. The scripts in `test/`
+drive Chromium themselves, since a page test can't read computed styles, has no back/forward cache, and
+finishes each animation before it looks.
 
 The page uses Stet's look, icons, toasts and data table. It leaves out tabs, since the stages come in
 a fixed order; tooltips, since every figure is already on show; and shortcuts, since Tab and Enter

@@ -144,6 +144,7 @@ async function openPage({ send, events }, port) {
     press,
     choose,
     visit: url => navigate("Page.navigate", { url }),
+    openTab: () => openPage({ send, events }, port),
     reload: () => navigate("Page.reload"),
     click: text => run(click, text),
     type: (selector, text) => run(type, selector, text),

@@ -23,9 +23,11 @@ async function readScreen() {
 const expectScreen = async (page, expected, why) =>
   assert.deepEqual({ why, screen: await page.run(readScreen) }, { why, screen: expected });
 
-async function visitAgain(page, fragment = "") {
-  await page.visit("data:text/html,Another site");
-  await page.visit(page.address + fragment);
+const leave = page => page.visit("data:text/html,Another site");
+
+async function visitAgain(page) {
+  await leave(page);
+  await page.visit(page.address);
 }
 
 async function enterThreshold(page, text) {
@@ -62,11 +64,16 @@ for (const next of ["reload", "link"]) {
   });
 }
 
-// A mound stays for as long as no other visit has changed anything.
+// A mound stays for as long as no other visit in its own tab has changed anything.
 await withPage(async page => {
   await page.click("A month of ranked");
   await sweep(page);
   await visitAgain(page);
+
+  const otherTab = await page.openTab();
+  await visitAgain(otherTab);
+  await otherTab.type("#record", "WL");
+  await page.command("Page.bringToFront");
   await page.go(-2);
   await expectScreen(page, "No sign of a curse. Losing 7 in a row is ordinary.", "with no change");
 
@@ -77,6 +84,35 @@ await withPage(async page => {
     await page.go(steps);
     await expectScreen(page, { ...blank, text: football, drawRule: "adds" }, `after going ${steps}`);
   }
+});
+
+// A browser may keep a visit despite the message, and show it what was saved meanwhile.
+await withPage(async page => {
+  await page.type("#record", "WDL");
+  const latest = { ...blank, text: "WDL", drawRule: "ends" };
+  for (const change of [{ text: "LLD" }, { earlier: ["won"] }, { threshold: "strict" }, { drawRule: "adds" }]) {
+    await sweep(page);
+    const { drawRule, ...rest } = Object.assign(latest, change);
+    await page.run(saved => (sessionStorage.entry = JSON.stringify(saved)), { ...rest, draw_rule: drawRule });
+    await leave(page);
+    await page.go(-1);
+    await expectScreen(page, latest, change);
+  }
+
+  await page.reload();
+  await expectScreen(page, latest, "after a reload");
+});
+
+// A text that couldn't be saved isn't traded for an older one that was.
+await withPage(async page => {
+  await page.type("#record", "WL");
+  await page.run(() => {
+    Storage.prototype.setItem = () => { throw new DOMException("Full", "QuotaExceededError"); };
+  });
+  await page.type("#record", "WLL");
+  await leave(page);
+  await page.go(-1);
+  await expectScreen(page, { ...blank, text: "WLL" }, "with storage full");
 });
 
 // Every way to change what the tab keeps. Each makes its change on the page, and in a plain model.

@@ -18,6 +18,7 @@ import ./sharing { CopyLink }
 import ./threshold { Preset, Threshold, read_threshold }
 import ./toast
 import ./trial { Stage, Trial }
+import ./visits { discard_kept_visits }
 
 data Saved {
   text: Text = "",
@@ -31,7 +32,7 @@ data Saved {
 Saved is Json
 
 // Each tab has its own, so a friend's link in a new tab doesn't replace what the player typed.
-live saved = storage.slot("entry", Saved {}, area: :tab)
+live saved = storage.slot("entry", Saved {}, area: :tab, on.outside_change: catch_up())
 
 var notepad = Notepad(@saved.value.text, @saved.value.earlier)
 var picker = Picker(@saved.value.threshold, typed: @saved.value.typed_threshold)
@@ -48,13 +49,25 @@ claim never uses Lineup.new except [Page, open_shared_record]
 task save {
   restart on @notepad, @picker, @draw_rule
 
-  @saved.set(Saved {
+  latest = Saved {
     text: @notepad.text,
     earlier: @notepad.earlier,
     threshold: @picker.preset else :usual,
     typed_threshold: if @picker.preset is none { @threshold } else { none },
     draw_rule: @draw_rule,
-  })
+  }
+
+  is_change = latest != @saved.value
+  @saved.set(latest)
+  if is_change and not @saved.has_failed { discard_kept_visits() }
+}
+
+// Another visit in this tab has saved something, so this one starts over from that.
+fn catch_up() {
+  @notepad = Notepad(@saved.value.text, @saved.value.earlier)
+  @picker = Picker(@saved.value.threshold, typed: @saved.value.typed_threshold)
+  @draw_rule = @saved.value.draw_rule
+  @trial = none
 }
 
 task open_shared_record {

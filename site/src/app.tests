@@ -82,25 +82,6 @@ test "the choice for draws outlasts a reload, and an entry that was saved withou
   expect tab.value(css(".draw-rule select")) == "skipped"
 }
 
-// Some browsers tell a visit what another has saved. test/returning.mjs has Chromium, which
-// doesn't.
-test "a visit that hears of another's change shows the first screen, with all that the tab keeps" {
-  latest = each(
-    Saved { text: "LLD" },
-    Saved { text: "WDL", earlier: ["won"] },
-    Saved { text: "WDL", threshold: :strict },
-    Saved { text: "WDL", draw_rule: :adds },
-  )
-  tab = playing.swept("WDL")
-  tab.store(:tab, "entry", json.encode(latest))
-  for _ in 0..2 {
-    expect tab.value(css("#record")) == latest.text and tab.texts(css(".excerpt")) == latest.earlier
-    expect tab.value(css(".threshold select")) == latest.threshold.name
-    expect tab.value(css(".draw-rule select")) == latest.draw_rule.name
-    tab.reload()
-  }
-}
-
 test "a record without draws has the same page and link, whatever was last chosen" {
   set_time_limit(120s)
   var pages = Set<List<Text>>()
