@@ -88,3 +88,23 @@ test "a link with an unknown choice is refused, and isn't opened with another" {
   tab = open_tab("/#LDLW&draws=ad")
   expect tab.value(css("#record")) == "LDLW&draws=ad" and tab.texts(css("#advice mark")) == ["&"]
 }
+
+test "a damaged link keeps its choice, for when its record is put right" {
+  set_time_limit(120s)
+  football = "WWDWLWWDWLWWLDLLDDLDLDWWLWDWWLWWDWLWWW"
+  tab = open_tab("/#X{football}&draws=adds")
+  expect tab.texts(css("#advice mark")) == ["X"] and tab.is_disabled("Drop the toast")
+  tab.type(css("#record"), football)
+  expect tab.value(css(".draw-rule select")) == "adds"
+  for button in ["Drop the toast", "I can't tell", "Sweep into a mound"] { tab.click(button) }
+  expect tab.texts(css("h2")) == ["Crumbs. Going 10 without a win is unusual."]
+  expect tab.texts(css(".bracket strong")) == ["0.3%"]
+}
+
+test "a damaged link with no known choice leaves the tab's alone, as a record without draws does" {
+  tab = open_tab("/#D&draws=skipped")
+  tab.visit(each("/#XLDLW", "/#LDLW&draws=nope", "/#WLLW&draws=adds"))
+  tab.reload()
+  tab.type(css("#record"), "LDLW")
+  expect tab.value(css(".draw-rule select")) == "skipped"
+}
