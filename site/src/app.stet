@@ -7,7 +7,7 @@ import widgets/toasts
 import ./entry { Entry }
 import ./findings { Findings }
 import ./lineup { Lineup, Seat }
-import ./link { read_link }
+import ./link { choice_after_link, read_link }
 import ./notation { read_record }
 import ./notepad { Notepad }
 import ./picker { Picker }
@@ -74,12 +74,11 @@ task open_shared_record {
   restart on router.fragment()
 
   if router.fragment().is_empty() { return }
-  link = read_link(router.fragment())
-  @notepad.replace(link.record_text)
+  @notepad.replace(read_link(router.fragment()).record_text)
+  @draw_rule = choice_after_link(router.fragment(), @draw_rule)
 
   // If the link is damaged, the entry screen says what's wrong with it.
   record = read_record(@notepad.text) catch _ { [] }
-  if has_draws(record) { @draw_rule = link.rule }
   @trial = if record.is_empty() { none } else { Trial(record, @draw_rule, new_seed()) }
 
   // Left in the address bar, the record would give the answer away.

@@ -1,5 +1,5 @@
 // What a link holds after its #. That's a record's letters, and then the rule for any draws in it.
-import ./notation { write_record }
+import ./notation { read_record, write_record }
 import ./record { DrawRule, Outcome, has_draws }
 
 const rule_marker = "&draws="
@@ -20,6 +20,31 @@ pub fn read_link(fragment: Str) -> Link {
   }
 
   Link { record_text: fragment }
+}
+
+// The choice for draws that a tab has once it has opened a link. `last` is the one that it had.
+pub fn choice_after_link(fragment: Str, last: DrawRule) -> DrawRule {
+  // The choice that a link ends in is never lost, unless its record is sound and has no use for
+  // one.
+  claim every rule: DrawRule {
+    if fragment.strip_suffix("&draws={rule.name}") is some(text) {
+      result == if is_read_with(text, draws: false) { last } else { rule }
+    }
+  }
+
+  // Nor is the tab's, to a link that ends in none, unless that's a sound record with draws.
+  claim if every rule: DrawRule { not fragment.ends_with("&draws={rule.name}") } {
+    result == if is_read_with(fragment, draws: true) { DrawRule.ends } else { last }
+  }
+
+  link = read_link(fragment)
+  record = read_record(link.record_text) catch _ { [] }
+  if has_draws(record) { link.rule } else { last }
+}
+
+spec fn is_read_with(text: Str, draws: Bool) -> Bool {
+  record = read_record(text) catch _ { return false }
+  record.has(:draw) == draws
 }
 
 // A link opens with its record's letters, and with the same rule if there are draws.
