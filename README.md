@@ -68,6 +68,8 @@ choice beside each threshold control:
   dealt since the toast was dropped. Changing it back restores every figure.
 - A tab remembers the choice. A link to a record with draws carries it, as in `#LDLW&draws=adds`, and
   makes it the tab's choice. A link with draws and no choice sets the default.
+- A link whose record is refused still makes its choice the tab's, if it ends in a known one. If it
+  doesn't, the tab's choice stays.
 - A record without draws has no choice, and neither it nor its link uses or changes the last one.
 
 ## Back and Forward
@@ -94,6 +96,9 @@ only tested. The claims in `app.stet` rely on Stet's experimental model of a pag
   the letters W, D and L are never refused, so a record that the page writes reads back as itself
   (`notation.stet`). Which other texts are refused is only tested.
 - **A link reads back as its record,** with its choice for draws if it has any draws (`link.stet`).
+- **A link that ends in a known choice makes it the tab's, even if its record is refused,** unless the
+  record is read and has no draws. Any other link leaves the tab's choice alone, unless its record is
+  read and has draws, which sets the default (`link.stet`).
 - **A refusal quotes twelve characters of your text at most** (`quote.stet`).
 - **A text that Clear, an example or a link replaces is kept,** until you ask for it to be forgotten
   (`notepad.stet`). No copy is kept when you type or paste over it, or use the buttons that add or
@@ -221,7 +226,9 @@ orders stands for all the ways of placing the draws in it (`placings.stet`):
 - A record goes with its tab, so it isn't left in the browser for the next person.
 - The buttons that add or remove a result rewrite the text as letters. The results stay, but words
   and line breaks go.
-- A link shows its record in plain letters, so a friend could read the answer from it.
+- A link shows its record in plain letters, so a friend could read the answer from it. A friend who
+  reloads before guessing sees the record too, in the field.
+- A link that's cut short can open without warning as a shorter record, or with the default choice.
 - Each percentage is rounded down, so the columns' can add up to a little less than the bracket's.
 
 ## The code

@@ -4,7 +4,7 @@ import ./record { DrawRule, Outcome, has_draws }
 
 const rule_marker = "&draws="
 
-pub data Link { record_text: Text, rule: DrawRule = :ends }
+pub data Link { record_text: Text, rule: DrawRule? = none }
 
 pub fn write_link(record: [Outcome], rule: DrawRule) -> Text {
   letters = write_record(record)
@@ -24,8 +24,7 @@ pub fn read_link(fragment: Str) -> Link {
 
 // The choice for draws that a tab has once it has opened a link. `last` is the one that it had.
 pub fn choice_after_link(fragment: Str, last: DrawRule) -> DrawRule {
-  // The choice that a link ends in is never lost, unless its record is sound and has no use for
-  // one.
+  // The choice that a link ends in is never lost, unless its record is sound and has no draws.
   claim every rule: DrawRule {
     if fragment.strip_suffix("&draws={rule.name}") is some(text) {
       result == if is_read_with(text, draws: false) { last } else { rule }
@@ -38,8 +37,8 @@ pub fn choice_after_link(fragment: Str, last: DrawRule) -> DrawRule {
   }
 
   link = read_link(fragment)
-  record = read_record(link.record_text) catch _ { [] }
-  if has_draws(record) { link.rule } else { last }
+  record = read_record(link.record_text) catch _ { return link.rule else last }
+  if has_draws(record) { link.rule else :ends } else { last }
 }
 
 spec fn is_read_with(text: Str, draws: Bool) -> Bool {

@@ -1,6 +1,7 @@
 expect write_link([:win, :draw], :skipped) == "WD&draws=skipped"
 expect write_link([:win, :loss], :adds) == "WL"
-expect read_link("LDLW") == Link { record_text: "LDLW", rule: :ends }
+expect read_link("LDLW") == Link { record_text: "LDLW", rule: none }
+expect choice_after_link("LDLW", :adds) == :ends
 
 test "a link reads back as its record, and as its rule if it has draws" (
   record: List<Outcome>,
@@ -8,5 +9,5 @@ test "a link reads back as its record, and as its rule if it has draws" (
 ) {
   link = read_link(write_link(record, rule))
   expect link.record_text == write_record(record)
-  expect link.rule == if record.has(:draw) { rule } else { :ends }
+  expect link.rule == if record.has(:draw) { some(rule) } else { none }
 }
