@@ -1,5 +1,5 @@
 // Opens the built site in Chromium, for what a page test can't see: computed styles, animations
-// that haven't finished, and pages that the browser keeps for Back and Forward.
+// that haven't finished, forced colors, and pages that the browser keeps for Back and Forward.
 import { spawn } from "node:child_process";
 import { EventEmitter, once } from "node:events";
 import { mkdtemp, readFile, rm } from "node:fs/promises";
