@@ -5,6 +5,7 @@ import assert from "node:assert/strict";
 import { withPage } from "./chromium.mjs";
 
 const football = "WWDWLWWDWLWWLDLLDDLDLDWWLWDWWLWWDWLWWW";
+const height = 800;
 
 // This is the least contrast that WCAG allows for a graphic.
 const leastContrast = 3;
@@ -43,7 +44,7 @@ const setColors = (page, forced, scheme) => page.command("Emulation.setEmulatedM
 
 // The tables are hidden, since they stand in front of the bars wherever the shuffles put them.
 async function showMound(page, record, width) {
-  await page.command("Emulation.setDeviceMetricsOverride", { width, height: 800, deviceScaleFactor: 1, mobile: false });
+  await page.command("Emulation.setDeviceMetricsOverride", { width, height, deviceScaleFactor: 1, mobile: false });
   await setColors(page, "none", "light");
   await page.reload();
   await page.type("#record", record);
@@ -71,9 +72,65 @@ await withPage(async page => {
       fills.forEach((fill, at) => expectSeen(`column ${at + 1}'s bar`, [fill]));
       assert(Math.hypot(...fills[0].map((part, at) => part - fills[1][at])) > 100, "columns 1 and 2 look alike");
       for (const bar of bars) expectSeen("the ground", [colorAt(bar.x + bar.width / 2, bar.bottom + 1)]);
-      for (const height of [30, 80, 130]) {
-        expectSeen("the line at column 5", [-1, 0].map(by => colorAt(bars[4].x + by, bars[4].bottom - height)));
+      for (const above of [30, 80, 130]) {
+        expectSeen("the line at column 5", [-1, 0].map(by => colorAt(bars[4].x + by, bars[4].bottom - above)));
       }
     }
+  }
+});
+
+// Runs in the browser. It marks whatever is drawn with a background or a shadow, and has no words of
+// its own to be seen by. A backdrop means nothing, so it may go.
+function markDrawnParts() {
+  const backdrops = ".room, .bill, .odds-table, .odds-table *, button, select, svg";
+  const parts = [...document.querySelectorAll(`main :not(${backdrops})`)].filter(element => {
+    const { backgroundColor, backgroundImage, boxShadow } = getComputedStyle(element);
+    const isDrawn = backgroundColor !== "rgba(0, 0, 0, 0)" || backgroundImage !== "none" || boxShadow !== "none";
+    const hasWords = [...element.childNodes].some(node => node instanceof Text && node.data.trim());
+    return isDrawn && !hasWords && element.offsetHeight > 1;
+  });
+  parts.forEach(part => (part.dataset.drawn = ""));
+  return parts.map(part => part.className || part.localName);
+}
+
+// Runs in the browser. It hides or shows one part, but not what's inside it.
+function setVisibility(at, visibility) {
+  const part = document.querySelectorAll("[data-drawn]")[at];
+  for (const child of part.children) child.style.visibility = "visible";
+  part.style.visibility = visibility;
+}
+
+// Whether the whole picture has a pixel that stands out from the background, and that the other lacks.
+function hasMoreInk(whole, other, width) {
+  for (let y = 0; y < height; y += 1) {
+    for (let x = 0; x < width; x += 1) {
+      const [color, without] = [whole(x, y), other(x, y)];
+      if (color.some((part, at) => part !== without[at]) && contrast(color, whole(1, 1)) >= leastContrast) return true;
+    }
+  }
+
+  return false;
+}
+
+// Whatever is drawn in ordinary colors is drawn in forced ones too, so that hiding it takes
+// something away. These mounds have one column, two rows of figures, and an unusual streak.
+await withPage(async page => {
+  for (const [record, width] of [["L", 390], ["WLL".repeat(12), 320], ["LLLLLWWWWW", 1280]]) {
+    await showMound(page, record, width);
+    const parts = await page.run(markDrawnParts);
+    assert(parts.includes("bar"), "the bars aren't among the drawn parts");
+
+    const unseen = [];
+    for (const scheme of ["light", "dark"]) {
+      await setColors(page, "active", scheme);
+      const whole = await photograph(page, width);
+      for (const [at, name] of parts.entries()) {
+        await page.run(setVisibility, at, "hidden");
+        if (!hasMoreInk(whole, await photograph(page, width), width)) unseen.push(`${name} in ${scheme}`);
+        await page.run(setVisibility, at, "visible");
+      }
+    }
+
+    assert.deepEqual(unseen, [], `these don't show for ${record}: ${unseen.join(", ")}`);
   }
 });
