@@ -180,6 +180,8 @@ orders stands for all the ways of placing the draws in it (`placings.stet`):
 - That nothing but the order of its toast sets your table apart before the guess. For one record,
   `test/disguise.mjs` compares all the page's markup, styles and animations with you in each seat.
 - That the toast falls onto its cloth, and that the tables travel into the mound (`test/falling.mjs`).
+- That the bars, the ground and the line where unusual begins show in high-contrast mode, as Chromium
+  emulates it (`test/contrast.mjs`).
 - Which streaks share a column, that yours is the top table of its stack, and that the tables are
   drawn over the right columns, with up to 200 results.
 - All that's drawn and written, including that the threshold and the choice on screen are the ones
@@ -219,6 +221,8 @@ orders stands for all the ways of placing the draws in it (`placings.stet`):
 - Rare streaks share a column of the mound, as do widely spread ones. Yours always starts a column.
 - The tallest bar or stack fills the mound's height. Tables in narrow columns get longer legs, so that
   the stacks keep to the bars' scale.
+- In high-contrast mode, the bars that are as bad as yours have the system's highlight color, and the
+  others are gray. The ground and the line where unusual begins have the color of text.
 - Where the columns are too narrow for their figures, every other column's figures go on a second row.
 - A text that Clear, an example or a link replaces is listed under the form, to be brought back.
 - A tab remembers its texts, threshold and choice through a reload. A link doesn't carry the

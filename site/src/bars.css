@@ -82,6 +82,14 @@ li:nth-child(even)::after { content: ""; position: absolute; top: calc(100% + 0.
   white-space: nowrap;
 }
 
+/* High-contrast mode drops backgrounds and shadows, so these are drawn in its own colors instead. */
+@media (forced-colors: active) {
+  .bar { forced-color-adjust: none; background: color-mix(in srgb, CanvasText, Canvas) }
+  .as-bad .bar { background: Highlight }
+  ol { box-sizing: content-box; border-bottom: 2px solid }
+  .unusual-from::before { content: ""; position: absolute; left: -1px; height: var(--line-length); border-left: 2px solid }
+}
+
 @keyframes fade-in {
   from { opacity: 0 }
 }
