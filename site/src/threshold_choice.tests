@@ -1,4 +1,4 @@
-import test_tabs { BrowserTab, css, open_tab }
+import test_tabs { BrowserTab, css, open_blank_tab, open_tab, wait }
 import ./playing { enter_threshold, pick_threshold, swept }
 
 with test_tabs
@@ -140,4 +140,54 @@ test "one click drops the toast once a refusal has been put right" {
   tab.pointer_down()
   tab.pointer_up()
   expect tab.is_visible("Which table is yours?")
+}
+
+const ranked = "WWLWLLWWWLWLWWLLLLLLLWLWWWLWLLWWLWWWWLLWLWLLLWWLWLWWLLWWWLWL"
+
+fn swept_on_touch_screen(record: Str, width: Int) -> BrowserTab {
+  tab = open_blank_tab()
+  tab.add_touch_screen()
+  tab.set_reduced_motion(true)
+  tab.resize(width, 800)
+  tab.visit("/#{record}")
+  for button in ["I can't tell", "Sweep into a mound"] { tab.click(button) }
+  tab
+}
+
+// From the top of the page, a new verdict moves the button. Lower down, the browser holds it still.
+fn type_and_scroll_up(tab: BrowserTab, text: Str) {
+  tab.type("Your threshold", text)
+  tab.scroll_by("Your threshold", 0.0, -10_000.0)
+  wait(1s)
+}
+
+fn expect_tally_out_of(tab: BrowserTab, copies: Int) {
+  expect tab.texts(css(".tally strong")).join("").ends_with(" of {copies}")
+}
+
+test "one tap or click on Shuffle again both applies a typed threshold and shuffles" {
+  set_time_limit(120s)
+  (width, is_touch) = (each(320, 390, 1280), each(true, false))
+  tab = swept_on_touch_screen(ranked, width)
+  pick_threshold(tab, "Another…")
+  for (text, headline, in_use, copies) in [
+    ("five", "No sign of a curse. Losing 7 in a row is ordinary.", "5% (1 in 20) is still", 22),
+    ("15", "Crumbs. Losing 7 in a row is unusual.", "15% is", 33),
+  ] {
+    type_and_scroll_up(tab, text)
+    if is_touch { tab.tap("Shuffle again") } else { tab.click("Shuffle again") }
+    expect tab.texts(css("h2")) == [headline] and advice(tab).ends_with("{in_use} in use.")
+    expect_tally_out_of(tab, copies)
+  }
+}
+
+test "so does one that gives a verdict where the toast couldn't tell" {
+  set_time_limit(120s)
+  tab = swept_on_touch_screen("LL" + "W".repeat(78), 390)
+  enter_threshold(tab, "2.5")
+  expect tab.texts(css("h2")) == ["The toast can't tell."]
+  type_and_scroll_up(tab, "2.6")
+  tab.tap("Shuffle again")
+  expect tab.texts(css("h2")) == ["Crumbs. Losing 2 in a row is unusual."]
+  expect_tally_out_of(tab, 22)
 }
