@@ -37,7 +37,8 @@ field starts with the threshold in use.
 
 - The field takes a percentage from 0.01 to 20, with one or two decimals after a point or a comma, or
   none. The leading zero, a closing % and spaces around the number are optional. It takes effect on
-  Enter, which doesn't drop the toast, or on leaving the field.
+  Enter, which doesn't drop the toast, or on leaving the field. One tap or click on a button, such as
+  "Shuffle again", both applies it and works the button.
 - Anything else, even `5.` or `0.250`, is refused beside the field, and changes nothing. The refusal
   shows on both screens, until the field is put right, one of the four usual thresholds is picked, or
   the page is reloaded. Meanwhile the first screen won't drop the toast, but "Shuffle again" and links
@@ -188,6 +189,7 @@ orders stands for all the ways of placing the draws in it (`placings.stet`):
   that are used. Page tests read back the toast, which slices are red, the tally, the bars,
   the mark, the verdict, the bill and the table of odds.
 - That Back and Forward bring the tab's latest texts, threshold and choice (`test/returning.mjs`).
+- That no press is lost as a typed threshold takes effect (`test/pressing.mjs`).
 - Links, reloading, fitting a phone, where counts wrap, that the mound fills its room, and that the
   rack is clear of the toaster.
 

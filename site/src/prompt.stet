@@ -1,4 +1,5 @@
 // What the page says above the room at each stage, and the buttons that lead on from there.
+import browser
 import ./figures { mix_text }
 import ./lineup { Lineup, Seat }
 import ./threshold { Threshold }
@@ -27,10 +28,25 @@ pub view Prompt(trial: Trial, threshold: Threshold, on.give_up, on.sweep, on.shu
         <Words title={verdict.headline(trial, threshold)}>
           "{verdict.treatment_of_draws(trial)}{verdict.reasoning(trial, threshold)}"
         </Words>
-        <div class="row"><button on.click={on.shuffle()}>"Shuffle again"</button></div>
+        <div class="row"><ShuffleAgain on.shuffle={on.shuffle()}/></div>
       }
     }
   </div>
+}
+
+// Taking the focus from the threshold's field can change the verdict, which moves this button. So
+// it takes the focus as a press ends, when the click can no longer miss, and not as it begins.
+view ShuffleAgain(on.shuffle) {
+  <button
+    on.mousedown={event.prevent_default()}
+    on.mouseup={
+      button = browser.event_of(event.handle)?.current_target?.as<HTMLElement>() else return
+      button.focus(prevent_scroll: true, focus_visible: false)
+    }
+    on.click={on.shuffle()}
+  >
+    "Shuffle again"
+  </button>
 }
 
 // The button that led to a stage is gone or disabled, so the new stage's words take the focus.
