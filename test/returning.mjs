@@ -86,6 +86,16 @@ await withPage(async page => {
   }
 });
 
+// A second visit may come at once, and make its change as it opens.
+await withPage(async page => {
+  await page.type("#record", "won");
+  assert(await page.run(() => sessionStorage.channel), "the channel isn't named until the visit is left");
+  await leave(page);
+  await page.visit(`${page.address}#LDLW&draws=adds`);
+  await page.go(-2);
+  await expectScreen(page, { ...blank, text: "LDLW", earlier: ["won"], drawRule: "adds" }, "after a link");
+});
+
 // A browser may keep a visit despite the message, and show it what was saved meanwhile.
 await withPage(async page => {
   await page.type("#record", "WDL");

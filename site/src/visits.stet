@@ -5,27 +5,21 @@
 import browser
 import page
 
-// Each tab has a channel of its own, so that other tabs' visits are left alone. Its name is saved
-// under this key when a visit is first kept.
+// Each tab has a channel of its own, so that other tabs' visits are left alone.
 const name_key = "channel"
 
-var channel: BroadcastChannel? = none
+var channel = Storage.get(:tab, name_key).map(name => BroadcastChannel(name))
 
-task listen_while_kept {
-  window.on_pagehide(event => {
-    if not event.persisted { return }
-    if Storage.get(:tab, name_key) is none { _ = Storage.set(:tab, name_key, page.uuid()) }
-    join_channel()
-  })
+// The first visit names the channel at once, so that the next is sure to find the name. It has
+// nobody to tell, and so only joins as it's left. That keeps most page tests out of Chromium.
+task name_channel {
+  if @channel is not none { return }
+  name = page.uuid()
+  _ = Storage.set(:tab, name_key, name)
+  await Window.wait_for(["beforeunload", "pagehide"])
+  @channel = BroadcastChannel(name)
 }
 
 pub fn discard_kept_visits() {
-  join_channel()
   if @channel is some(channel) { channel.post_message(none) }
-}
-
-fn join_channel() {
-  if @channel is none and Storage.get(:tab, name_key) is some(name) {
-    @channel = BroadcastChannel(name)
-  }
 }
