@@ -79,11 +79,13 @@ One tab can hold several visits to the page. If another of them has changed the 
 or choice for draws, returning by Back or Forward shows the first screen, with the latest of them all.
 Otherwise a visit that the browser has kept is as it was left.
 
-Chromium can give a kept visit an old copy of the tab's storage, so each change has it discard the tab's
-other visits (`visits.stet`). That leaves one gap. While it also keeps some other page of the same
-domain, which was opened just before or after a visit, that visit can come back with the old copy.
-Forward still has the latest, until something is changed in the old one. Closing the gap would mean saving
-records outside the tab.
+Chromium can give a kept visit an old copy of the tab's storage, so each change has it discard the
+tab's other visits (`visits.stet`). A duplicated tab can discard its original's too, which only loses
+their tables.
+
+**One gap is left.** If the tab also went to some other page of the same domain, just before or after
+a visit, that visit can still come back with the old copy. Forward has the latest, until something is
+changed in the old one. No way was found to close the gap without saving records outside the tab.
 
 ## The rules, and what's proved
 
@@ -188,7 +190,8 @@ orders stands for all the ways of placing the draws in it (`placings.stet`):
 - All that's drawn and written, including that the threshold and the choice on screen are the ones
   that are used. Page tests read back the toast, which slices are red, the tally, the bars,
   the mark, the verdict, the bill and the table of odds.
-- That Back and Forward bring the tab's latest texts, threshold and choice (`test/returning.mjs`).
+- That Back and Forward bring the tab's latest texts, threshold and choice, apart from the gap above
+  (`test/returning.mjs`).
 - That no press is lost as a typed threshold takes effect (`test/pressing.mjs`).
 - Links, reloading, fitting a phone, where counts wrap, that the mound fills its room, and that the
   rack is clear of the toaster.
