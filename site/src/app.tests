@@ -1,5 +1,7 @@
 import test_tabs { css, open_blank_tab, open_tab }
-import ./playing { all_toast, choose, drop_toast, place }
+import ./playing {
+  all_toast, choose, drop_and_sweep, give_up_and_sweep, open_at, place, way_to_mound,
+}
 
 with test_tabs
 
@@ -8,8 +10,8 @@ test "every stage fits a phone" {
   tab = open_tab("/")
   tab.set_reduced_motion(true)
   tab.resize(360, 740)
-  example = each("A month of ranked", "A football season")
-  for button in [example, "Drop the toast", "I can't tell", "Sweep into a mound"] {
+  example: Text = each("A month of ranked", "A football season")
+  for button in [example] + way_to_mound {
     tab.click(button)
     expect not tab.overflows_horizontally(css("html"))
   }
@@ -21,7 +23,7 @@ test "very long odds wrap on a phone" {
   tab.set_reduced_motion(true)
   tab.resize(360, 740)
   tab.type(css("#record"), "W".repeat(70) + "L".repeat(70))
-  for button in ["Drop the toast", "I can't tell", "Sweep into a mound"] { tab.click(button) }
+  drop_and_sweep(tab)
   expect not tab.overflows_horizontally(css("html"))
 }
 
@@ -35,14 +37,13 @@ test "a long text that's been set aside fits a phone" {
 }
 
 test "a half-typed record and the threshold outlast a reload" {
-  tab = open_tab("/")
-  tab.type(css("#record"), "won, los")
-  tab.type(css(".threshold select"), "1% (1 in 100)")
+  tab = open_at(:entry, "won, los")
+  playing.pick_threshold(tab, "1% (1 in 100)")
   tab.reload()
   expect tab.value(css("#record")) == "won, los"
   expect tab.value(css(".threshold select")) == "strict"
   tab.type(css("#record"), "WLL")
-  for button in ["Drop the toast", "I can't tell", "Sweep into a mound"] { tab.click(button) }
+  drop_and_sweep(tab)
   expect tab.has_text(css(".prompt p"), "the threshold of 1% (1 in 100)")
   expect tab.value(css(".threshold select")) == "strict"
 }
@@ -55,7 +56,7 @@ test "a typed threshold outlasts a reload with its field showing, and a refused 
   tab.reload()
   expect tab.value(css(".threshold select")) == "another" and tab.value("Your threshold") == shown
   tab.type(css("#record"), "WLL")
-  for button in ["Drop the toast", "I can't tell", "Sweep into a mound"] { tab.click(button) }
+  drop_and_sweep(tab)
   expect tab.has_text(css(".prompt p"), "the threshold of {shown}%")
 
   playing.pick_threshold(tab, "10% (1 in 10)")
@@ -68,7 +69,7 @@ test "an entry that was saved before thresholds could be typed opens at its own"
   tab.store(:tab, "entry", `{"text":"WDL","earlier":[],"threshold":"strict","draw_rule":"adds"}`)
   tab.visit("/")
   expect tab.value(css(".threshold select")) == "strict" and not tab.is_visible("Your threshold")
-  for button in ["Drop the toast", "I can't tell", "Sweep into a mound"] { tab.click(button) }
+  drop_and_sweep(tab)
   expect tab.has_text(css(".prompt p"), "the threshold of 1% (1 in 100)")
 }
 
@@ -88,7 +89,8 @@ test "a record without draws has the same page and link, whatever was last chose
   for rule in DrawRule.all {
     tab = open_tab("/#D&draws={rule.name}")
     tab.visit("/#WLLLWLW")
-    for button in ["I can't tell", "Sweep into a mound", "Copy link"] { tab.click(button) }
+    give_up_and_sweep(tab)
+    tab.click("Copy link")
     expect (tab.copied() else "").ends_with("/#WLLLWLW")
     pages.add(tab.texts(css(".prompt, .bars, .own .place-card, .findings")))
   }
@@ -104,7 +106,7 @@ test "an entry that was saved with no earlier texts still opens" {
 }
 
 test "a record that a link replaces can be brought back, even after a reload" {
-  tab = drop_toast("won, lost")
+  tab = open_at(:tables, "won, lost")
   tab.visit(each("/#WWL", "/#top"))
   tab.reload()
   tab.click("Bring back won, lost")
@@ -113,7 +115,7 @@ test "a record that a link replaces can be brought back, even after a reload" {
 
 test "guessing, sweeping and changing the threshold leave the toast as it fell" {
   set_time_limit(120s)
-  tab = drop_toast("WWWWLWLLLWLWWLLW")
+  tab = open_at(:tables, "WWWWLWLLLWLWWLLW")
   tables = all_toast(tab)
   for button in [each("I can't tell", css(place(3))), "Sweep into a mound"] {
     tab.click(button)
@@ -121,7 +123,7 @@ test "guessing, sweeping and changing the threshold leave the toast as it fell" 
   }
 
   for threshold in ["10% (1 in 10)", "0.1% (1 in 1,000)"] {
-    tab.type(css(".threshold select"), threshold)
+    playing.pick_threshold(tab, threshold)
     expect tab.has_text(css(".prompt p"), threshold) and all_toast(tab) == tables
   }
 }

@@ -1,10 +1,7 @@
 import test_tabs { BoundingBox, css, wait }
-import ./playing { all_toast, letters_of, longest_run, place, swept, swept_at_once }
+import ./playing { all_toast, letters_of, longest_run, open_at, pick_threshold, place, ranked }
 
 with test_tabs
-
-// This is "A month of ranked".
-const ranked = "WWLWLLWWWLWLWWLLLLLLLWLWWWLWLLWWLWWWWLLWLWLLLWWLWLWWLLWWWLWL"
 
 fn middle(box: BoundingBox) -> F64 { box.x + box.width / 2.0 }
 
@@ -16,20 +13,20 @@ fn are_apart(left: BoundingBox, right: BoundingBox) -> Bool {
 }
 
 test "the bars give each streak's odds, and mark those as bad as the player's" {
-  tab = swept("LLWLW")
+  tab = open_at(:mound, "LLWLW")
   expect tab.texts(css(".tick")) == ["1 10.0%", "2 60.0%", "3 30.0%"]
   expect tab.texts(css(".as-bad b")) == ["2", "3"]
   expect tab.texts(css(".bracket")) == ["90.0% are as bad as yours, or worse"]
 }
 
 test "a column that holds several streaks says so" {
-  tab = swept("W".repeat(10) + "L".repeat(10))
+  tab = open_at(:mound, "W".repeat(10) + "L".repeat(10))
   expect tab.texts(css(".tick"))[6..] == ["8–9 0.3%", "10 <0.1%"]
 }
 
 test "each table stands over its streak, and the bars are to the tables' scale" {
   set_time_limit(120s)
-  tab = swept("LLWLW")
+  tab = open_at(:mound, "LLWLW")
   tab.set_reduced_motion(true)
   tab.resize(each(390, 1280), 800)
   wait(3s)
@@ -54,7 +51,7 @@ test "each table stands over its streak, and the bars are to the tables' scale" 
 }
 
 test "shuffling again moves the toast, but not the odds" {
-  tab = swept("WWWWLWLLLWLWWLLW")
+  tab = open_at(:mound, "WWWWLWLLLWLWWLLW")
   (tables, odds) = (all_toast(tab), tab.texts(css(".bars")))
   tab.click("Shuffle again")
   expect all_toast(tab) != tables and tab.texts(css(".bars")) == odds
@@ -62,7 +59,7 @@ test "shuffling again moves the toast, but not the odds" {
 
 test "the bracket starts at the player's column" {
   set_time_limit(120s)
-  tab = swept("LLWLW")
+  tab = open_at(:mound, "LLWLW")
   column = tab.bounding_box(css(".bars li:nth-child(2)"))
   expect (tab.bounding_box(css(".bracket")).x - column.x).abs() < 1.0
 }
@@ -73,7 +70,7 @@ test "with 200 results, each table still stands over a label that covers its str
   set_time_limit(120s)
   record =
     each("WWLL".repeat(50), ("L".repeat(99) + "W").repeat(2), "W".repeat(100) + "L".repeat(100))
-  tab = swept_at_once(record)
+  tab = open_at(:mound, record, at_once: true)
   labels = tab.texts(css(".tick b"))
   columns = tab.bounding_boxes(css(".bars li"))
   tables = tab.bounding_boxes(css(".place"))
@@ -88,7 +85,7 @@ test "with 200 results, each table still stands over a label that covers its str
 
 test "the odds over a single column aren't cut off on a narrow phone" {
   set_time_limit(120s)
-  tab = swept("LLL")
+  tab = open_at(:mound, "LLL")
   tab.resize(320, 740)
   expect tab.bounding_box(css(".bracket strong")).x >= tab.bounding_box(css(".room")).x
 }
@@ -97,7 +94,11 @@ test "the mound's words stay in the room, and each column's stay under it, apart
   // These have 1, 2, 3, 10 and 11 columns, which is the most that there can be. The last has the
   // widest labels too.
   set_time_limit(120s)
-  tab = swept_at_once(each("LLL", "WLL", "LLWLW", "LLLLWLLLLWLLLLW", "L".repeat(144) + "WW"))
+  tab = open_at(
+    :mound,
+    each("LLL", "WLL", "LLWLW", "LLLLWLLLLWLLLLW", "L".repeat(144) + "WW"),
+    at_once: true,
+  )
   for width in [280, 320, 390, 700, 1280] {
     tab.resize(width, 740)
     room = tab.bounding_box(css(".room"))
@@ -123,9 +124,9 @@ test "the mound's words stay in the room, and each column's stay under it, apart
 
 test "narrow columns' figures are large, and each is on one line" {
   set_time_limit(120s)
-  tab = swept_at_once(ranked)
+  tab = open_at(:mound, ranked, at_once: true)
   tab.resize(320, 740)
-  tab.type(css(".threshold select"), "0.1% (1 in 1,000)")
+  pick_threshold(tab, "0.1% (1 in 1,000)")
   expect tab.texts(css(".tick"))[6..] == ["9 1.3%", "10–12 0.8%", "13–29 <0.1%"]
 
   // A line of 12-pixel type is nearly 14 pixels tall.
@@ -139,14 +140,14 @@ test "narrow columns' figures are large, and each is on one line" {
 
 test "the mark follows the threshold, and its streak starts a column as the player's does" {
   set_time_limit(120s)
-  tab = swept_at_once(ranked)
+  tab = open_at(:mound, ranked, at_once: true)
   tables = List.filled_by(12, seat => letters_of(tab, seat))
   expect tab.has_text(css("h2"), "is ordinary") and tab.is_visible("Unusual from 9")
   for (threshold, streak, label) in [
     ("10% (1 in 10)", 8, "8"), ("1% (1 in 100)", 10, "10–29"), ("0.1% (1 in 1,000)", 13, "13–29"),
     ("5% (1 in 20)", 9, "9"),
   ] {
-    tab.type(css(".threshold select"), threshold)
+    pick_threshold(tab, threshold)
     expect tab.texts(css(".unusual-from")) == ["Unusual from {streak}"]
     at = tab.texts(css(".tick b")).find(label) else panic("no column is {label}")
     column = tab.bounding_boxes(css(".bars li"))[at]
@@ -157,15 +158,15 @@ test "the mark follows the threshold, and its streak starts a column as the play
 }
 
 test "there's no mark if no streak is unusual" {
-  expect swept(each("L".repeat(12), "WWW", "WWWLLLWWW")).count(css(".unusual-from")) == 0
+  expect open_at(:mound, each("L".repeat(12), "WWW", "WWWLLLWWW")).count(css(".unusual-from")) == 0
 }
 
 test "the mark can be read at 320 pixels, even on the player's own column" {
   set_time_limit(120s)
   (record, streak) = each(("WWWLLLWWW", 3), ("L".repeat(8) + "WL".repeat(21) + "W".repeat(10), 8))
-  tab = swept_at_once(record)
+  tab = open_at(:mound, record, at_once: true)
   tab.resize(320, 740)
-  tab.type(css(".threshold select"), "10% (1 in 10)")
+  pick_threshold(tab, "10% (1 in 10)")
   expect tab.texts(css(".unusual-from")) == ["Unusual from {streak}"]
   own_column = tab.bounding_boxes(css(".as-bad"))[0]
   expect (tab.bounding_box(css(".unusual-from")).x - own_column.x).abs() < 1.0
@@ -180,7 +181,7 @@ test "the mark can be read at 320 pixels, even on the player's own column" {
 
 test "the mound fills its room, and its tables still stand on each other, to the bars' scale" {
   set_time_limit(120s)
-  tab = swept_at_once(each(ranked, "LLLLWLLLLWLLLLW", "LLL"))
+  tab = open_at(:mound, each(ranked, "LLLLWLLLLWLLLLW", "LLL"), at_once: true)
   for width in [320, 390, 1280] {
     tab.resize(width, 800)
     room = tab.bounding_box(css(".bracket"))

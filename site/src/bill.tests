@@ -1,11 +1,11 @@
 import test_tabs { css }
-import ./playing { choose, swept, swept_at_once }
+import ./playing { choose, open_at, pick_threshold }
 
 with test_tabs
 
 test "the bill adds up" {
   // Three wins leave four gaps. Four orders have every loss in one gap, and 12 have three in one.
-  tab = swept("WLLLWLW")
+  tab = open_at(:mound, "WLLLWLW")
   expect tab.texts(css(".bill h4"))
     == ["Orders with no losing streak of 3 before their last slice:"]
   expect tab.texts(css(".bill dl > div")) == [
@@ -26,7 +26,7 @@ test "the bill adds up" {
 
 test "the bill lists the draws, and has a line for the orders that end in one" {
   // Of the ten orders of DDLLL, three have LLL, and of those of DDDLL, one ends in LL.
-  tab = swept("DDDLLL")
+  tab = open_at(:mound, "DDDLLL")
   expect tab.texts(css(".bill dl > div")) == [
     "Toast, butter up 0",
     "Toast, on edge 3",
@@ -52,7 +52,7 @@ test "the recurrence's lines follow the choice" {
     ("is skipped", "losing", 1, "loss", 2, 4),
     ("adds to a streak", "winless", 3, "draw or loss", 3, 6),
   )
-  tab = swept("LDLW")
+  tab = open_at(:mound, "LDLW")
   choose(tab, choice)
   expect tab.texts(css(".bill h4"))
     == ["Orders with no {heading} streak of {streak} before their last slice:"]
@@ -66,23 +66,23 @@ test "the recurrence's lines follow the choice" {
 }
 
 test "the stamp follows the threshold" {
-  tab = swept("LWLW" + "L".repeat(8) + "W".repeat(8))
+  tab = open_at(:mound, "LWLW" + "L".repeat(8) + "W".repeat(8))
   expect tab.texts(css(".bill dd"))[7..] == ["184,756", "−184,030", "726", "0.3%", "5% (1 in 20)"]
   expect tab.texts(css(".stamp")) == ["Unusual"]
-  tab.type(css(".threshold select"), "0.1% (1 in 1,000)")
+  pick_threshold(tab, "0.1% (1 in 1,000)")
   expect tab.texts(css(".stamp")) == ["Ordinary"]
     and tab.has_text(css(".bill"), "0.1% (1 in 1,000)")
 }
 
 test "a record with only one order has no recurrence to show" {
-  tab = swept(each("WW", "LL"))
+  tab = open_at(:mound, each("WW", "LL"))
   expect tab.texts(css(".bill dd"))[3..] == ["1", "−0", "1", "100%", "5% (1 in 20)"]
 }
 
 test "the longest record is counted to the last digit" {
   // These were worked out separately, by inclusion and exclusion.
   set_time_limit(120s)
-  tab = swept("L".repeat(9) + "WL".repeat(91) + "W".repeat(9))
+  tab = open_at(:mound, "L".repeat(9) + "WL".repeat(91) + "W".repeat(9))
   amounts = tab.texts(css(".bill dd"))
   expect amounts[7]
     == "90,548,514,656,103,281,165,404,177,077,484,163,874,504,589,675,413,336,841,320"
@@ -93,7 +93,7 @@ test "the longest record is counted to the last digit" {
 
 test "a long count wraps only after a comma, on the bill and in the table of odds" {
   set_time_limit(120s)
-  tab = swept_at_once("WWWWLLLL".repeat(25))
+  tab = open_at(:mound, "WWWWLLLL".repeat(25), at_once: true)
   for (width, cell) in [(320, ".recurrence .sum dd"), (600, "td:nth-child(2):has(.own-line)")] {
     tab.resize(width, 740)
     groups = tab.texts(css("{cell} .group"))

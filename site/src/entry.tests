@@ -1,4 +1,5 @@
 import test_tabs { css, open_tab }
+import ./playing { drop_and_sweep, football, open_at }
 
 with test_tabs
 
@@ -21,13 +22,12 @@ test "draws are counted by the toaster, and the page writes them as D" {
   expect tab.value(css("#record")) == "WDLD" and tab.texts(css(".rack text")) == ["2 draws"]
   expect tab.count(css(".rack [href='#on-edge']")) == 2
   tab.click("A football season")
-  expect tab.value(css("#record")) == "WWDWLWWDWLWWLDLLDDLDLDWWLWDWWLWWDWLWWW"
+  expect tab.value(css("#record")) == football
   expect tab.texts(css(".toaster text")) == ["19 wins", "9 draws", "10 losses"]
 }
 
 test "the choice is offered just while the record has draws" {
-  tab = open_tab("/")
-  tab.type(css("#record"), "WL")
+  tab = open_at(:entry, "WL")
   expect tab.count(css(".draw-rule")) == 0
   tab.click("+ Draw")
   expect tab.texts(css(".draw-rule option")) == ["ends a streak", "is skipped", "adds to a streak"]
@@ -42,8 +42,7 @@ test "whatever may be a draw is refused with the advice to write D" {
 }
 
 test "the buttons add and remove whole results, even after words" {
-  tab = open_tab("/")
-  tab.type(css("#record"), "won lost")
+  tab = open_at(:entry, "won lost")
   tab.click("Remove the last result")
   tab.click("+ Win")
   tab.click("+ Loss")
@@ -53,8 +52,7 @@ test "the buttons add and remove whole results, even after words" {
 }
 
 test "a mistake is named, and the buttons can't overwrite the text around it" {
-  tab = open_tab("/")
-  tab.type(css("#record"), "WW void L")
+  tab = open_at(:entry, "WW void L")
   expect tab.texts(css("#advice")) == [
     "Can't read the marked part. Write W for a win, D for a draw and L for a loss. See character 4: “WW void L”",
   ]
@@ -65,8 +63,7 @@ test "a mistake is named, and the buttons can't overwrite the text around it" {
 }
 
 test "one stray letter is marked, and its whole run isn't quoted back" {
-  tab = open_tab("/")
-  tab.type(css("#record"), "WWLWLLWWWLWLWWLLLLKLLWLWWWLWLLWW")
+  tab = open_at(:entry, "WWLWLLWWWLWLWWLLLLKLLWLWWWLWLLWW")
   expect tab.has_text(css("#advice"), "See character 19: “WLLLLKLLWLWW”")
   expect tab.texts(css("#advice mark")) == ["K"] and tab.is_disabled("Drop the toast")
 }
@@ -125,15 +122,14 @@ test "a column's heading is refused, and isn't counted as games" {
 
   tab.click("Clear")
   tab.paste(css("#record"), column)
-  for button in ["Drop the toast", "I can't tell", "Sweep into a mound"] { tab.click(button) }
+  drop_and_sweep(tab)
   expect tab.texts(css("h2")) == ["No sign of a curse. Losing 5 in a row is ordinary."]
   expect tab.texts(css(".bracket strong")) == ["9.7%"]
   expect tab.has_text(css(".bill"), "16,380") and tab.has_text(css(".bill"), "167,960")
 }
 
 test "a full record takes no more, and one that's too long is refused" {
-  tab = open_tab("/")
-  tab.type(css("#record"), "W".repeat(200))
+  tab = open_at(:entry, "W".repeat(200))
   expect tab.is_disabled("+ Win")
     and tab.is_disabled("+ Draw")
     and not tab.is_disabled("Drop the toast")
@@ -153,16 +149,14 @@ test "each example can be borrowed" {
 }
 
 test "a record that's cleared, or replaced by an example, can be brought back" {
-  tab = open_tab("/")
-  tab.type(css("#record"), "won, lost")
+  tab = open_at(:entry, "won, lost")
   tab.click(each("Clear", "A rough night"))
   tab.click("Bring back won, lost")
   expect tab.value(css("#record")) == "won, lost" and tab.is_focused(css("#record"))
 }
 
 test "bringing one text back sets the other aside, until they're forgotten" {
-  tab = open_tab("/")
-  tab.type(css("#record"), "won")
+  tab = open_at(:entry, "won")
   for button in ["A rough night", "Surely a hex", "Clear"] { tab.click(button) }
   tab.type(css("#record"), "lost")
   expect tab.texts(css(".excerpt")) == ["won"]

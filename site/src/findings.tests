@@ -1,31 +1,32 @@
 import test_tabs { BrowserTab, css }
-import ./playing { all_toast, choices, choose, swept, worst_positions }
+import ./playing { all_toast, choices, choose, open_at, pick_threshold, worst_positions }
 
 with test_tabs
 
 test "the page says what streak would have been unusual, if any" {
   // Of 252 orders, 36 have four in a row, and 6 have five.
-  tab = swept("WLWLWLWLWL")
+  tab = open_at(:mound, "WLWLWLWLWL")
   expect tab.is_visible("With 5 wins and 5 losses, it takes a streak of 5 or more.")
-  tab.type(css(".threshold select"), "1% (1 in 100)")
+  pick_threshold(tab, "1% (1 in 100)")
   expect tab.is_visible("With 5 wins and 5 losses, no streak is that rare.")
 }
 
 test "the small print warns against trying each choice, if there is one" {
   (record, is_warned) = each(("LDLW", true), ("LLW", false))
-  expect swept(record).has_text(css(".notes"), "Trying each choice until one says unusual")
+  expect open_at(:mound, record)
+      .has_text(css(".notes"), "Trying each choice until one says unusual")
     == is_warned
 }
 
 test "the small print gives the cure for a worst night" {
-  expect swept("LLW").has_text(
+  expect open_at(:mound, "LLW").has_text(
     css(".notes"),
     "rarer than it is. If it was the worst of several nights, divide the threshold by their number.",
   )
 }
 
 test "the tally counts every copy so far, and never the player's own table" {
-  tab = swept("WWWWLWLLLWLWWLLW")
+  tab = open_at(:mound, "WWWWLWLLLWLWWLLW")
   var as_bad = 0
   for copies in [11, 22, 33] {
     as_bad += all_toast(tab).count(letters => letters.contains("LLL")) - 1
@@ -37,7 +38,7 @@ test "the tally counts every copy so far, and never the player's own table" {
 test "the tally is recounted under each choice, over every copy so far" {
   set_time_limit(120s)
   record = "WLDLLWDWLDWW"
-  tab = swept(record)
+  tab = open_at(:mound, record)
   var dealt = all_toast(tab)
 
   // Each deal is made under a different choice, and has the player's own table once.
@@ -63,7 +64,7 @@ fn spots_in(tab: BrowserTab) -> List<(F64, F64)> {
 
 test "changing the choice moves the tables but not their toast, and changing it back restores all" {
   set_time_limit(120s)
-  tab = swept("DDDLLL")
+  tab = open_at(:mound, "DDDLLL")
   for _ in 0..2 { tab.click("Shuffle again") }
   (tables, screen, spots) = (all_toast(tab), tab.screen(), spots_in(tab))
   expect tab.has_text(css(".tally strong"), " of 33")

@@ -1,10 +1,10 @@
 import test_tabs { css }
-import ./playing { choose, swept }
+import ./playing { choose, open_at, pick_threshold }
 
 with test_tabs
 
 test "the table lists the possible streaks near the player's, and judges each" {
-  tab = swept("LLLWLWLWWW")
+  tab = open_at(:mound, "LLLWLWLWWW")
   expect tab.texts(css("tbody tr")) == [
     "1 or more 252 100% Ordinary",
     "2 or more 246 97.6% Ordinary",
@@ -13,18 +13,18 @@ test "the table lists the possible streaks near the player's, and judges each" {
     "5 or more 6 2.3% Unusual",
   ]
   expect tab.texts(css(".own-line")) == ["3 or more", "126", "50.0%", "Ordinary"]
-  tab.type(css(".threshold select"), "1% (1 in 100)")
+  pick_threshold(tab, "1% (1 in 100)")
   expect tab.texts(css("tbody tr"))[4] == "5 or more 6 2.3% Can't tell"
   expect tab.texts(css("tbody tr > :last-child")) == ["Can't tell"; 5]
 }
 
 test "the table goes three streaks each way" {
-  tab = swept("LLLLL" + "WL".repeat(6))
+  tab = open_at(:mound, "LLLLL" + "WL".repeat(6))
   expect tab.texts(css("tbody tr > :first-child")) == [2, 3, 4, 5, 6, 7, 8].map(n => "{n} or more")
 }
 
 test "the table follows the choice for draws" {
-  tab = swept("WWWLLLDLLLWWW")
+  tab = open_at(:mound, "WWWLLLDLLLWWW")
   expect tab.texts(css(".own-line")) == ["3 or more", "6,524", "54.3%", "Ordinary"]
   choose(tab, "adds to a streak")
   expect tab.texts(css("tbody tr"))[2..]

@@ -1,12 +1,53 @@
 // Steps and questions that the page tests share.
-import test_tabs { BrowserTab, css, open_blank_tab, open_tab, wait }
+import test_tabs { BrowserTab, css, open_blank_tab, wait }
 
-pub fn drop_toast(record: Str) -> BrowserTab {
-  tab = open_tab("/")
-  tab.type(css("#record"), record)
-  tab.click("Drop the toast")
-  wait(1s)
+// These are the examples "A month of ranked" and "A football season".
+pub const ranked = "WWLWLLWWWLWLWWLLLLLLLWLWWWLWLLWWLWWWWLLWLWLLLWWLWLWWLLWWWLWL"
+pub const football = "WWDWLWWDWLWWLDLLDDLDLDWWLWDWWLWWDWLWWW"
+
+pub type Screen = entry | tables | mound
+
+// Opens a new tab, types a record, and plays on to a screen. `at_once` skips the typing and the
+// animations by opening a link, for a long record or a test of the layout. `touch_width` gives the
+// tab a touch screen that's so many pixels wide.
+pub fn open_at(
+  screen: Screen,
+  record: Str,
+  at_once: Bool = false,
+  touch_width: Int? = none,
+) -> BrowserTab {
+  require not (at_once and screen == :entry)
+
+  tab = open_blank_tab()
+  if touch_width is some(width) {
+    tab.add_touch_screen()
+    tab.resize(width, 800)
+  }
+
+  if at_once {
+    tab.set_reduced_motion(true)
+    tab.visit("/#{record}")
+  } else {
+    tab.visit("/")
+    tab.type(css("#record"), record)
+    if screen == :entry { return tab }
+    tab.click("Drop the toast")
+    wait(1s)  // The tables take no guess at first.
+  }
+
+  if screen == :mound { give_up_and_sweep(tab) }
   tab
+}
+
+// The buttons that lead from the first screen to the mound, for a test that looks after each.
+pub const way_to_mound: List<Text> = ["Drop the toast", "I can't tell", "Sweep into a mound"]
+
+pub fn drop_and_sweep(tab: BrowserTab) {
+  for button in way_to_mound { tab.click(button) }
+}
+
+pub fn give_up_and_sweep(tab: BrowserTab) {
+  for button in way_to_mound[1..] { tab.click(button) }
 }
 
 pub fn place(seat: Int) -> Text { ".place:nth-of-type({seat + 1})" }
@@ -70,20 +111,4 @@ pub fn enter_threshold(tab: BrowserTab, text: Str) {
   pick_threshold(tab, "Another…")
   tab.type("Your threshold", text)
   tab.press("enter")
-}
-
-pub fn swept(record: Str) -> BrowserTab {
-  tab = drop_toast(record)
-  tab.click("I can't tell")
-  tab.click("Sweep into a mound")
-  tab
-}
-
-// This skips the typing and the animations, for a long record or a test of the layout.
-pub fn swept_at_once(record: Str) -> BrowserTab {
-  tab = open_blank_tab()
-  tab.set_reduced_motion(true)
-  tab.visit("/#{record}")
-  for button in ["I can't tell", "Sweep into a mound"] { tab.click(button) }
-  tab
 }

@@ -1,12 +1,12 @@
 import test_tabs { BoundingBox, css, open_tab }
-import ./playing { all_toast, choices, choose, drop_toast, longest_run, place, worst_positions }
+import ./playing { all_toast, choices, choose, longest_run, open_at, place, worst_positions }
 
 with test_tabs
 
 const typed = "WWWWLWLLLWLWWLLW"
 
 test "one table has the record, and all have its wins and losses" {
-  tab = drop_toast(typed)
+  tab = open_at(:tables, typed)
   tables = all_toast(tab)
   expect tab.count(css(".place")) == 12 and tables.count(letters => letters == typed) == 1
   expect tables.all(letters => letters.size == 16 and letters.replace("W", "").size == 7)
@@ -18,7 +18,7 @@ test "one table has the record, and all have its wins and losses" {
 }
 
 test "draws land on their edge, and are shuffled with the rest" {
-  tab = drop_toast("WWWDDDDLLLLL")
+  tab = open_at(:tables, "WWWDDDDLLLLL")
   tables = all_toast(tab)
   expect tables.has("WWWDDDDLLLLL")
     and tab.has_text(css(".prompt p"), "your 3 wins, 4 draws and 5 losses")
@@ -28,7 +28,7 @@ test "draws land on their edge, and are shuffled with the rest" {
 
 test "a draw is less than two thirds as wide as a win or a loss, and about as tall" {
   set_time_limit(120s)
-  tab = drop_toast("WDL")
+  tab = open_at(:tables, "WDL")
   tab.set_reduced_motion(true)
   tab.resize(320, 740)
   draw = tab.bounding_box(css("{place(0)} [href='#on-edge']"))
@@ -38,7 +38,7 @@ test "a draw is less than two thirds as wide as a win or a loss, and about as ta
 }
 
 test "nothing is marked until the guess, and a right one is praised" {
-  tab = drop_toast(typed)
+  tab = open_at(:tables, typed)
   own = all_toast(tab).find(typed) else panic("the record is on a table")
   expect tab.count(css(".own, .streak")) == 0
   tab.click(css(place(own)))
@@ -54,7 +54,7 @@ test "no style depends on which table is the player's, until the guess" {
 
   // The first slice's tilt once gave the seat away, and so did the tables' levels in the mound.
   part = each("", "svg > g > g:first-child .falling")
-  tab = drop_toast(typed)
+  tab = open_at(:tables, typed)
   var own_seats = Set<Int>(), looks = Set<Text>()
   for _ in 0..4 {
     own_seats.add(all_toast(tab).find(typed) else panic("the record is on a table"))
@@ -72,7 +72,7 @@ test "no style depends on which table is the player's, until the guess" {
 }
 
 test "a wrong guess shows both tables, and every table's streak" {
-  tab = drop_toast(typed)
+  tab = open_at(:tables, typed)
   tables = all_toast(tab)
   own = tables.find(typed) else panic("the record is on a table")
   other = (own + 5) % 12
@@ -99,8 +99,7 @@ test "a wrong guess shows both tables, and every table's streak" {
 test "each table's earliest worst streak is marked, by the choice that was made" {
   set_time_limit(120s)
   choice = each(choices)
-  tab = open_tab("/")
-  tab.type(css("#record"), "DLDLLDWDLLDLDW")
+  tab = open_at(:entry, "DLDLLDWDLLDLDW")
   choose(tab, choice)
   for button in ["Drop the toast", "I can't tell"] { tab.click(button) }
   for seat, letters in all_toast(tab) {
@@ -123,13 +122,13 @@ test "a winless streak's card takes one line on a narrow phone" {
 }
 
 test "picking a copy that's identical to the record isn't called wrong" {
-  tab = drop_toast("LLL")
+  tab = open_at(:tables, "LLL")
   tab.click(css(place(0)))
   expect tab.has_text(css("h2"), "That's the exact twin of yours")
 }
 
 test "a player can give up, and then guess again among new shuffles" {
-  tab = drop_toast(typed)
+  tab = open_at(:tables, typed)
   before = all_toast(tab)
   tab.click("I can't tell")
   expect tab.count(css(".own")) == 1 and tab.count(css(".picked")) == 0
@@ -139,15 +138,14 @@ test "a player can give up, and then guess again among new shuffles" {
 }
 
 test "a click that comes just as the tables appear isn't a guess" {
-  tab = open_tab("/")
-  tab.type(css("#record"), typed)
+  tab = open_at(:entry, typed)
   tab.press_in(css("#record"), "enter")
   tab.click(css(place(4)))
   expect tab.is_visible("Which table is yours?")
 }
 
 test "editing keeps the text, and the next drop starts afresh" {
-  tab = drop_toast("won lost")
+  tab = open_at(:tables, "won lost")
   tab.click("I can't tell")
   tab.click("Edit record")
   expect tab.value(css("#record")) == "won lost" and tab.is_focused(css("#record"))
@@ -158,7 +156,7 @@ test "editing keeps the text, and the next drop starts afresh" {
 
 test "the toast lies in rows that read from left to right" {
   set_time_limit(120s)
-  tab = drop_toast("W".repeat(8))
+  tab = open_at(:tables, "W".repeat(8))
   tab.set_reduced_motion(true)
   var boxes = List<BoundingBox>()
   for position in 1..=8 {
@@ -174,7 +172,7 @@ test "the toast lies in rows that read from left to right" {
 test "the comparison with the shuffles reads well at the extremes" {
   (record, words) =
     each(("WW", "you never lost"), ("W".repeat(12) + "L".repeat(12), "none of the 11 shuffles"))
-  tab = drop_toast(record)
+  tab = open_at(:tables, record)
   tab.click("I can't tell")
   expect tab.has_text(css(".prompt p"), words)
 }

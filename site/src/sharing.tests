@@ -1,10 +1,13 @@
 import test_tabs { css, open_tab }
-import ./playing { all_toast, choose, drop_toast, enter_threshold, swept }
+import ./playing {
+  all_toast, choose, drop_and_sweep, enter_threshold, football, give_up_and_sweep, open_at,
+  way_to_mound,
+}
 
 with test_tabs
 
 test "a copied link takes a friend straight to the guess, and leaves the address" {
-  tab = drop_toast("won, lost, LLWWL")
+  tab = open_at(:tables, "won, lost, LLWWL")
   tab.click("Copy link")
   expect (tab.copied() else "").ends_with("/#WLLLWWL")
   friend = open_tab("/#WLLLWWL", browser: "friend")
@@ -13,12 +16,12 @@ test "a copied link takes a friend straight to the guess, and leaves the address
 }
 
 test "a link doesn't carry a typed threshold" {
-  tab = swept("WLLW")
+  tab = open_at(:mound, "WLLW")
   enter_threshold(tab, "0.25")
   tab.click("Copy link")
   expect (tab.copied() else "").ends_with("/#WLLW")
   new_tab = open_tab("/#WLLW")
-  for button in ["I can't tell", "Sweep into a mound"] { new_tab.click(button) }
+  give_up_and_sweep(new_tab)
   expect new_tab.has_text(css(".prompt p"), "the threshold of 5% (1 in 20).")
 }
 
@@ -31,9 +34,7 @@ test "a link holds all of the longest record" {
 }
 
 test "a link that's opened in the middle of a test starts a new one" {
-  tab = drop_toast("WLLLWWL")
-  tab.click("I can't tell")
-  tab.click("Sweep into a mound")
+  tab = open_at(:mound, "WLLLWWL")
   tab.visit("/#WW")
   expect tab.has_text(css(".prompt p"), "your 2 wins and 0 losses")
 }
@@ -46,22 +47,21 @@ test "a damaged link opens in the field, with its mistake named" {
 
 test "a link carries the choice, which the new tab keeps, but doesn't use without draws" {
   set_time_limit(120s)
-  football = "WWDWLWWDWLWWLDLLDDLDLDWWLWDWWLWWDWLWWW"
-  tab = swept(football)
+  tab = open_at(:mound, football)
   choose(tab, "adds to a streak")
   tab.click("Copy link")
   expect (tab.copied() else "").ends_with("/#{football}&draws=adds")
 
   friend = open_tab("/#{football}&draws=adds", browser: "friend")
   expect friend.is_visible("Which table is yours?") and friend.address() == "/"
-  for button in ["I can't tell", "Sweep into a mound"] { friend.click(button) }
+  give_up_and_sweep(friend)
   expect friend.texts(css("h2")) == ["Crumbs. Going 10 without a win is unusual."]
   friend.click("Edit record")
   friend.reload()
   expect friend.value(css("#record")) == football
     and friend.value(css(".draw-rule select")) == "adds"
 
-  for button in ["A month of ranked", "Drop the toast", "I can't tell", "Sweep into a mound"] {
+  for button in ["A month of ranked"] + way_to_mound {
     friend.click(button)
     expect friend.count(css(".draw-rule")) == 0
   }
@@ -91,12 +91,11 @@ test "a link with an unknown choice is refused, and isn't opened with another" {
 
 test "a damaged link keeps its choice, for when its record is put right" {
   set_time_limit(120s)
-  football = "WWDWLWWDWLWWLDLLDDLDLDWWLWDWWLWWDWLWWW"
   tab = open_tab("/#X{football}&draws=adds")
   expect tab.texts(css("#advice mark")) == ["X"] and tab.is_disabled("Drop the toast")
   tab.type(css("#record"), football)
   expect tab.value(css(".draw-rule select")) == "adds"
-  for button in ["Drop the toast", "I can't tell", "Sweep into a mound"] { tab.click(button) }
+  drop_and_sweep(tab)
   expect tab.texts(css("h2")) == ["Crumbs. Going 10 without a win is unusual."]
   expect tab.texts(css(".bracket strong")) == ["0.3%"]
 }

@@ -1,5 +1,5 @@
-import test_tabs { BrowserTab, css, open_blank_tab, open_tab, wait }
-import ./playing { enter_threshold, pick_threshold, swept }
+import test_tabs { BrowserTab, css, wait }
+import ./playing { Screen, drop_and_sweep, enter_threshold, open_at, pick_threshold, ranked }
 
 with test_tabs
 
@@ -22,14 +22,8 @@ const refused_texts: List<Text> = [
 const refusal =
   "That isn't a percentage from 0.01 to 20 with up to two decimals, so 3% is still in use."
 
-fn first_screen(record: Str) -> BrowserTab {
-  tab = open_tab("/")
-  tab.type(css("#record"), record)
-  tab
-}
-
 test "the last option shows a field, which starts with the threshold in use" {
-  tab = if each(true, false) { first_screen("WLLW") } else { swept("WLLW") }
+  tab = open_at(each(Screen.entry, Screen.mound), "WLLW")
   expect tab.texts(css(".threshold option"))
     == ["10% (1 in 10)", "5% (1 in 20)", "1% (1 in 100)", "0.1% (1 in 1,000)", "Another…"]
   enter_threshold(tab, "7")
@@ -40,7 +34,7 @@ test "the last option shows a field, which starts with the threshold in use" {
 }
 
 test "a typed threshold is written in one way, however it was spelled" {
-  tab = swept("WLLW")
+  tab = open_at(:mound, "WLLW")
   for (text, written) in [
     ("0.25", "0.25% (1 in 400)"), ("2.50", "2.5% (1 in 40)"), (".25", "0.25% (1 in 400)"),
     ("20", "20% (1 in 5)"), ("0,25", "0.25% (1 in 400)"), ("3", "3%"),
@@ -56,7 +50,7 @@ test "a typed threshold is written in one way, however it was spelled" {
 }
 
 test "it takes effect on Enter or on leaving the field, and Enter doesn't drop the toast" {
-  tab = first_screen("WLLW")
+  tab = open_at(:entry, "WLLW")
   pick_threshold(tab, "Another…")
   tab.type("Your threshold", "3")
   expect advice(tab) == "5% (1 in 20) is in use."
@@ -65,16 +59,16 @@ test "it takes effect on Enter or on leaving the field, and Enter doesn't drop t
 }
 
 test "going straight from the field to the button drops the toast at what was typed" {
-  tab = first_screen("WLLW")
+  tab = open_at(:entry, "WLLW")
   pick_threshold(tab, "Another…")
   tab.type("Your threshold", "3")
-  for button in ["Drop the toast", "I can't tell", "Sweep into a mound"] { tab.click(button) }
+  drop_and_sweep(tab)
   expect tab.has_text(css(".prompt p"), "the threshold of 3%.")
   expect tab.value(css(".threshold select")) == "another" and tab.value("Your threshold") == "3"
 }
 
 test "the toast won't drop while a refusal shows" {
-  tab = first_screen("WLLW")
+  tab = open_at(:entry, "WLLW")
   for text in refused_texts {
     enter_threshold(tab, "3")
     expect tab.is_enabled("Drop the toast")
@@ -90,7 +84,7 @@ test "the toast won't drop while a refusal shows" {
 
 test "after the sweep, a refusal changes nothing else, and a usual threshold hides it" {
   // The odds are 2.3%.
-  tab = swept("LLLLLWWWWW")
+  tab = open_at(:mound, "LLLLLWWWWW")
   findings = css(".prompt, .bars, .tally, .bill, tbody")
   enter_threshold(tab, "3")
   before = tab.texts(findings)
@@ -105,7 +99,7 @@ test "after the sweep, a refusal changes nothing else, and a usual threshold hid
 }
 
 test "a refusal goes back with the player to the first screen" {
-  tab = swept("WLLW")
+  tab = open_at(:mound, "WLLW")
   enter_threshold(tab, "3")
   tab.type("Your threshold", "30")
   tab.click("Edit record")
@@ -114,7 +108,7 @@ test "a refusal goes back with the player to the first screen" {
 
 test "the field and its refusal fit a narrow phone, and move nothing as they come" {
   set_time_limit(120s)
-  tab = if each(true, false) { first_screen("WLLW") } else { swept("WLLW") }
+  tab = open_at(each(Screen.entry, Screen.mound), "WLLW")
   tab.resize(320, 740)
   enter_threshold(tab, "0.01")
   height = tab.bounding_box(css(".own-threshold")).height
@@ -129,7 +123,7 @@ test "the field and its refusal fit a narrow phone, and move nothing as they com
 
 test "one click drops the toast once a refusal has been put right" {
   set_time_limit(120s)
-  tab = first_screen("WLLW")
+  tab = open_at(:entry, "WLLW")
   tab.resize(each(320, 850, 1280), 1200)
   enter_threshold(tab, "30")
   tab.type("Your threshold", "3")
@@ -140,18 +134,6 @@ test "one click drops the toast once a refusal has been put right" {
   tab.pointer_down()
   tab.pointer_up()
   expect tab.is_visible("Which table is yours?")
-}
-
-const ranked = "WWLWLLWWWLWLWWLLLLLLLWLWWWLWLLWWLWWWWLLWLWLLLWWLWLWWLLWWWLWL"
-
-fn swept_on_touch_screen(record: Str, width: Int) -> BrowserTab {
-  tab = open_blank_tab()
-  tab.add_touch_screen()
-  tab.set_reduced_motion(true)
-  tab.resize(width, 800)
-  tab.visit("/#{record}")
-  for button in ["I can't tell", "Sweep into a mound"] { tab.click(button) }
-  tab
 }
 
 // From the top of the page, a new verdict moves the button. Lower down, the browser holds it still.
@@ -168,7 +150,7 @@ fn expect_tally_out_of(tab: BrowserTab, copies: Int) {
 test "one tap or click on Shuffle again both applies a typed threshold and shuffles" {
   set_time_limit(120s)
   (width, is_touch) = (each(320, 390, 1280), each(true, false))
-  tab = swept_on_touch_screen(ranked, width)
+  tab = open_at(:mound, ranked, at_once: true, touch_width: width)
   pick_threshold(tab, "Another…")
   for (text, headline, in_use, copies) in [
     ("five", "No sign of a curse. Losing 7 in a row is ordinary.", "5% (1 in 20) is still", 22),
@@ -183,7 +165,7 @@ test "one tap or click on Shuffle again both applies a typed threshold and shuff
 
 test "so does one that gives a verdict where the toast couldn't tell" {
   set_time_limit(120s)
-  tab = swept_on_touch_screen("LL" + "W".repeat(78), 390)
+  tab = open_at(:mound, "LL" + "W".repeat(78), at_once: true, touch_width: 390)
   enter_threshold(tab, "2.5")
   expect tab.texts(css("h2")) == ["The toast can't tell."]
   type_and_scroll_up(tab, "2.6")

@@ -1,12 +1,13 @@
 import test_tabs { BrowserTab, css, open_tab }
 import ./playing {
-  choices, choose, enter_threshold, letters_of, pick_threshold, swept, swept_at_once,
+  choices, choose, drop_and_sweep, enter_threshold, football, give_up_and_sweep, letters_of,
+  open_at, pick_threshold, ranked, way_to_mound,
 }
 
 with test_tabs
 
 test "a common streak is called ordinary" {
-  tab = swept("LLLWLWLWWW")
+  tab = open_at(:mound, "LLLWLWLWWW")
   expect tab.texts(css("h2")) == ["No sign of a curse. Losing 3 in a row is ordinary."]
   expect tab.has_text(
     css(".prompt p"),
@@ -17,7 +18,7 @@ test "a common streak is called ordinary" {
 
 test "the toast can't tell if no order would be rare enough" {
   (record, odds) = each(("L".repeat(12), "100%"), ("WWWLLLWWW", "8.3%"), ("WLLLW", "30.0%"))
-  tab = swept(record)
+  tab = open_at(:mound, record)
   expect tab.texts(css("h2")) == ["The toast can't tell."]
   expect tab.has_text(css(".prompt p"), " {odds}")
   expect tab.has_text(
@@ -29,16 +30,16 @@ test "the toast can't tell if no order would be rare enough" {
 }
 
 test "a more lenient threshold can let it tell" {
-  tab = swept("WWWLLLWWW")
+  tab = open_at(:mound, "WWWLLLWWW")
   expect tab.texts(css(".bill dd"))[7..10] == ["84", "−77", "7"]
-  tab.type(css(".threshold select"), "10% (1 in 10)")
+  pick_threshold(tab, "10% (1 in 10)")
   expect tab.texts(css("h2")) == ["Crumbs. Losing 3 in a row is unusual."]
 }
 
 test "odds just on the threshold aren't unusual, and just under it are" {
-  level = swept("LL" + "W".repeat(38))
+  level = open_at(:mound, "LL" + "W".repeat(38))
   expect level.has_text(css(".prompt p"), ", 5.0% have") and level.has_text(css("h2"), "can't tell")
-  under = swept("LL" + "W".repeat(39))
+  under = open_at(:mound, "LL" + "W".repeat(39))
   expect under.has_text(css(".prompt p"), ", 4.8% have") and under.has_text(css("h2"), "is unusual")
 }
 
@@ -48,8 +49,8 @@ test "every part of the page gives the same verdict, on the threshold and just u
     (18, "Can't tell", "isn't below", "no streak is that rare"),
     (19, "Unusual", "is below", "it takes a streak of 2 or more"),
   )
-  tab = swept("LL" + "W".repeat(wins))
-  tab.type(css(".threshold select"), "10% (1 in 10)")
+  tab = open_at(:mound, "LL" + "W".repeat(wins))
+  pick_threshold(tab, "10% (1 in 10)")
   expect tab.has_text(css("h2"), " {word.lower_ascii()}.")
   expect tab.has_text(css(".prompt p"), "That {side} the threshold of 10% (1 in 10).")
   expect tab.texts(css(".stamp")) == [word]
@@ -59,36 +60,35 @@ test "every part of the page gives the same verdict, on the threshold and just u
 
 test "never losing, and never losing twice running, each have their own headline" {
   (record, words) = each(("WWW", "You never lost."), ("LWL", "You never lost twice running."))
-  tab = swept(record)
+  tab = open_at(:mound, record)
   expect tab.texts(css("h2")) == ["No sign of a curse. {words}"]
   expect tab.texts(css(".stamp")) == ["Ordinary"] and not tab.has_text(css("tbody"), "Can't tell")
 }
 
 test "the verdict follows the threshold that's showing" {
   // The odds are 726 in 184,756, or 0.39%.
-  tab = swept("LWLW" + "L".repeat(8) + "W".repeat(8))
+  tab = open_at(:mound, "LWLW" + "L".repeat(8) + "W".repeat(8))
   for threshold in ["10% (1 in 10)", "5% (1 in 20)", "1% (1 in 100)"] {
-    tab.type(css(".threshold select"), threshold)
+    pick_threshold(tab, threshold)
     expect tab.texts(css("h2")) == ["Crumbs. Losing 8 in a row is unusual."]
     expect tab.has_text(css(".prompt p"), "That is below the threshold of {threshold}.")
   }
 
-  tab.type(css(".threshold select"), "0.1% (1 in 1,000)")
+  pick_threshold(tab, "0.1% (1 in 1,000)")
   expect tab.has_text(css("h2"), "is ordinary")
   expect tab.has_text(css(".prompt p"), "That isn't below the threshold of 0.1% (1 in 1,000).")
 }
 
 test "a threshold that's chosen before the toast falls is the one that's used" {
-  tab = open_tab("/")
-  tab.type(css("#record"), "LL" + "W".repeat(38))
-  tab.type(css(".threshold select"), "10% (1 in 10)")
-  for button in ["Drop the toast", "I can't tell", "Sweep into a mound"] { tab.click(button) }
+  tab = open_at(:entry, "LL" + "W".repeat(38))
+  pick_threshold(tab, "10% (1 in 10)")
+  drop_and_sweep(tab)
   expect tab.has_text(css("h2"), "is unusual")
 }
 
 test "nothing but wins, or nothing but losses, has only one order" {
   record = each("W", "WWW", "L", "LLLLLLLLLLLL")
-  tab = swept(record)
+  tab = open_at(:mound, record)
   expect tab.has_text(
     css("h2"),
     if record.contains("LL") { "The toast can't tell." } else { "No sign of a curse." },
@@ -98,15 +98,15 @@ test "nothing but wins, or nothing but losses, has only one order" {
 
 test "odds too small for a percentage are given as 1 in so many" {
   // That's 11 of 184,756 orders.
-  tab = swept("W".repeat(10) + "L".repeat(10))
+  tab = open_at(:mound, "W".repeat(10) + "L".repeat(10))
   expect tab.has_text(css(".prompt p"), ", about 1 in 16,796 have")
 }
 
 test "odds just under 1 in 1,000 don't read as equal to that threshold" {
   // By inclusion and exclusion, 26 in a row among 23 wins and 62 losses is 1 in 1,000.48.
   set_time_limit(120s)
-  tab = swept("L".repeat(26) + "WLL".repeat(18) + "W".repeat(5))
-  tab.type(css(".threshold select"), "0.1% (1 in 1,000)")
+  tab = open_at(:mound, "L".repeat(26) + "WLL".repeat(18) + "W".repeat(5))
+  pick_threshold(tab, "0.1% (1 in 1,000)")
   expect tab.has_text(css(".prompt p"), "That is below the threshold of 0.1% (1 in 1,000).")
   expect tab.has_text(css(".prompt p"), ", about 1 in 1,001 have")
 }
@@ -115,7 +115,7 @@ test "odds below 1 in a billion are only given in full on the bill" {
   set_time_limit(120s)
   (count, words) = each((100, "fewer than 1 in a billion"), (18, "about 1 in 477,638,700"))
   tab = open_tab("/#" + "W".repeat(count) + "L".repeat(count))
-  for button in ["I can't tell", "Sweep into a mound"] { tab.click(button) }
+  give_up_and_sweep(tab)
   expect tab.has_text(css(".prompt p"), ", {words} have")
   expect tab.texts(css(".bill dl > div")).has("As bad, or worse {count + 1}")
 }
@@ -129,7 +129,7 @@ fn findings(tab: BrowserTab, choice: Str) -> Text {
 }
 
 test "a draw between two runs of three gets a verdict for each choice" {
-  tab = swept("WWWLLLDLLLWWW")
+  tab = open_at(:mound, "WWWLLLDLLLWWW")
   expect tab.value(css(".draw-rule select")) == "ends"
   expect choices.map(choice => findings(tab, choice)) == [
     "No sign of a curse. Losing 3 in a row is ordinary. | 3 | 12,012 | 6,524 | 54.3% | Unusual from 5",
@@ -147,7 +147,7 @@ test "a draw between two runs of three gets a verdict for each choice" {
 
 test "a football season is ordinary or unusual, depending on its draws" {
   set_time_limit(120s)
-  tab = swept("WWDWLWWDWLWWLDLLDDLDLDWWLWDWWLWWDWLWWW")
+  tab = open_at(:mound, football)
   orders = "3,265,124,779,316,400"
   expect choices.map(choice => findings(tab, choice)) == [
     "No sign of a curse. Losing 2 in a row is ordinary. | 2 | {orders} | 3,126,779,503,247,400 | 95.7% | Unusual from 5",
@@ -162,7 +162,7 @@ test "a football season is ordinary or unusual, depending on its draws" {
 }
 
 test "whether the toast can tell follows the choice" {
-  tab = swept("LDLW")
+  tab = open_at(:mound, "LDLW")
   expect choices.map(choice => findings(tab, choice)) == [
     "No sign of a curse. You never lost twice running. | 1 | 12 | 12 | 100%",
     "The toast can't tell. | 2 | 12 | 8 | 66.6%",
@@ -171,7 +171,7 @@ test "whether the toast can tell follows the choice" {
 }
 
 test "nothing but draws has one order" {
-  tab = swept("DDD")
+  tab = open_at(:mound, "DDD")
   expect choices.map(choice => findings(tab, choice)) == [
     "No sign of a curse. You never lost. | 0 | 1 | 1 | 100%",
     "No sign of a curse. You never lost. | 0 | 1 | 1 | 100%",
@@ -181,7 +181,7 @@ test "nothing but draws has one order" {
 }
 
 test "draws and losses have many orders, even if all are as bad" {
-  tab = swept("DDDLLL")
+  tab = open_at(:mound, "DDDLLL")
   for at, figures in ["3 | 20 | 4 | 20.0%", "3 | 20 | 20 | 100%", "6 | 20 | 20 | 100%"] {
     expect findings(tab, choices[at]) == "The toast can't tell. | {figures}"
     expect not tab.has_text(css(".prompt p"), "can only fall in one order")
@@ -189,16 +189,15 @@ test "draws and losses have many orders, even if all are as bad" {
 }
 
 test "a winless streak of one has its own headline" {
-  expect findings(swept("WDW"), "adds to a streak")
+  expect findings(open_at(:mound, "WDW"), "adds to a streak")
     == "No sign of a curse. You never went two without a win. | 1 | 3 | 3 | 100%"
 }
 
 test "when draws add to a streak, the page speaks throughout of a winless one" {
-  tab = open_tab("/")
-  tab.type(css("#record"), "WWWLLLDLLLWWW")
+  tab = open_at(:entry, "WWWLLLDLLLWWW")
   choose(tab, "adds to a streak")
   tab.click("Drop the toast")
-  for button in ["I can't tell", "Sweep into a mound"] {
+  for button in way_to_mound[1..] {
     tab.click(button)
     expect tab.has_text(css(".prompt p"), "winless streak")
     expect not tab.screen().lower_ascii().contains("losing")
@@ -214,7 +213,7 @@ test "when draws add to a streak, the page speaks throughout of a winless one" {
 
 test "the longest record with draws is counted under each choice, and fits a narrow phone" {
   set_time_limit(120s)
-  tab = swept_at_once("W".repeat(67) + "D".repeat(66) + "L".repeat(67))
+  tab = open_at(:mound, "W".repeat(67) + "D".repeat(66) + "L".repeat(67), at_once: true)
   tab.resize(320, 740)
   for at, (streak, unusual_from) in [(67, 8), (67, 10), (133, 17)] {
     found = findings(tab, choices[at])
@@ -233,7 +232,7 @@ fn verdict_at(tab: BrowserTab, typed: Str) -> Text {
 
 test "a typed threshold changes the verdict, but not the toast, the tally or the counts" {
   set_time_limit(120s)
-  tab = swept("WWLWLLWWWLWLWWLLLLLLLWLWWWLWLLWWLWWWWLLWLWLLLWWLWLWWLLWWWLWL")
+  tab = open_at(:mound, ranked)
   tab.click("Shuffle again")
   (verdict, counts) = (css(".prompt, .bars, .bill, tbody"), css(".tally, .bill .sum"))
   (at_five, counted) = (tab.texts(verdict), tab.texts(counts))
@@ -267,14 +266,14 @@ test "a typed threshold changes the verdict, but not the toast, the tally or the
 }
 
 test "a hex is still unusual as the worst of twenty nights" {
-  tab = swept("WWLWWWLWWLWWLLLLLLLLLLWWWLWWLWWW")
+  tab = open_at(:mound, "WWLWWWLWWLWWLLLLLLLLLLWWWLWWLWWW")
   expect verdict_at(tab, "0.25") == "Crumbs. Losing 10 in a row is unusual. | Unusual from 10"
   expect tab.has_text(css(".prompt p"), "That is below the threshold of 0.25% (1 in 400).")
 }
 
 test "a football season is only unusual at a third of 5% if its draws add to a streak" {
   set_time_limit(120s)
-  tab = swept("WWDWLWWDWLWWLDLLDDLDLDWWLWDWWLWWDWLWWW")
+  tab = open_at(:mound, football)
   enter_threshold(tab, "1.67")
   for at, verdict in [
     "No sign of a curse. Losing 2 in a row is ordinary. | Unusual from 5",
@@ -288,7 +287,7 @@ test "a football season is only unusual at a third of 5% if its draws add to a s
 
 test "odds just on a typed threshold aren't unusual" {
   set_time_limit(120s)
-  tab = swept("LL" + "W".repeat(78))
+  tab = open_at(:mound, "LL" + "W".repeat(78))
   expect tab.texts(css(".bill dd"))[7..10] == ["3,160", "−3,081", "79"]
   expect verdict_at(tab, "2.5") == "The toast can't tell."
   expect verdict_at(tab, "2.6") == "Crumbs. Losing 2 in a row is unusual. | Unusual from 2"
@@ -296,7 +295,7 @@ test "odds just on a typed threshold aren't unusual" {
 
 test "odds within a tenth of the threshold have a second decimal wherever they're judged" {
   // The odds are 726 in 184,756, or 0.393%.
-  tab = swept("LWLW" + "L".repeat(8) + "W".repeat(8))
+  tab = open_at(:mound, "LWLW" + "L".repeat(8) + "W".repeat(8))
   enter_threshold(tab, "0.35")
   expect tab.has_text(
     css(".prompt p"),
@@ -308,7 +307,7 @@ test "odds within a tenth of the threshold have a second decimal wherever they'r
 }
 
 test "a usual threshold gives the same findings, whether it's picked or typed" {
-  tab = swept("LWLW" + "L".repeat(8) + "W".repeat(8))
+  tab = open_at(:mound, "LWLW" + "L".repeat(8) + "W".repeat(8))
   shown = css(".prompt, .bars, .bill, tbody")
   for (option, typed) in [
     ("10% (1 in 10)", "10"), ("5% (1 in 20)", "5.00"), ("1% (1 in 100)", "1%"),
