@@ -1,7 +1,5 @@
 import test_tabs { css, open_blank_tab, open_tab }
-import ./playing {
-  all_toast, choose, drop_and_sweep, give_up_and_sweep, open_at, place, way_to_mound,
-}
+import ./playing { all_toast, choose, drop_and_sweep, give_up_and_sweep, open_at, place, way_to_mound }
 
 with test_tabs
 
