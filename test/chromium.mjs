@@ -28,12 +28,6 @@ export async function withPage(steps, extraFlags = []) {
   }
 }
 
-export const withToastDropped = (record, steps) => withPage(async page => {
-  await page.type("#record", record);
-  await page.click("Drop the toast");
-  await steps(page);
-});
-
 async function serve(site) {
   const server = createServer(async (request, response) => {
     const file = join(site, request.url === "/" ? "index.html" : join("/", request.url));
@@ -80,8 +74,7 @@ function connect(chromium) {
   return { send, events };
 }
 
-// The page's `run` calls a function in the browser and gives the result, `click` presses the button
-// that has some text, and `command` sends a DevTools command.
+// Opens the first screen in a new tab. The members of the page that it gives are explained at its end.
 async function openPage({ send, events }, port) {
   const { targetId } = await send("Target.createTarget", { url: "about:blank" });
   const { sessionId } = await send("Target.attachToTarget", { targetId, flatten: true });
@@ -102,7 +95,6 @@ async function openPage({ send, events }, port) {
     await run(loaded);
   }
 
-  // Goes Back, or Forward if `steps` is positive, through one page at a time.
   async function go(steps) {
     for (let step = 0; step < Math.abs(steps); step += 1) {
       const { entries, currentIndex } = await command("Page.getNavigationHistory");
@@ -129,6 +121,11 @@ async function openPage({ send, events }, port) {
   const setMotion = value =>
     command("Emulation.setEmulatedMedia", { features: [{ name: "prefers-reduced-motion", value }] });
 
+  async function resize(width, height, isTouch = false) {
+    await command("Emulation.setDeviceMetricsOverride", { width, height, deviceScaleFactor: 1, mobile: isTouch });
+    await command("Emulation.setTouchEmulationEnabled", { enabled: isTouch });
+  }
+
   const address = `http://127.0.0.1:${port}/`;
   await setMotion("no-preference");
   await command("Page.enable");
@@ -137,17 +134,31 @@ async function openPage({ send, events }, port) {
   // With their clock stopped, animations wait to be looked at, however slow the machine is.
   await command("Animation.setPlaybackRate", { playbackRate: 0 });
   return {
+    // The site's address, which ends in a slash.
     address,
+    // Sends a DevTools command to this tab, and gives the reply.
     command,
+    // Calls a function in the browser with some values, and gives its result. It may use `shown`.
     run,
+    // Goes so many pages Forward, or Back if that's negative, through one page at a time.
     go,
+    // Presses one of the keys in `keyCodes`.
     press,
+    // Chooses the option with some value, in the list that a selector finds.
     choose,
+    // Sets the window's width and height, and whether it's a phone's touch screen.
+    resize,
+    // Loads an address in this tab, and waits for it.
     visit: url => navigate("Page.navigate", { url }),
+    // Opens the first screen in another tab of the same browser, and gives that page.
     openTab: () => openPage({ send, events }, port),
+    // Loads this page again, and waits for it.
     reload: () => navigate("Page.reload"),
+    // Clicks the button that has some text, once it's there and enabled.
     click: text => run(click, text),
+    // Replaces the text of the field that a selector finds, and leaves the focus there.
     type: (selector, text) => run(type, selector, text),
+    // Asks for less motion, as the system's setting would.
     reduceMotion: () => setMotion("reduce"),
   };
 }

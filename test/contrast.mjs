@@ -3,8 +3,8 @@
 // still has to show, so this looks at the pixels.
 import assert from "node:assert/strict";
 import { withPage } from "./chromium.mjs";
+import { dropAndSweep, football } from "./playing.mjs";
 
-const football = "WWDWLWWDWLWWLDLLDDLDLDWWLWDWWLWWDWLWWW";
 const height = 800;
 
 // This is the least contrast that WCAG allows for a graphic.
@@ -44,11 +44,11 @@ const setColors = (page, forced, scheme) => page.command("Emulation.setEmulatedM
 
 // The tables are hidden, since they stand in front of the bars wherever the shuffles put them.
 async function showMound(page, record, width) {
-  await page.command("Emulation.setDeviceMetricsOverride", { width, height, deviceScaleFactor: 1, mobile: false });
+  await page.resize(width, height);
   await setColors(page, "none", "light");
   await page.reload();
   await page.type("#record", record);
-  for (const button of ["Drop the toast", "I can't tell", "Sweep into a mound"]) await page.click(button);
+  await dropAndSweep(page);
   await page.run(() => document.querySelectorAll(".place").forEach(place => (place.style.visibility = "hidden")));
 }
 

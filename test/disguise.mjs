@@ -2,7 +2,7 @@
 // Before the guess, nothing but the order of its toast sets the player's table apart. So with that
 // left out, the whole page has to be just the same, whichever of the twelve tables is theirs.
 import assert from "node:assert/strict";
-import { withToastDropped } from "./chromium.mjs";
+import { withToastDropped } from "./playing.mjs";
 
 const record = "WLDWLW";
 

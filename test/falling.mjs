@@ -2,7 +2,7 @@
 // The toast falls: each slice is unseen at first, appears in the air, and comes down on its cloth.
 // Then the tables are swept into the mound.
 import assert from "node:assert/strict";
-import { withToastDropped } from "./chromium.mjs";
+import { giveUpAndSweep, withToastDropped } from "./playing.mjs";
 
 // Runs in the browser. It winds every slice's animation to a few moments, and measures it at each.
 function filmSlices() {
@@ -97,7 +97,7 @@ async function chooseDrawRule(rule) {
 
 // A new choice moves the tables from where they stood, and their toast doesn't fall again.
 await withToastDropped("DDDLLL", async page => {
-  for (const button of ["I can't tell", "Sweep into a mound"]) await page.click(button);
+  await giveUpAndSweep(page);
   const underEnds = (await page.run(filmTables)).end;
   assert.equal(await page.run(chooseDrawRule, "adds"), 0);
   const { start, end } = await page.run(filmTables);

@@ -3,12 +3,13 @@
 // from the field, and wherever on it, that one press has to apply the threshold and click the button.
 import assert from "node:assert/strict";
 import { withPage } from "./chromium.mjs";
+import { dropAndSweep, pickThreshold } from "./playing.mjs";
 
 // The odds are 3.3%. Each change is from a text that was entered to one that's only typed.
 const record = "DLLLLWWWWW";
 const screens = [
-  { way: [], changes: [["five", "15"]] },
-  { way: ["Drop the toast", "I can't tell", "Sweep into a mound"], changes: [["3", "15"], ["15", "0.01"]] },
+  { isSwept: false, changes: [["five", "15"]] },
+  { isSwept: true, changes: [["3", "15"], ["15", "0.01"]] },
 ];
 
 // Runs in the browser. Each click's button is noted, wherever the click then leads.
@@ -40,23 +41,22 @@ async function pressAt(page, point, isTouch) {
   await page.run(async () => { for (const _ of [1, 2]) await new Promise(requestAnimationFrame); });
 }
 
-async function showScreen(page, way) {
+async function showScreen(page, isSwept) {
   if (await page.run(() => !document.querySelector("#record"))) await page.click("Edit record");
   await page.type("#record", record);
-  await page.choose(".threshold select", "usual");
-  for (const button of way) await page.click(button);
-  await page.choose(".threshold select", "another");
+  await pickThreshold(page, "usual");
+  if (isSwept) await dropAndSweep(page);
+  await pickThreshold(page, "another");
 }
 
 const misses = [];
 for (const [width, isTouch] of [[320, true], [390, true], [700, false], [1280, false]]) {
   await withPage(async page => {
     await page.reduceMotion();
-    await page.command("Emulation.setDeviceMetricsOverride", { width, height: 800, deviceScaleFactor: 1, mobile: isTouch });
-    await page.command("Emulation.setTouchEmulationEnabled", { enabled: isTouch });
+    await page.resize(width, 800, isTouch);
     await page.run(watchClicks);
-    for (const { way, changes } of screens) {
-      await showScreen(page, way);
+    for (const { isSwept, changes } of screens) {
+      await showScreen(page, isSwept);
       const names = await page.run(() => Array.from(document.querySelectorAll("button:enabled"), nameOf));
       for (const name of names) for (const edge of ["top", "bottom"]) for (const [entered, typed] of changes) {
         await page.type("#own-threshold", entered);
@@ -67,7 +67,7 @@ for (const [width, isTouch] of [[320, true], [390, true], [700, false], [1280, f
         const [clicked, advice] = await page.run(() => [clicked, document.querySelector("#threshold-advice")?.textContent]);
         const isApplied = advice?.startsWith(`${typed}%`) ?? true; // The guessing screen doesn't say.
         if (clicked !== name || !isApplied) misses.push(`the ${edge} of ${name} at ${width}, from ${entered} to ${typed}`);
-        if (way.length === 0 || name === "Edit record") await showScreen(page, way);
+        if (!isSwept || name === "Edit record") await showScreen(page, isSwept);
       }
     }
   });

@@ -3,8 +3,8 @@
 // the tab's latest texts, threshold and choice for draws.
 import assert from "node:assert/strict";
 import { withPage } from "./chromium.mjs";
+import { dropAndSweep, football, pickThreshold } from "./playing.mjs";
 
-const football = "WWDWLWWDWLWWLDLLDDLDLDWWLWDWWLWWDWLWWW";
 const blank = { text: "", earlier: [], threshold: "usual", drawRule: null };
 
 // Runs in the browser. It gives what the first screen holds, or else the other screen's headline.
@@ -31,13 +31,9 @@ async function visitAgain(page) {
 }
 
 async function enterThreshold(page, text) {
-  await page.choose(".threshold select", "another");
+  await pickThreshold(page, "another");
   await page.type("#own-threshold", text);
   await page.press("Enter");
-}
-
-async function sweep(page) {
-  for (const button of ["Drop the toast", "I can't tell", "Sweep into a mound"]) await page.click(button);
 }
 
 for (const next of ["reload", "link"]) {
@@ -67,7 +63,7 @@ for (const next of ["reload", "link"]) {
 // A mound stays for as long as no other visit in its own tab has changed anything.
 await withPage(async page => {
   await page.click("A month of ranked");
-  await sweep(page);
+  await dropAndSweep(page);
   await visitAgain(page);
 
   const otherTab = await page.openTab();
@@ -101,7 +97,7 @@ await withPage(async page => {
   await page.type("#record", "WDL");
   const latest = { ...blank, text: "WDL", drawRule: "ends" };
   for (const change of [{ text: "LLD" }, { earlier: ["won"] }, { threshold: "strict" }, { drawRule: "adds" }]) {
-    await sweep(page);
+    await dropAndSweep(page);
     const { drawRule, ...rest } = Object.assign(latest, change);
     await page.run(saved => (sessionStorage.entry = JSON.stringify(saved)), { ...rest, draw_rule: drawRule });
     await leave(page);
@@ -143,7 +139,7 @@ const changes = {
   },
   async pickThreshold(page, kept) {
     kept.threshold = kept.threshold === "strict" ? "lenient" : "strict";
-    await page.choose(".threshold select", kept.threshold);
+    await pickThreshold(page, kept.threshold);
   },
   async typeThreshold(page, kept, round) {
     kept.threshold = `${(300 + round) / 100}% is in use.`;
@@ -171,7 +167,7 @@ async function wander(page) {
   for (let round = 1; round <= 3 * names.length; round += 1) {
     const name = names[round % names.length];
     await changes[name](page, kept, round);
-    if (below(3) === 0) await sweep(page);
+    if (below(3) === 0) await dropAndSweep(page);
 
     const next = (visit + 1 + below(2)) % 3;
     story.push(`${name} in visit ${visit}, go to visit ${next}`);
