@@ -1,5 +1,7 @@
 import test_tabs { css, open_blank_tab, open_tab }
-import ./playing { all_toast, choose, drop_and_sweep, give_up_and_sweep, open_at, place, way_to_mound }
+import ./playing {
+  all_toast, choose, drop_and_sweep, give_up_and_sweep, open_at, place, way_to_mound,
+}
 
 with test_tabs
 
@@ -60,6 +62,24 @@ test "a typed threshold outlasts a reload with its field showing, and a refused 
   playing.pick_threshold(tab, "10% (1 in 10)")
   tab.reload()
   expect tab.value(css(".threshold select")) == "lenient" and not tab.is_visible("Your threshold")
+}
+
+test "an entry with every field opens as it was saved, and Another… outlasts a reload untyped" {
+  tab = open_blank_tab()
+  tab.store(
+    :tab,
+    "entry",
+    `{"text":"WDL","earlier":["won"],"threshold":"usual","typed_threshold":{"hundredths":25},"draw_rule":"skipped"}`,
+  )
+  tab.visit("/")
+  expect tab.value(css("#record")) == "WDL" and tab.texts(css(".excerpt")) == ["won"]
+  expect tab.value(css(".draw-rule select")) == "skipped"
+  expect tab.value(css(".threshold select")) == "another" and tab.value("Your threshold") == "0.25"
+  expect tab.texts(css("#threshold-advice")) == ["0.25% (1 in 400) is in use."]
+
+  for option in ["1% (1 in 100)", "Another…"] { playing.pick_threshold(tab, option) }
+  tab.reload()
+  expect tab.value(css(".threshold select")) == "another" and tab.value("Your threshold") == "1"
 }
 
 test "an entry that was saved before thresholds could be typed opens at its own" {

@@ -128,6 +128,14 @@ test "a column's heading is refused, and isn't counted as games" {
   expect tab.has_text(css(".bill"), "16,380") and tab.has_text(css(".bill"), "167,960")
 }
 
+test "a heading is marked without its spaces, and comes before the faults below it" {
+  tab = open_tab("/")
+  tab.paste(css("#record"), "\n  W/L\nL,,\nL-")
+  expect tab.has_text(css("#advice"), "The first line looks like a heading.")
+  expect tab.has_text(css("#advice"), "See line 2, character 3: ")
+  expect tab.texts(css("#advice mark")) == ["W/L"]
+}
+
 test "a full record takes no more, and one that's too long is refused" {
   tab = open_at(:entry, "W".repeat(200))
   expect tab.is_disabled("+ Win")
@@ -165,6 +173,16 @@ test "bringing one text back sets the other aside, until they're forgotten" {
   tab.click("Forget these")
   tab.reload()
   expect tab.count(css(".earlier")) == 0 and tab.value(css("#record")) == "won"
+}
+
+test "a text that's set aside twice keeps its place, and a blank one isn't kept" {
+  tab = open_tab("/")
+  for text in ["won", "lost", "   ", "drew", "won"] {
+    tab.type(css("#record"), text)
+    tab.click("Clear")
+  }
+
+  expect tab.texts(css(".excerpt")) == ["drew", "lost", "won"]
 }
 
 test "no button loses more than the last result" {

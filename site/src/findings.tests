@@ -1,5 +1,8 @@
-import test_tabs { BrowserTab, css }
-import ./playing { all_toast, choices, choose, open_at, pick_threshold, worst_positions }
+import test_tabs { BrowserTab, css, open_tab }
+import ./playing {
+  all_toast, choices, choose, expect_tally_out_of, give_up_and_sweep, open_at, pick_threshold,
+  worst_positions,
+}
 
 with test_tabs
 
@@ -9,6 +12,23 @@ test "the page says what streak would have been unusual, if any" {
   expect tab.is_visible("With 5 wins and 5 losses, it takes a streak of 5 or more.")
   pick_threshold(tab, "1% (1 in 100)")
   expect tab.is_visible("With 5 wins and 5 losses, no streak is that rare.")
+}
+
+test "the notes speak of games without a win just when draws add to a streak" {
+  of_losses = "losses bunch together, and not whether you lose too often"
+  (choice, kind, what_is_tested) = each(
+    ("ends a streak", "streak", of_losses),
+    ("is skipped", "streak", of_losses),
+    (
+      "adds to a streak",
+      "winless streak",
+      "games without a win bunch together, and not whether you win too seldom",
+    ),
+  )
+  tab = open_at(:mound, "WLDLLDWW")
+  choose(tab, choice)
+  expect tab.is_visible("With 3 wins, 2 draws and 3 losses, no {kind} is that rare.")
+  expect tab.has_text(css(".notes"), "This tests whether your {what_is_tested}.")
 }
 
 test "the small print warns against trying each choice, if there is one" {
@@ -32,6 +52,22 @@ test "the tally counts every copy so far, and never the player's own table" {
     as_bad += all_toast(tab).count(letters => letters.contains("LLL")) - 1
     expect tab.texts(css(".tally strong")) == ["{as_bad} of {copies}"]
     tab.click("Shuffle again")
+  }
+}
+
+test "the tally counts the deals before the sweep, and those that the keyboard asks for" {
+  tab = open_tab("/#WLLWLLLW")
+  for _ in 0..2 {
+    for button in ["I can't tell", "Guess again"] { tab.click(button) }
+  }
+
+  give_up_and_sweep(tab)
+  expect_tally_out_of(tab, 33)
+  tab.focus("Shuffle again")
+  for (key, copies) in [("enter", 44), ("space", 55)] {
+    tab.press(key)
+    expect_tally_out_of(tab, copies)
+    expect tab.is_focused("Shuffle again")
   }
 }
 

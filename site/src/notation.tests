@@ -8,6 +8,15 @@ fn reading(text: Str) -> Text {
   write_record(record)
 }
 
+// A text's fault and where it's reported, or else nothing.
+fn first_fault(text: Str) -> Text {
+  _ = read_record(text) catch mistake {
+    return "{mistake.fault} at {mistake.quote.line}:{mistake.quote.character}"
+  }
+
+  ""
+}
+
 expect read_record("") == []
 expect read_record("wDl") == [:win, :draw, :loss]
 expect read_record("WlL w") == [:win, :loss, :loss, :win]
@@ -93,6 +102,15 @@ test "a heading needs two lines below it, and comes before any fault but an unre
   expect reading("Good/Bad\nW\nL") == "heading [Good/Bad]"
   expect reading("Result\nL\nL") == "unreadable [Result]"
   expect reading("W/L\nL\nK") == "unreadable [K]" and reading("W/L\nL\nL\nK") == "unreadable [K]"
+}
+
+test "a text with several faults gets one refusal" {
+  expect first_fault("good,,L") == "mixed_words at 1:7"
+  expect first_fault("good " + "W".repeat(200)) == "mixed_words at 1:6"
+  expect first_fault("W,," + "L".repeat(200)) == "too_many(201) at 1:203"
+  expect first_fault("L-,,L") == "empty_cell at 1:3"
+  expect first_fault("L--L\nL,,L") == "stray_dash at 1:2"
+  expect first_fault("L,,L\nL--L") == "empty_cell at 1:2"
 }
 
 test "a first line that isn't like a heading is read as games" {

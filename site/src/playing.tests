@@ -112,3 +112,7 @@ pub fn enter_threshold(tab: BrowserTab, text: Str) {
   tab.type("Your threshold", text)
   tab.press("enter")
 }
+
+pub fn expect_tally_out_of(tab: BrowserTab, copies: Int) {
+  expect tab.texts(css(".tally strong")).join("").ends_with(" of {copies}")
+}

@@ -1,5 +1,8 @@
 import test_tabs { css, open_tab }
-import ./playing { all_toast, choose, drop_and_sweep, enter_threshold, football, give_up_and_sweep, open_at, way_to_mound }
+import ./playing {
+  all_toast, choose, drop_and_sweep, enter_threshold, football, give_up_and_sweep, open_at,
+  way_to_mound,
+}
 
 with test_tabs
 

@@ -1,5 +1,7 @@
 import test_tabs { BrowserTab, css, wait }
-import ./playing { Screen, drop_and_sweep, enter_threshold, open_at, pick_threshold, ranked }
+import ./playing {
+  Screen, drop_and_sweep, enter_threshold, expect_tally_out_of, open_at, pick_threshold, ranked,
+}
 
 with test_tabs
 
@@ -141,10 +143,6 @@ fn type_and_scroll_up(tab: BrowserTab, text: Str) {
   tab.type("Your threshold", text)
   tab.scroll_by("Your threshold", 0.0, -10_000.0)
   wait(1s)
-}
-
-fn expect_tally_out_of(tab: BrowserTab, copies: Int) {
-  expect tab.texts(css(".tally strong")).join("").ends_with(" of {copies}")
 }
 
 test "one tap or click on Shuffle again both applies a typed threshold and shuffles" {

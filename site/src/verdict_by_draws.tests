@@ -54,6 +54,15 @@ test "whether the toast can tell follows the choice" {
   ]
 }
 
+test "the odds follow the choice, even if the toast can't tell under any" {
+  tab = open_at(:mound, "WLDLLDWW")
+  expect choices.map(choice => findings(tab, choice)) == [
+    "The toast can't tell. | 2 | 560 | 360 | 64.2%",
+    "The toast can't tell. | 3 | 560 | 112 | 20.0%",
+    "The toast can't tell. | 5 | 560 | 40 | 7.1%",
+  ]
+}
+
 test "nothing but draws has one order" {
   tab = open_at(:mound, "DDD")
   expect choices.map(choice => findings(tab, choice)) == [
