@@ -1,6 +1,5 @@
 // The page's state, and how its screens fit together.
 import icons { Icon }
-import json { Json }
 import router
 import storage
 import widgets/toasts
@@ -8,36 +7,22 @@ import ./entry { Entry }
 import ./findings { Findings }
 import ./lineup { Lineup, Seat }
 import ./link { choice_after_link, read_link }
+import ./memory { Memory, Saved }
 import ./notation { read_record }
-import ./notepad { Notepad }
-import ./picker { Picker }
 import ./prompt { Prompt }
 import ./record { DrawRule, has_draws }
 import ./room { Room }
 import ./sharing { CopyLink }
-import ./threshold { Preset, Threshold, read_threshold }
+import ./threshold { Preset, read_threshold }
 import ./toast
 import ./trial { Stage, Trial }
 import ./visits { discard_kept_visits }
 
-data Saved {
-  text: Text = "",
-  earlier: List<Text> = [],
-  threshold: Preset = :usual,
-  // If there's one of these, it's in use, and `threshold` isn't.
-  typed_threshold: Threshold? = none,
-  draw_rule: DrawRule = :ends,
-}
-
-Saved is Json
-
 // Each tab has its own, so a friend's link in a new tab doesn't replace what the player typed.
-live saved = storage.slot("entry", Saved {}, area: :tab, on.outside_change: catch_up())
+live saved = storage.slot("entry", Saved(), area: :tab, on.outside_change: catch_up())
 
-var notepad = Notepad(@saved.value.text, @saved.value.earlier)
-var picker = Picker(@saved.value.threshold, typed: @saved.value.typed_threshold)
-live threshold = @picker.threshold
-var draw_rule = @saved.value.draw_rule
+var memory = Memory(@saved.value)
+live threshold = @memory.picker.threshold
 
 // There's no trial while the record is being typed.
 var trial: Trial? = none
@@ -47,16 +32,9 @@ var trial: Trial? = none
 claim never uses Lineup.new except [Page, open_shared_record]
 
 task save {
-  restart on @notepad, @picker, @draw_rule
+  restart on @memory
 
-  latest = Saved {
-    text: @notepad.text,
-    earlier: @notepad.earlier,
-    threshold: @picker.preset else :usual,
-    typed_threshold: if @picker.preset is none { @threshold } else { none },
-    draw_rule: @draw_rule,
-  }
-
+  latest = @memory.to_saved()
   is_change = latest != @saved.value
   @saved.set(latest)
   if is_change and not @saved.has_failed { discard_kept_visits() }
@@ -64,9 +42,7 @@ task save {
 
 // Another visit in this tab has saved something, so this one starts over from that.
 fn catch_up() {
-  @notepad = Notepad(@saved.value.text, @saved.value.earlier)
-  @picker = Picker(@saved.value.threshold, typed: @saved.value.typed_threshold)
-  @draw_rule = @saved.value.draw_rule
+  @memory = Memory(@saved.value)
   @trial = none
 }
 
@@ -74,12 +50,12 @@ task open_shared_record {
   restart on router.fragment()
 
   if router.fragment().is_empty() { return }
-  @notepad.replace(read_link(router.fragment()).record_text)
-  @draw_rule = choice_after_link(router.fragment(), @draw_rule)
+  @memory.notepad.replace(read_link(router.fragment()).record_text)
+  @memory.draw_rule = choice_after_link(router.fragment(), @memory.draw_rule)
 
   // If the link is damaged, the entry screen says what's wrong with it.
-  record = read_record(@notepad.text) catch _ { [] }
-  @trial = if record.is_empty() { none } else { Trial(record, @draw_rule, new_seed()) }
+  record = read_record(@memory.notepad.text) catch _ { [] }
+  @trial = if record.is_empty() { none } else { Trial(record, @memory.draw_rule, new_seed()) }
 
   // Left in the address bar, the record would give the answer away.
   router.replace("/")
@@ -107,23 +83,23 @@ fn sweep() {
 }
 
 fn pick_threshold(choice: Preset?) {
-  claim @picker.preset == choice and identical(@trial, old @trial)
+  claim @memory.picker.preset == choice and identical(@trial, old @trial)
 
-  @picker.pick(choice)
+  @memory.picker.pick(choice)
 }
 
 fn enter_threshold(text: Str) {
-  claim @picker.threshold == (read_threshold(text) else old @picker.threshold)
+  claim @memory.picker.threshold == (read_threshold(text) else old @memory.picker.threshold)
   claim identical(@trial, old @trial)
 
-  @picker.enter(text)
+  @memory.picker.enter(text)
 }
 
 fn choose_draw_rule(choice: DrawRule) {
-  claim @draw_rule == choice and @trial?.lineup == old @trial?.lineup
+  claim @memory.draw_rule == choice and @trial?.lineup == old @trial?.lineup
   claim if @trial is some(trial) and has_draws(trial.lineup.record) { trial.odds.rule == choice }
 
-  @draw_rule = choice
+  @memory.draw_rule = choice
   if edit @trial is some(trial) { trial.choose_rule(choice) }
 }
 
@@ -159,7 +135,7 @@ view Page() {
         <Findings
           trial={trial}
           threshold={@threshold}
-          picker={@picker}
+          picker={@memory.picker}
           on.pick_threshold={pick_threshold(value)}
           on.enter_threshold={enter_threshold(value)}
           on.choose_draw_rule={choose_draw_rule(value)}
@@ -167,13 +143,13 @@ view Page() {
       }
     } else {
       <Entry
-        notepad={edit @notepad}
-        picker={@picker}
-        draw_rule={@draw_rule}
+        notepad={edit @memory.notepad}
+        picker={@memory.picker}
+        draw_rule={@memory.draw_rule}
         on.pick_threshold={pick_threshold(value)}
         on.enter_threshold={enter_threshold(value)}
         on.choose_draw_rule={choose_draw_rule(value)}
-        on.drop_toast={@trial = Trial(value, @draw_rule, new_seed())}
+        on.drop_toast={@trial = Trial(value, @memory.draw_rule, new_seed())}
       />
     }
     <toasts.ToastList/>

@@ -1,6 +1,6 @@
 // What the player has written: the text in the field, and the texts that it has replaced.
 
-// `earlier` has the newest first.
+// A text joins `earlier` at the front, unless it's there already, and then it keeps its place.
 pub type Notepad { pub readonly text: Text, pub readonly earlier: List<Text> }
   // Nothing that the player wrote is lost, unless they edit it or ask for it to be forgotten.
   claim every method except [amend, forget_earlier] {
