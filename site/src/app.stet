@@ -6,9 +6,8 @@ import widgets/toasts
 import ./entry { Entry }
 import ./findings { Findings }
 import ./lineup { Lineup, Seat }
-import ./link { choice_after_link, read_link }
+import ./link { open_link }
 import ./memory { Memory, Saved }
-import ./notation { read_record }
 import ./prompt { Prompt }
 import ./record { DrawRule, has_draws }
 import ./room { Room }
@@ -50,12 +49,12 @@ task open_shared_record {
   restart on router.fragment()
 
   if router.fragment().is_empty() { return }
-  @memory.notepad.replace(read_link(router.fragment()).record_text)
-  @memory.draw_rule = choice_after_link(router.fragment(), @memory.draw_rule)
+  link = open_link(router.fragment(), @memory.draw_rule)
+  @memory.notepad.replace(link.text)
+  @memory.draw_rule = link.rule
 
   // If the link is damaged, the entry screen says what's wrong with it.
-  record = read_record(@memory.notepad.text) catch _ { [] }
-  @trial = if record.is_empty() { none } else { Trial(record, @memory.draw_rule, new_seed()) }
+  @trial = if link.record.is_empty() { none } else { Trial(link.record, link.rule, new_seed()) }
 
   // Left in the address bar, the record would give the answer away.
   router.replace("/")

@@ -22,23 +22,36 @@ pub fn read_link(fragment: Str) -> Link {
   Link { record_text: fragment }
 }
 
-// The choice for draws that a tab has once it has opened a link. `last` is the one that it had.
-pub fn choice_after_link(fragment: Str, last: DrawRule) -> DrawRule {
+// What a tab gets from a link: a text for the field, its record, and the tab's choice for draws. If
+// the text is refused, the record is empty.
+pub data Opened { text: Text, record: List<Outcome>, rule: DrawRule }
+
+// `last` is the choice that the tab had.
+pub fn open_link(fragment: Str, last: DrawRule) -> Opened {
+  claim result.text == read_link(fragment).record_text
+  claim if read_record(result.text) returns record { result.record == record }
+  claim if read_record(result.text) fails _ { result.record.is_empty() }
+
   // The choice that a link ends in is never lost, unless its record is sound and has no draws.
   claim every rule: DrawRule {
     if fragment.strip_suffix("&draws={rule.name}") is some(text) {
-      result == if is_read_with(text, draws: false) { last } else { rule }
+      result.rule == if is_read_with(text, draws: false) { last } else { rule }
     }
   }
 
   // Nor is the tab's, to a link that ends in none, unless that's a sound record with draws.
   claim if every rule: DrawRule { not fragment.ends_with("&draws={rule.name}") } {
-    result == if is_read_with(fragment, draws: true) { DrawRule.ends } else { last }
+    result.rule == if is_read_with(fragment, draws: true) { DrawRule.ends } else { last }
   }
 
   link = read_link(fragment)
-  record = read_record(link.record_text) catch _ { return link.rule else last }
-  if has_draws(record) { link.rule else :ends } else { last }
+  text = link.record_text
+  record = read_record(text) catch _ {
+    return Opened { text, record: [], rule: link.rule else last }
+  }
+
+  rule = if has_draws(record) { link.rule else :ends } else { last }
+  Opened { text, record, rule }
 }
 
 spec fn is_read_with(text: Str, draws: Bool) -> Bool {
