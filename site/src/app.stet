@@ -11,6 +11,7 @@ import ./memory { Memory, Saved }
 import ./prompt { Prompt }
 import ./record { DrawRule, has_draws }
 import ./room { Room }
+import ./settings { Settings }
 import ./sharing { CopyLink }
 import ./threshold { Preset, read_threshold }
 import ./toast
@@ -131,26 +132,28 @@ view Page() {
       />
       <Room trial={trial} threshold={@threshold} on.pick={guess(value)}/>
       if trial.stage == :swept {
-        <Findings
-          trial={trial}
-          threshold={@threshold}
-          picker={@memory.picker}
-          on.pick_threshold={pick_threshold(value)}
-          on.enter_threshold={enter_threshold(value)}
-          on.choose_draw_rule={choose_draw_rule(value)}
-        />
+        <Findings trial={trial} threshold={@threshold} settings={TabSettings}/>
       }
     } else {
       <Entry
         notepad={edit @memory.notepad}
-        picker={@memory.picker}
-        draw_rule={@memory.draw_rule}
-        on.pick_threshold={pick_threshold(value)}
-        on.enter_threshold={enter_threshold(value)}
-        on.choose_draw_rule={choose_draw_rule(value)}
+        is_threshold_refused={@memory.picker.is_refused()}
+        settings={TabSettings}
         on.drop_toast={@trial = Trial(value, @memory.draw_rule, new_seed())}
       />
     }
     <toasts.ToastList/>
   </main>
+}
+
+// The first screen and the findings each have a place for this.
+view TabSettings(has_draws: Bool) {
+  <Settings
+    picker={@memory.picker}
+    draw_rule={@memory.draw_rule}
+    has_draws={has_draws}
+    on.pick_threshold={pick_threshold(value)}
+    on.enter_threshold={enter_threshold(value)}
+    on.choose_draw_rule={choose_draw_rule(value)}
+  />
 }

@@ -2,13 +2,9 @@
 import icons { Icon }
 import ./notation { Fault, Mistake, max_results, read_record, write_record }
 import ./notepad { Notepad }
-import ./picker { Picker }
 import ./quote { text_of }
-import ./record { DrawRule, Outcome, has_draws, mix_of }
-import ./threshold { Preset }
-import ./threshold_choice { ThresholdChoice }
+import ./record { Outcome, has_draws, mix_of }
 import ./toaster { Toaster }
-import ./verdict { DrawChoice }
 
 table Example | label: Str          | record: Str {
   night       | "A rough night"     | "WLWWLWLLLLLWWLWLLWWL"
@@ -38,18 +34,16 @@ fn advice(fault: Fault) -> Text {
   }
 }
 
+// `settings` draws the settings' controls, given whether the record has draws.
 pub view Entry(
   edit notepad: Notepad,
-  picker: Picker,
-  draw_rule: DrawRule,
-  on.pick_threshold: Preset?,
-  on.enter_threshold: Text,
-  on.choose_draw_rule: DrawRule,
+  is_threshold_refused: Bool,
+  settings: view(Bool),
   on.drop_toast: List<Outcome>,
 ) {
   live draft = read_draft(@notepad.text)
   live is_empty = @draft.record.is_empty()
-  live can_drop = not @is_empty and not picker.is_refused()
+  live can_drop = not @is_empty and not is_threshold_refused
   live can_add = @draft.mistake is none and @draft.record.size < max_results
 
   fn add(outcome: Outcome) { @notepad.amend(write_record(@draft.record) + outcome.letter) }
@@ -120,14 +114,7 @@ pub view Entry(
           "Clear"
         </button>
       </div>
-      <ThresholdChoice
-        picker={picker}
-        on.pick={on.pick_threshold(value)}
-        on.enter={on.enter_threshold(value)}
-      />
-      if has_draws(@draft.record) {
-        <DrawChoice rule={draw_rule} on.choose={on.choose_draw_rule(value)}/>
-      }
+      settings(has_draws(@draft.record))
       <button class="primary" disabled={not @can_drop}>"Drop the toast"</button>
       <div class="row examples">
         <span class="muted">"Or borrow a record:"</span>

@@ -3,21 +3,12 @@ import ./bill { Bill }
 import ./figures { mix_text }
 import ./odds { Odds }
 import ./odds_table { OddsTable }
-import ./picker { Picker }
 import ./record { DrawRule, has_draws }
-import ./threshold { Preset, Threshold }
-import ./threshold_choice { ThresholdChoice }
+import ./threshold { Threshold }
 import ./trial { Trial }
-import ./verdict { DrawChoice }
 
-pub view Findings(
-  trial: Trial,
-  threshold: Threshold,
-  picker: Picker,
-  on.pick_threshold: Preset?,
-  on.enter_threshold: Text,
-  on.choose_draw_rule: DrawRule,
-) {
+// `settings` draws the settings' controls, given whether the record has draws.
+pub view Findings(trial: Trial, threshold: Threshold, settings: view(Bool)) {
   <p class="tally" role="status">
     "So far, " <strong>"{trial.tally.as_bad(trial.odds.rule)} of {trial.tally.copies}"</strong>
     " shuffles did at least as badly as you. Shuffle again, and that share may wander, but the exact odds won't."
@@ -27,14 +18,7 @@ pub view Findings(
     <div class="notes">
       <section>
         <h3>"What would it take?"</h3>
-        <ThresholdChoice
-          picker={picker}
-          on.pick={on.pick_threshold(value)}
-          on.enter={on.enter_threshold(value)}
-        />
-        if has_draws(trial.lineup.record) {
-          <DrawChoice rule={trial.odds.rule} on.choose={on.choose_draw_rule(value)}/>
-        }
+        settings(has_draws(trial.lineup.record))
         <p role="status">{tipping_point(trial.odds, threshold)}</p>
         <OddsTable trial={trial} threshold={threshold}/>
       </section>

@@ -1,6 +1,6 @@
-// The verdict's words, and the choice for draws.
+// The verdict's words.
 import ./figures { in_words, threshold_text }
-import ./record { DrawRule, has_draws }
+import ./record { has_draws }
 import ./threshold { Threshold }
 import ./trial { Trial }
 
@@ -44,15 +44,4 @@ pub fn reasoning(trial: Trial, threshold: Threshold) -> Text {
     :cant_tell =>
       "{evidence} That isn't below {limit}. No order of these results would be rare enough."
   }
-}
-
-pub view DrawChoice(rule: DrawRule, on.choose: DrawRule) {
-  <label class="draw-rule">
-    "A draw…"
-    <select value={rule} on.change={on.choose(value)}>
-      for choice in DrawRule.all {
-        <option value={choice.name}>{choice.label}</option>
-      }
-    </select>
-  </label>
 }

@@ -1,9 +1,28 @@
-// The control for the threshold, which is on the first screen and under the mound.
+// The controls for the threshold and for draws, which are on the first screen and under the mound.
 import ./figures { threshold_text }
 import ./picker { Picker }
+import ./record { DrawRule }
 import ./threshold { Preset }
 
-pub view ThresholdChoice(picker: Picker, on.pick: Preset?, on.enter: Text) {
+pub view Settings(
+  picker: Picker,
+  draw_rule: DrawRule,
+  has_draws: Bool,
+  on.pick_threshold: Preset?,
+  on.enter_threshold: Text,
+  on.choose_draw_rule: DrawRule,
+) {
+  <ThresholdChoice
+    picker={picker}
+    on.pick={on.pick_threshold(value)}
+    on.enter={on.enter_threshold(value)}
+  />
+  if has_draws {
+    <DrawChoice rule={draw_rule} on.choose={on.choose_draw_rule(value)}/>
+  }
+}
+
+view ThresholdChoice(picker: Picker, on.pick: Preset?, on.enter: Text) {
   <label class="threshold">
     "Unusual means rarer than"
     <select value={picker.preset?.name else "another"} on.change={on.pick(Preset.from_name(value))}>
@@ -47,4 +66,15 @@ view Field(picker: Picker, on.enter: Text) {
       }
     </p>
   </div>
+}
+
+view DrawChoice(rule: DrawRule, on.choose: DrawRule) {
+  <label class="draw-rule">
+    "A draw…"
+    <select value={rule} on.change={on.choose(value)}>
+      for choice in DrawRule.all {
+        <option value={choice.name}>{choice.label}</option>
+      }
+    </select>
+  </label>
 }

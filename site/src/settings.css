@@ -1,4 +1,4 @@
-.threshold { display: flex; flex-wrap: wrap; align-items: center; gap: 0.25rem 0.6rem }
+.threshold, .draw-rule { display: flex; flex-wrap: wrap; align-items: center; gap: 0.25rem 0.6rem }
 select { width: auto }
 .row { --gap: 0.25rem 0.6rem }
 input { width: 6rem }

@@ -1,2 +1,0 @@
-.draw-rule { display: flex; flex-wrap: wrap; align-items: center; gap: 0.25rem 0.6rem }
-select { width: auto }
