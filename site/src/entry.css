@@ -5,15 +5,11 @@ hgroup p { margin-top: 0.8rem; font-size: 1.1rem }
 textarea { min-height: 4.5rem; max-height: 12rem; font: 1.15rem/1.5 var(--font-figures); letter-spacing: 0.14em; overflow-wrap: anywhere }
 #advice { margin-top: -0.5rem; font-size: 0.875rem; overflow-wrap: anywhere }
 #advice:not(.danger) { color: var(--muted-foreground) }
-.quote { white-space: pre }
-samp { font: 1.1em var(--font-figures) }
-mark { padding: 0 0.15em; border-radius: 0.2em; background: var(--butter); color: var(--ink); font-weight: bold }
 .add-win { background: var(--butter); border-color: #d9a514; color: var(--ink) }
 .add-draw { background: #a5570c; border-color: #6e3507; color: var(--paper) }
 .add-loss { background: #5a3218; border-color: #3b2010; color: var(--paper) }
 button.primary { justify-self: stretch; min-height: 3.25rem; font-size: 1.15rem }
-.examples, .earlier { --gap: 0.3rem 0.8rem; font-size: 0.9rem }
-.excerpt { display: block; max-width: 10rem; overflow: hidden; text-overflow: ellipsis; white-space: nowrap }
+form :global(.examples), form :global(.earlier) { --gap: 0.3rem 0.8rem; font-size: 0.9rem }
 
 @media (width < 52rem) {
   .entry { grid-template-columns: 1fr; margin-top: 0 }

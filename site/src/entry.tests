@@ -1,4 +1,5 @@
 import test_tabs { css, open_tab }
+import ./examples { Example }
 import ./playing { drop_and_sweep, football, open_at }
 
 with test_tabs

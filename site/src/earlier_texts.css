@@ -1,0 +1,1 @@
+.excerpt { display: block; max-width: 10rem; overflow: hidden; text-overflow: ellipsis; white-space: nowrap }
