@@ -2,7 +2,8 @@
 import icons { Icon }
 import ./earlier_texts { EarlierTexts }
 import ./examples { Examples }
-import ./notation { Mistake, max_results, read_record, write_record }
+import ./mistake { Mistake }
+import ./notation { max_results, read_record, write_record }
 import ./notepad { Notepad }
 import ./record { Outcome, has_draws, mix_of }
 import ./refusal { Refusal }

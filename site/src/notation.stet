@@ -1,65 +1,12 @@
 // Reads and writes a record as a player would type it.
-import unicode
-import ./quote { Quote, Span, lines_in, max_quoted, text_of }
+import ./characters { Span, is_cell_mark, is_dash, lines_in, stretch_of }
+import ./mistake { Mistake }
+import ./notation_spec { are_letters, result_at, results_in }
 import ./record { Outcome }
+import ./scanner { Written, read_results, visible_chars }
 
 // Every result is drawn on twelve tables, and with more than this the toast is too small to see.
 pub const max_results = 200
-
-pub type Fault =
-  | unreadable
-  | heading
-  | stray_dash
-  | missing_dash
-  | empty_cell
-  | mixed_words
-  | too_many(count: Int)
-
-pub data Mistake { fault: Fault, quote: Quote }
-
-// One result, and where it is in the text. The adjectives are "good" and "bad".
-data Written { outcome: Outcome, span: Span, is_adjective: Bool = false }
-
-// A text's results, once what can't be seen is left out.
-spec fn results_in(chars: [Char]) -> [Outcome] { results_of_words(visible_in(chars)) }
-
-spec fn visible_in(chars: [Char]) -> [Char] {
-  chars.filter(char => not unicode.is_default_ignorable(char))
-}
-
-spec fn results_of_words(chars: [Char]) -> [Outcome] {
-  gap = chars.find_last_where(is_separator) else return meaning_of(chars)
-  results_of_words(chars[..gap]) + meaning_of(chars[gap + 1..])
-}
-
-// A word is one result if it's the name of one, and otherwise each of its letters is.
-spec fn meaning_of(word: [Char]) -> [Outcome] {
-  match word.map(char => char.lower_ascii()) {
-    ['w', 'i', 'n']
-      | ['w', 'o', 'n']
-      | ['v', 'i', 'c', 't', 'o', 'r', 'y']
-      | ['g', 'o', 'o', 'd'] => [:win]
-    ['d', 'r', 'a', 'w'] | ['d', 'r', 'e', 'w'] | ['t', 'i', 'e'] | ['t', 'i', 'e', 'd'] => [:draw]
-    ['l', 'o', 's', 's'] | ['l', 'o', 's', 'e'] | ['l', 'o', 's', 't'] => [:loss]
-    ['d', 'e', 'f', 'e', 'a', 't'] | ['b', 'a', 'd'] => [:loss]
-    else => word.flat_map(result_at)
-  }
-}
-
-spec fn result_at(char: Char) -> [Outcome] {
-  match char {
-    'W' | 'w' => [:win]
-    'D' | 'd' => [:draw]
-    'L' | 'l' => [:loss]
-    else => []
-  }
-}
-
-spec fn is_alphabetic(char: Char) -> Bool { char is 'A'..='Z' | 'a'..='z' }
-
-spec fn are_letters(chars: [Char]) -> Bool {
-  every char in chars { char is 'W' | 'D' | 'L' }
-}
 
 // Takes runs of letters such as "WDLL" and words such as "won, lost". It refuses anything else,
 // since skipping a dash or guessing at "L3" would silently change the streaks.
@@ -96,113 +43,6 @@ pub fn write_record(record: [Outcome]) -> Text {
   var letters = ""
   for outcome in record { letters.add(outcome.letter) }
   letters
-}
-
-fn Mistake.new(fault: Fault, chars: [Char], trouble: Span) -> Mistake {
-  Mistake { fault, quote: Quote(chars, trouble) }
-}
-
-// Pasted text can have invisible characters, which the player couldn't find to remove.
-fn visible_chars(text: Str) -> List<Char> {
-  claim result == visible_in(text.char_list())
-  claim result.filter(is_alphabetic) == text.char_list().filter(is_alphabetic)
-  claim if are_letters(text.char_list()) { result == text.char_list() }
-
-  var chars = List<Char>()
-  for char in text.char_list() {
-    if not unicode.is_default_ignorable(char) { chars.push(char) }
-  }
-
-  chars
-}
-
-fn is_dash(char: Char) -> Bool { char is '-' | '–' | '—' }
-
-fn is_cell_mark(char: Char) -> Bool { char is ',' | ';' | '/' | '|' | '\t' }
-
-fn is_separator(char: Char) -> Bool {
-  claim if is_alphabetic(char) { not result }
-
-  char.is_space() or is_dash(char) or is_cell_mark(char) or char == '.'
-}
-
-fn read_results(chars: [Char]) -> List<Written> fails Mistake {
-  claim if succeeds {
-    result.map(written => written.outcome) == results_of_words(chars)
-  }
-
-  claim if are_letters(chars) {
-    succeeds and result.size == chars.size and result.all(it => not it.is_adjective)
-  }
-
-  var results = List<Written>()
-  var from: Size = 0
-  for to in 0..=chars.size {
-    invariant from <= to and every at in from..to { not is_separator(chars[at]) }
-    invariant from == 0 or from > chars.size or is_separator(chars[from - 1])
-    invariant results.map(written => written.outcome)
-      == if from == 0 { [] } else { results_of_words(chars[..from - 1]) }
-
-    if to == chars.size or is_separator(chars[to]) {
-      results.append(read_word(chars, Span { from, to }))
-      from = to + 1
-    }
-  }
-
-  results
-}
-
-fn read_word(chars: [Char], word: Span) -> List<Written> fails Mistake {
-  require word.to <= chars.size
-  spec letters = chars[word.from..word.to]
-  claim if succeeds {
-    result.map(written => written.outcome) == meaning_of(letters)
-  }
-
-  claim if are_letters(letters) {
-    succeeds and result.size == letters.size and result.all(it => not it.is_adjective)
-  }
-
-  spelling = text_of(chars[word.from..word.to].map(char => char.lower_ascii()))
-  if word_outcome(spelling) is some(outcome) {
-    return [Written { outcome, span: word, is_adjective: spelling is "good" | "bad" }]
-  }
-
-  var results = List<Written>()
-  for at in word.from..word.to {
-    outcome = letter_outcome(chars[at])
-      else fail Mistake(:unreadable, chars, unreadable_part(chars, word, at))
-    results.push(Written { outcome, span: Span { from: at, to: at + 1 } })
-  }
-
-  results
-}
-
-fn word_outcome(word: Str) -> Outcome? {
-  match word {
-    "win" | "won" | "victory" | "good" => :win
-    "draw" | "drew" | "tie" | "tied" => :draw
-    "loss" | "lose" | "lost" | "defeat" | "bad" => :loss
-    else => none
-  }
-}
-
-table letter_outcome(letter: Char) -> Outcome? {
-  'W' or 'w' => :win
-  'D' or 'd' => :draw
-  'L' or 'l' => :loss
-  else       => none
-}
-
-// A word such as "void" is wrong as a whole. In a run of results, only the first strays are.
-fn unreadable_part(chars: [Char], word: Span, first_stray: Size) -> Span {
-  letters = chars[word.from..word.to]
-  results = letters.count(letter => letter_outcome(letter) is not none)
-  if letters.size <= max_quoted and 2 * results < letters.size { return word }
-
-  var to = first_stray
-  while to < word.to and letter_outcome(chars[to]) is none { to += 1 }
-  Span { from: first_stray, to }
 }
 
 // Above a column of single results, a line such as "W/L" is likelier to be its heading than games.
@@ -277,13 +117,6 @@ fn check_dashes(chars: [Char], line: Span, results: [Written]) fails Mistake {
 }
 
 fn dashes_in(chars: [Char], span: Span) -> Span? { stretch_of(chars, span, is_dash) }
-
-// From the first character in a span that matches, to the last.
-fn stretch_of(chars: [Char], span: Span, matches: fn(Char) -> Bool) -> Span? {
-  part = chars[span.from..span.to]
-  (first, last) = (try part.find_where(matches), try part.find_last_where(matches))
-  Span { from: span.from + first, to: span.from + last + 1 }
-}
 
 // What the page writes is never refused, and reads back as itself.
 pub proof fn reads_back(record: [Outcome]) {

@@ -1,3 +1,6 @@
+import ./characters { text_of }
+import ./quote { Quote }
+
 // A text's results as letters, or else its fault and its quote, with the marked part in brackets.
 fn reading(text: Str) -> Text {
   record = read_record(text) catch mistake {

@@ -1,9 +1,7 @@
 // Points to a place in what the player typed.
+import ./characters { Span, lines_in }
 
 pub const max_quoted = 12
-
-// Some characters of a text, up to but not including the one at `to`.
-pub data Span { from: Size, to: Size } where from <= to
 
 // The marked characters, with a few on either side. `line` and `character` count from 1.
 pub type Quote {
@@ -31,26 +29,4 @@ pub fn Quote.new(chars: [Char], trouble: Span) -> Quote {
     marked: chars[trouble.from..marked_to],
     after: chars[marked_to..min(line.to, from + max_quoted)],
   }
-}
-
-pub fn lines_in(chars: [Char]) -> List<Span> {
-  var lines = List<Span>()
-  var from: Size = 0
-  for at, char in chars {
-    if char == '\n' or (char == '\r' and chars.get(at + 1) != '\n') {
-      lines.push(Span { from, to: at })
-      from = at + 1
-    }
-  }
-
-  lines.push(Span { from, to: chars.size })
-  lines
-}
-
-pub fn text_of(chars: [Char]) -> Text {
-  claim result.char_list() == chars
-
-  var text = ""
-  for char in chars { text.push_char(char) }
-  text
 }

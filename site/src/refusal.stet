@@ -1,6 +1,7 @@
 // Tells the player why a text was refused, and quotes the place.
-import ./notation { Fault, Mistake, max_results }
-import ./quote { text_of }
+import ./characters { text_of }
+import ./mistake { Fault, Mistake }
+import ./notation { max_results }
 
 pub view Refusal(mistake: Mistake) {
   quote = mistake.quote
