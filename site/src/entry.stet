@@ -1,9 +1,10 @@
 // The first screen, where the player types a record.
 import icons { Icon }
+import ./checks { max_results }
 import ./earlier_texts { EarlierTexts }
 import ./examples { Examples }
 import ./mistake { Mistake }
-import ./notation { max_results, read_record, write_record }
+import ./notation { read_record, write_record }
 import ./notepad { Notepad }
 import ./record { Outcome, has_draws, mix_of }
 import ./refusal { Refusal }

@@ -1,7 +1,7 @@
 // Tells the player why a text was refused, and quotes the place.
 import ./characters { text_of }
+import ./checks { max_results }
 import ./mistake { Fault, Mistake }
-import ./notation { max_results }
 
 pub view Refusal(mistake: Mistake) {
   quote = mistake.quote
