@@ -4,6 +4,7 @@ import ./mound { Column, Mound }
 import ./odds { Chance }
 import ./record { DrawRule }
 import ./threshold { Threshold }
+import ./wording { streak_words }
 
 pub view Bars(mound: Mound, own_chance: Chance, rule: DrawRule, threshold: Threshold) {
   <div class="bars">
@@ -17,7 +18,7 @@ pub view Bars(mound: Mound, own_chance: Chance, rule: DrawRule, threshold: Thres
         <span>"Unusual from {mound.columns[first].shortest}"</span>
       </p>
     }
-    <ol aria-label="The odds of each longest {rule.streak_name}">
+    <ol aria-label="The odds of each longest {streak_words(rule).name}">
       for index, column in mound.columns key index {
         label = streaks_in(column)
         <li class.as-bad={index >= mound.own_column} style.--height={mound.bar_height(column)}>
@@ -29,7 +30,7 @@ pub view Bars(mound: Mound, own_chance: Chance, rule: DrawRule, threshold: Thres
         </li>
       }
     </ol>
-    <p class="axis">"Longest {rule.streak_name}. The bars count every possible order."</p>
+    <p class="axis">"Longest {streak_words(rule).name}. The bars count every possible order."</p>
   </div>
 }
 

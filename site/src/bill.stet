@@ -4,6 +4,7 @@ import ./figures { grouped, percent, threshold_text }
 import ./record { DrawRule, Mix }
 import ./threshold { Threshold }
 import ./trial { Trial }
+import ./wording { streak_words }
 import ./wrappable { Wrappable }
 
 pub view Bill(trial: Trial, threshold: Threshold) {
@@ -41,10 +42,10 @@ pub view Bill(trial: Trial, threshold: Threshold) {
 
 view Recurrence(mix: Mix, rule: DrawRule, streak: Int) {
   live step = last_step(mix, rule, streak)
-  live spoiler = if rule == :adds { "draw or loss" } else { "loss" }
+  live words = streak_words(rule)
 
   <div class="recurrence">
-    <h4>"Orders with no {rule.streak_name} of {streak} before their last slice:"</h4>
+    <h4>"Orders with no {@words.name} of {streak} before their last slice:"</h4>
     <dl>
       <Item name="Those that end in a win" amount={grouped(@step.then_win)}/>
       if mix.draws > 0 {
@@ -52,7 +53,7 @@ view Recurrence(mix: Mix, rule: DrawRule, streak: Int) {
       }
       <Item name="Plus those that end in a loss" amount="+{grouped(@step.then_loss)}"/>
       <Item
-        name="Minus those where that {@spoiler} makes a streak of {streak}, as they're no luckier"
+        name="Minus those where that {@words.last_result} makes a streak of {streak}, as they're no luckier"
         amount="−{grouped(@step.spoiled)}"
       />
       <Item class="sum" name="Luckier than yours" amount={grouped(@step.sum())}/>

@@ -3,9 +3,10 @@ import ./bill { Bill }
 import ./figures { mix_text }
 import ./odds { Odds }
 import ./odds_table { OddsTable }
-import ./record { DrawRule, has_draws }
+import ./record { has_draws }
 import ./threshold { Threshold }
 import ./trial { Trial }
+import ./wording { streak_words }
 
 // `settings` draws the settings' controls, given whether the record has draws.
 pub view Findings(trial: Trial, threshold: Threshold, settings: view(Bool)) {
@@ -28,7 +29,7 @@ pub view Findings(trial: Trial, threshold: Threshold, settings: view(Bool)) {
           "The shuffles are only there to look at. The odds come from counting every order exactly, by building up from shorter records one slice at a time, and the bill shows the last step. Percentages are rounded down."
         </p>
         <p>
-          "{what_is_tested(trial.odds.rule)} An unusual streak needn't be a hex: tiredness and tough opponents bunch losses too. And if you typed in this stretch because it was your worst, it will look rarer than it is. If it was the worst of several nights, divide the threshold by their number."
+          "{streak_words(trial.odds.rule).what_is_tested} An unusual streak needn't be a hex: tiredness and tough opponents bunch losses too. And if you typed in this stretch because it was your worst, it will look rarer than it is. If it was the worst of several nights, divide the threshold by their number."
         </p>
         if has_draws(trial.lineup.record) {
           <p>
@@ -40,17 +41,9 @@ pub view Findings(trial: Trial, threshold: Threshold, settings: view(Bool)) {
   </div>
 }
 
-fn what_is_tested(rule: DrawRule) -> Str {
-  if rule == :adds {
-    "This tests whether your games without a win bunch together, and not whether you win too seldom."
-  } else {
-    "This tests whether your losses bunch together, and not whether you lose too often."
-  }
-}
-
 fn tipping_point(odds: Odds, threshold: Threshold) -> Text {
   toast = mix_text(odds.mix)
-  kind = if odds.rule == :adds { odds.rule.streak_name } else { "streak" }
+  kind = streak_words(odds.rule).short_name
   match odds.shortest_unusual(threshold) {
     some(streak) => "With {toast}, it takes a {kind} of {streak} or more."
     none => "With {toast}, no {kind} is that rare."

@@ -5,6 +5,7 @@ import ./lineup { Lineup, Seat }
 import ./threshold { Threshold }
 import ./trial { Trial }
 import ./verdict
+import ./wording { streak_words }
 
 pub view Prompt(trial: Trial, threshold: Threshold, on.give_up, on.sweep, on.shuffle) {
   <div class="prompt">
@@ -17,7 +18,7 @@ pub view Prompt(trial: Trial, threshold: Threshold, on.give_up, on.sweep, on.shu
       }
       :revealed(picked) => {
         <Words title={reply_to(trial.lineup, picked)}>
-          "{verdict.treatment_of_draws(trial)}Each table's longest {trial.odds.rule.streak_name} is marked in red. {comparison(trial)}"
+          "{verdict.treatment_of_draws(trial)}Each table's longest {streak_words(trial.odds.rule).name} is marked in red. {comparison(trial)}"
         </Words>
         <div class="row">
           <button on.click={on.shuffle()}>"Guess again"</button>

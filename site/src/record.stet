@@ -7,11 +7,7 @@ pub table Outcome | letter: Str {
 }
 
 // What a draw does to a streak. A win always ends one, and a loss always adds to one.
-pub table DrawRule | label: Str         | streak_name: Str {
-  ends             | "ends a streak"    | "losing streak"
-  skipped          | "is skipped"       | "losing streak"
-  adds             | "adds to a streak" | "winless streak"
-}
+pub type DrawRule = ends | skipped | adds
 
 pub fn ends_streak(outcome: Outcome, rule: DrawRule) -> Bool {
   outcome == :win or (outcome == :draw and rule == :ends)

@@ -6,6 +6,7 @@ import ./lineup { Seat, table_count }
 import ./mound { Mound, Spot }
 import ./threshold { Threshold }
 import ./trial { Trial }
+import ./wording { streak_words }
 
 pub view Room(trial: Trial, threshold: Threshold, on.pick: Seat) {
   // The mound is arranged around the player's table, so none of it may reach the page too soon.
@@ -51,7 +52,7 @@ view Place(trial: Trial, seat: Seat, spot: Spot?, on.pick) {
   live is_own = @is_revealed and seat == trial.lineup.own_seat
   live is_picked = trial.stage == :revealed(seat)
   live name = if @is_own { "Yours" } else if @is_picked { "Your pick" } else { "Table {seat + 1}" }
-  live unit = if trial.odds.rule == :adds { "winless" } else { "in a row" }
+  live unit = streak_words(trial.odds.rule).card_unit
   live title = if @is_revealed {
     "{@name} · {trial.lineup.streaks(trial.odds.rule)[seat]} {@unit}"
   } else {

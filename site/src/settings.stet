@@ -3,6 +3,7 @@ import ./figures { threshold_text }
 import ./picker { Picker }
 import ./record { DrawRule }
 import ./threshold { Preset }
+import ./wording { choice_label }
 
 pub view Settings(
   picker: Picker,
@@ -73,7 +74,7 @@ view DrawChoice(rule: DrawRule, on.choose: DrawRule) {
     "A draw…"
     <select value={rule} on.change={on.choose(value)}>
       for choice in DrawRule.all {
-        <option value={choice.name}>{choice.label}</option>
+        <option value={choice.name}>{choice_label(choice)}</option>
       }
     </select>
   </label>
