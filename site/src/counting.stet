@@ -1,7 +1,8 @@
 // Counts orderings exactly, in whole numbers of any size, without listing them.
 //
-// To a streak, a draw is either a win, a loss or nothing at all. So the recurrence counts patterns
-// of just wins and losses, and each pattern stands for all the ways of placing the draws in it.
+// To a streak, a result is an ender, an adder or nothing at all, and a draw may be any of them. So
+// the recurrence counts patterns of just enders and adders, and each pattern stands for all the
+// ways of placing the draws in it. The claims treat a pattern as a record of wins and losses.
 import big { Integer }
 import ./orderings {
   all_avoid, avoiding, avoids_until, is_spoiled, luckier, meaning_of_terms, orderings, orderings_of,
@@ -31,59 +32,61 @@ pub fn count_placings(mix: Mix, rule: DrawRule) -> Integer {
     :adds => mix.losses
   }
 
-  count_orderings(others, mix.draws)
+  count_interleavings(others, mix.draws)
 }
 
-pub fn count_orderings(wins: Size, losses: Size) -> Integer {
-  claim result.value() == orderings(wins, 0, losses).size and result.value() >= 1
+// Counts the ways of mixing two kinds of result, whatever they are.
+pub fn count_interleavings(these: Size, those: Size) -> Integer {
+  claim result.value() == orderings(these, 0, those).size and result.value() >= 1
 
-  proof all_avoid(wins, losses, losses + 1)
-  proof some_ordering_exists(wins, losses)
-  count_avoiding(wins, losses, losses + 1)
+  // Every pattern avoids a streak that's longer than all of its adders.
+  proof all_avoid(these, those, those + 1)
+  proof some_ordering_exists(these, those)
+  count_avoiding(these, those, those + 1)
 }
 
-// Counts the orderings of these wins and losses that never have `streak` losses in a row.
-pub fn count_avoiding(wins: Size, losses: Size, streak: Int) -> Integer {
-  claim result.value() == avoiding(wins, losses, streak)
+// Counts the patterns of these enders and adders that never have `streak` adders in a row.
+pub fn count_avoiding(enders: Size, adders: Size, streak: Int) -> Integer {
+  claim result.value() == avoiding(enders, adders, streak)
 
   if streak <= 0 { return Integer.from_int(0) }
-  var row = first_row(losses, streak)
-  for done in 0..wins {
-    // The row holds the true counts for the wins that have been added so far.
-    invariant row.size == losses + 1 and is_row(row, done, streak)
+  var row = first_row(adders, streak)
+  for done in 0..enders {
+    // The row holds the true counts for the enders that have been added so far.
+    invariant row.size == adders + 1 and is_row(row, done, streak)
 
     row = next_row(row, done + 1, streak)
   }
 
-  row[losses]
+  row[adders]
 }
 
-// A row is for one number of wins, and has the count for each number of losses.
-spec fn is_row(row: [Integer], wins: Int, streak: Int) -> Bool {
-  every losses in 0..row.size { row[losses].value() == avoiding(wins, losses, streak) }
+// A row is for one number of enders, and has the count for each number of adders.
+spec fn is_row(row: [Integer], enders: Int, streak: Int) -> Bool {
+  every adders in 0..row.size { row[adders].value() == avoiding(enders, adders, streak) }
 }
 
-fn first_row(most_losses: Size, streak: Int) -> List<Integer> {
-  claim result.size == most_losses + 1 and is_row(result, 0, streak)
+fn first_row(most_adders: Size, streak: Int) -> List<Integer> {
+  claim result.size == most_adders + 1 and is_row(result, 0, streak)
 
   var row = List<Integer>()
-  for losses in 0..=most_losses {
-    proof without_wins(losses, streak)
-    row.push(Integer.from_int(if losses < streak { 1 } else { 0 }))
+  for adders in 0..=most_adders {
+    proof without_wins(adders, streak)
+    row.push(Integer.from_int(if adders < streak { 1 } else { 0 }))
   }
 
   row
 }
 
-fn next_row(above: [Integer], wins: Int, streak: Int) -> List<Integer> {
-  proved require wins >= 1 and streak >= 1 and is_row(above, wins - 1, streak)
-  claim result.size == above.size and is_row(result, wins, streak)
+fn next_row(above: [Integer], enders: Int, streak: Int) -> List<Integer> {
+  proved require enders >= 1 and streak >= 1 and is_row(above, enders - 1, streak)
+  claim result.size == above.size and is_row(result, enders, streak)
 
   var row = List<Integer>()
-  for losses, ending_in_win in above {
-    proof recurrence(wins, losses, streak)
-    var count = if losses == 0 { ending_in_win } else { ending_in_win.add(row[losses - 1]) }
-    if losses >= streak { count = count.sub(above[losses - streak]) }
+  for adders, then_ender in above {
+    proof recurrence(enders, adders, streak)
+    var count = if adders == 0 { then_ender } else { then_ender.add(row[adders - 1]) }
+    if adders >= streak { count = count.sub(above[adders - streak]) }
     row.push(count)
   }
 
@@ -115,7 +118,7 @@ pub fn last_step(mix: Mix, rule: DrawRule, streak: Int) -> Step {
   }
 }
 
-// A spoiled pattern is the streak and nothing else, or else has a win just before the streak.
+// A spoiled pattern is the streak and nothing else, or else has an ender just before the streak.
 fn count_spoiled(mix: Mix, rule: DrawRule, streak: Int) -> Integer {
   require 1 <= streak <= mix.adders(rule)
   claim result.value() == orderings_of(mix).count(record => is_spoiled(record, rule, streak))

@@ -1,7 +1,7 @@
 // The exact odds of each streak, and the rule for calling one unusual. Nothing here is
 // random, and nothing is decided with a floating-point number.
 import big { Integer }
-import ./counting { count_avoiding, count_orderings, count_placings }
+import ./counting { count_avoiding, count_interleavings, count_placings }
 import ./orderings {
   avoidable_if_losses_fit, each_avoids_or_reaches, orderings_of, reaching, within,
 }
@@ -135,7 +135,7 @@ pub fn Odds.new(mix: Mix, rule: DrawRule) -> Odds {
   claim result.mix == mix and result.rule == rule
 
   (enders, adders) = (mix.enders(rule), mix.adders(rule))
-  patterns = count_orderings(enders, adders)
+  patterns = count_interleavings(enders, adders)
   placings = count_placings(mix, rule)
   proof all_by_pattern(mix, rule)
   var as_bad = List<Integer>()
