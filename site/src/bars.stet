@@ -1,7 +1,7 @@
 // The true odds, drawn as bars behind the mound of tables.
+import ./chance { Chance }
 import ./figures { column_percent, percent }
 import ./mound { Column, Mound }
-import ./odds { Chance }
 import ./record { DrawRule }
 import ./threshold { Threshold }
 import ./wording { streak_words }

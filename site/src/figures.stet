@@ -1,6 +1,6 @@
 // Writes counts and chances for people to read.
 import big { Integer }
-import ./odds { Chance, Rounded }
+import ./chance { Chance, Rounded }
 import ./record { Mix }
 import ./threshold { Threshold, write_threshold }
 
@@ -22,12 +22,12 @@ fn percent_text(chance: Chance, rounded: Rounded) -> Text {
   if rounded.hundredths == 10_000 { return "100%" }
 
   (sign, hundredths) = if rounded.hundredths == 0 {
-    ("<", rounded.step)
+    ("<", rounded.decimals.step)
   } else {
     ("", rounded.hundredths)
   }
 
-  last_digit = if rounded.step == 1 { "{hundredths % 10}" } else { "" }
+  last_digit = if rounded.decimals == :two { "{hundredths % 10}" } else { "" }
   "{sign}{hundredths / 100}.{hundredths / 10 % 10}{last_digit}%"
 }
 

@@ -1,6 +1,7 @@
 // Sorts the tables into columns by their longest streaks.
+import ./chance { Chance }
 import ./lineup { Seat, table_count }
-import ./odds { Chance, Odds, streak_is_possible }
+import ./odds { Odds, streak_is_possible }
 import ./orderings { orderings_of, reaching, within, within_or_beyond }
 import ./placings { none_reach }
 import ./record { longest_streak }

@@ -1,3 +1,5 @@
+import ./threshold { Preset }
+
 fn fraction(chance: Chance) -> Text { "{chance.count}/{chance.total}" }
 
 pub fn drawless_odds(wins: Size, losses: Size) -> Odds {
@@ -48,13 +50,6 @@ test "every ordering has the shortest possible streak, and some have no longer o
   shortest = odds.shortest_possible()
   expect odds.at_least(shortest).thousandths() == 1000
   expect not odds.between(shortest, shortest).count.is_zero()
-}
-
-test "a chance can be drawn, from the impossible to the certain" {
-  odds = drawless_odds(2, 3)
-  expect odds.between(0, 0).share() == 0.0
-  expect odds.at_least(3).share() == 0.3
-  expect odds.at_least(0).share() == 1.0
 }
 
 test "a football season has as many orders under each rule, and its own odds under each" {

@@ -1,6 +1,7 @@
 // One record's way through the test, from the guess to the verdict.
+import ./chance { Chance }
 import ./lineup { Lineup, Seat, table_count }
-import ./odds { Chance, Odds, streak_is_possible }
+import ./odds { Odds, streak_is_possible }
 import ./orderings { orderings_of, reaching }
 import ./record { DrawRule, Outcome, has_draws, longest_streak, mix_of }
 import ./threshold { Threshold, is_rarer }
