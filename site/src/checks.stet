@@ -11,12 +11,14 @@ pub const max_results = 200
 // One line of a text, and the results that are on it.
 pub data Line { span: Span, results: [Written] }
 
+// Blank lines only separate, even ones of tabs, so they're left out.
 pub fn lines_of(chars: [Char], results: [Written]) -> List<Line> {
-  claim if are_letters(chars) { result.size == 1 }
+  claim if are_letters(chars) { result.size <= 1 }
 
   var lines = List<Line>()
   var next: Size = 0
   for span in lines_in(chars) {
+    if chars[span.from..span.to].all(char => char.is_space()) { continue }
     first = next
     while next < results.size and results[next].span.to <= span.to { next += 1 }
     lines.push(Line { span, results: results[first..next] })
@@ -55,8 +57,6 @@ pub fn check_count(chars: [Char], results: [Written]) fails Mistake {
 
 // The same mark twice, with nothing visible between, is an empty cell, which may be a draw.
 pub fn check_cells(chars: [Char], line: Line) fails Mistake {
-  if chars[line.span.from..line.span.to].all(char => char.is_space()) { return }
-
   for from in line.span.from..line.span.to {
     mark = chars[from]
     if not is_cell_mark(mark) { continue }
