@@ -15,6 +15,17 @@ test "a common streak is called ordinary" {
   expect not tab.has_text(css(".prompt p"), "rare enough")
 }
 
+test "the example in README.md runs as shown" {
+  tab = open_at(:mound, "W W L L L W L W L W")
+  expect tab.texts(css(".prompt h2, .prompt p")) == [
+    "No sign of a curse. Losing 3 in a row is ordinary.",
+    "Of all the orders that your results could have fallen in, 50.0% have a losing streak at least as long. That isn't below the threshold of 5% (1 in 20).",
+  ]
+  bill = tab.texts(css(".bill dl > div"))
+  expect bill.has("All possible orders 252") and bill.has("As bad, or worse 126")
+  expect tab.is_visible("Unusual from 5")
+}
+
 test "the toast can't tell if no order would be rare enough" {
   (record, odds) = each(("L".repeat(12), "100%"), ("WWWLLLWWW", "8.3%"), ("WLLLW", "30.0%"))
   tab = open_at(:mound, record)
